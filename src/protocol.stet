@@ -1,0 +1,55 @@
+// Parses what clients send. A command is one line, and its first word may be in any case.
+import unicode
+import ./line { Exercise }
+import ./refusal { Refusal }
+
+const max_name_chars = 32
+
+pub data Ask { name: Text, exercise: Exercise, error: Text }
+
+pub type Command = ask(Ask)
+
+// Makes a client's line safe to show on someone else's terminal.
+pub fn printable(bytes: [u8]) -> Text {
+  var text = ""
+  for char in bytes.utf8_lossy().chars {
+    text.push_char(if char.is_unsafe_to_print() { ' ' } else { char })
+  }
+
+  text
+}
+
+pub fn parse(text: Str) -> Command {
+  (verb, rest) = cut_word(text)
+  match verb.upper_ascii() {
+    "ASK" => :ask(parse_ask(rest))
+    else => fail Refusal.unknown
+  }
+}
+
+// Returns the first word and the rest, both trimmed.
+fn cut_word(text: Str) -> (Str, Str) {
+  (word, rest) = text.trim().cut(' ')
+  (word, (rest else "").trim())
+}
+
+fn parse_ask(text: Str) -> Ask {
+  (name, after_name) = cut_word(text)
+  (exercise, error) = cut_word(after_name)
+  if error.is_empty() { fail Refusal.usage }
+  Ask { name: parse_name(name), exercise: parse_exercise(exercise), error }
+}
+
+fn parse_name(text: Str) -> Text {
+  name = unicode.nfc(text)
+  is_one_word = name.chars.all(char => {
+    unicode.is_letter(char) or char.is_digit() or char is '-' | '_'
+  })
+
+  if not is_one_word or not (1 <= name.char_count() <= max_name_chars) { fail Refusal.name }
+  name
+}
+
+fn parse_exercise(text: Str) -> Exercise {
+  Exercise.of(text.to_int() else fail Refusal.exercise) else fail Refusal.exercise
+}

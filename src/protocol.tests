@@ -1,0 +1,13 @@
+test "a question has a name, an exercise and an error" {
+  expect parse("  ask  Aimée 07   KeyError:  'id' ")
+    == :ask(Ask { name: "Aimée", exercise: 7, error: "KeyError:  'id'" })
+  expect parse("ASK amina 7") fails :usage
+  expect parse("ASK amina: 7 oops") fails :name
+  expect parse("ASK {"a".repeat(33)} 7 oops") fails :name
+  expect parse("ASK amina {each("seven", "-1", "7.5", "9".repeat(30))} oops") fails :exercise
+  expect parse("HELLO") fails :unknown
+}
+
+test "nothing that a client sends can move another's cursor or start a line" (bytes: List<u8>) {
+  expect printable(bytes).bytes.all(byte => byte >= ' ' and byte != 0x7f)
+}
