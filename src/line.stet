@@ -34,3 +34,19 @@ pub fn Line.join(edit self, name: Str, exercise: Exercise) -> Ticket {
   @places.push(Place { ticket: @last_ticket, name, exercise })
   @last_ticket
 }
+
+pub fn Line.place_of(self, ticket: Ticket) -> Place? {
+  @places.first_where(place => place.ticket == ticket)
+}
+
+// Counts from 1, for the student who has waited longest.
+pub fn Line.number_in_line(self, ticket: Ticket) -> Int {
+  @places.count(place => place.ticket < ticket) + 1
+}
+
+// This is the only way out of the line.
+pub fn Line.remove(edit self, ticket: Ticket) {
+  claim @places == (old @places).filter(place => place.ticket != ticket)
+
+  @places.retain(place => place.ticket != ticket)
+}

@@ -1,6 +1,8 @@
 // These tests run the real main on a simulated network, disk and clock.
 import tasks
-import server/scenarios { checkpoint, power_loss, send_sigterm, set_disk_fault, start, write_bytes }
+import server/scenarios {
+  checkpoint, close, power_loss, send_sigterm, set_disk_fault, start, wait, write_bytes,
+}
 
 with scenarios
 
@@ -13,20 +15,73 @@ fn send(connection: Str, text: Str) -> Text {
   write_bytes(connection, "{text}\n", 10s).bytes().utf8_lossy().trim_end()
 }
 
-test "students line up as they ask, and the line survives a power cut" {
+// Joins the line on a connection that's named after the student, and returns their code.
+fn ask(name: Str, exercise: Int, error: Str) -> Text {
+  reply = send(name, "ASK {name} {exercise} {error}")
+  expect reply.contains("OK you're number")
+  (_, code) = reply.lines()[0].cut_text("RESUME ")
+  code else panic("there's no code in {reply}")
+}
+
+fn in_line(number: Int) -> Text { "OK you're number {number} in line" }
+
+test "a lost connection or a power cut doesn't cost a student their place" {
   with_server(() => {
-    expect send("amina", "ASK amina 7 KeyError") == "OK you're number 1 in line"
+    amina = ask("amina", 7, "KeyError")
+    bosco = ask("bosco", 7, "KeyError")
+    close("amina")
+    expect send("bosco", "STATUS") == in_line(2)
+
     power_loss()
     start([])
-    expect send("bosco", "ASK AMINA 7 KeyError").starts_with("ERR taken")
-    expect send("bosco", "ASK bosco 7 KeyError") == "OK you're number 2 in line"
+    expect send("laptop", "RESUME {bosco}") == in_line(2)
+    expect send("phone", "ASK AMINA 7 KeyError").starts_with("ERR taken")
+    expect send("phone", "RESUME {amina}") == in_line(1)
+  })
+}
+
+test "a student has one ticket at a time, and goes to the back if they leave and ask again" {
+  with_server(() => {
+    code = ask("amina", 7, "KeyError")
+    _ = ask("bosco", 7, "KeyError")
+    expect send("amina", "ASK other 8 KeyError").starts_with("ERR asked")
+    expect send("amina", "LEAVE") == "OK you've left the line"
+    expect send("amina", "LEAVE").starts_with("ERR no_ticket")
+    expect send("bosco", "STATUS") == in_line(1)
+
+    _ = ask("amina", 7, "KeyError")
+    expect send("amina", "STATUS") == in_line(2)
+    expect send("phone", "RESUME {code}").starts_with("ERR code")
+  })
+}
+
+test "nobody can act on a ticket without its code" {
+  with_server(() => {
+    _ = ask("amina", 7, "KeyError")
+    expect send("stranger", "LEAVE").starts_with("ERR no_ticket")
+    reply = write_bytes("stranger", "RESUME amina\nLEAVE\n", 1s)
+    expect reply.bytes() == "ERR code nobody in line has that code\n" and reply.is_closed()
+    expect send("amina", "STATUS") == in_line(1)
+  })
+}
+
+test "a student may wait in silence or make a typo, but an idle stranger is disconnected" {
+  with_server(() => {
+    _ = ask("amina", 7, "KeyError")
+    _ = send("stranger", "STATUS")
+    wait(1h, jumps: 10)
+    expect write_bytes("stranger", "", 1s).is_closed()
+    expect send("amina", "STATSU").starts_with("ERR unknown")
+    expect send("amina", "STATUS") == in_line(1)
+    expect write_bytes("amina", "QUIT\n", 1s).is_closed()
   })
 }
 
 test "students who ask at once each get a different place" {
   with_server(() => {
     replies = simulate(only: [], () => tasks.map_index(3, i => send("s{i}", "ASK s{i} 7 oops")))
-    expect replies.sorted() == List.filled_by(3, i => "OK you're number {i + 1} in line")
+    expect replies.map(reply => copy reply.lines()[1]).sorted()
+      == [in_line(1), in_line(2), in_line(3)]
   })
 }
 
@@ -34,7 +89,7 @@ test "a stranger's line that isn't a command closes the connection" {
   with_server(() => {
     reply = write_bytes("stranger", "EHLO\nASK amina 7 oops\n", 1s)
     expect reply.bytes().starts_with("ERR unknown") and reply.is_closed()
-    expect send("amina", "ASK amina 7 oops") == "OK you're number 1 in line"
+    expect send("amina", "ASK amina 7 oops").ends_with(in_line(1))
   })
 }
 
@@ -43,7 +98,7 @@ test "a question that can't be saved isn't confirmed" {
     set_disk_fault(:full)
     expect send("amina", "ASK amina 7 oops").starts_with("ERR down")
     set_disk_fault(:ok)
-    expect send("amina", "ASK amina 7 oops") == "OK you're number 1 in line"
+    expect send("amina", "ASK amina 7 oops").ends_with(in_line(1))
   })
 }
 

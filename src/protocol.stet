@@ -7,7 +7,10 @@ const max_name_chars = 32
 
 pub data Ask { name: Text, exercise: Exercise, error: Text }
 
-pub type Command = ask(Ask)
+// What a student who is in line can do.
+pub type StudentCommand = leave
+
+pub type Command = ask(Ask) | resume(code: Text) | status | student(StudentCommand) | quit
 
 // Makes a client's line safe to show on someone else's terminal.
 pub fn printable(bytes: [u8]) -> Text {
@@ -23,8 +26,23 @@ pub fn parse(text: Str) -> Command {
   (verb, rest) = cut_word(text)
   match verb.upper_ascii() {
     "ASK" => :ask(parse_ask(rest))
+    "RESUME" => :resume(needed(rest))
+    "STATUS" => alone(:status, rest)
+    "LEAVE" => alone(:student(:leave), rest)
+    "QUIT" => alone(:quit, rest)
     else => fail Refusal.unknown
   }
+}
+
+// A command that takes nothing refuses more words, so that a stray sentence doesn't run as one.
+fn alone(take command: Command, rest: Str) -> Command {
+  if not rest.is_empty() { fail Refusal.usage }
+  command
+}
+
+fn needed(text: Str) -> Text {
+  if text.is_empty() { fail Refusal.usage }
+  text
 }
 
 // Returns the first word and the rest, both trimmed.

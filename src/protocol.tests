@@ -11,3 +11,8 @@ test "a question has a name, an exercise and an error" {
 test "nothing that a client sends can move another's cursor or start a line" (bytes: List<u8>) {
   expect printable(bytes).bytes.all(byte => byte >= ' ' and byte != 0x7f)
 }
+
+test "a sentence that begins with a command's name isn't that command" {
+  expect parse("leave") == :student(:leave)
+  expect parse("leave it with me") fails :usage
+}

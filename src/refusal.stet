@@ -4,6 +4,9 @@ pub table Refusal | explanation: Str {
   usage           | "that isn't how the command is written"
   name            | "a name is one word of up to 32 letters, digits, - or _"
   exercise        | "an exercise is a whole number"
-  taken           | "someone of that name is in line already"
+  taken           | "someone of that name is in line already: if it's you, RESUME with your code"
+  asked           | "you're in line already"
+  no_ticket       | "you aren't in line: ASK to join it, or RESUME with your code"
+  code            | "nobody in line has that code"
   full            | "the line is full, so try again later"
 }

@@ -1,14 +1,28 @@
 // The stored data, and the rules that every change to it has to follow.
+import sha256
 import unicode
 import server/saved_state
 import server/store
 import ./line { Exercise, Line, Place, Ticket }
 import ./refusal { Refusal }
 
-// What a student in line asked. It's kept apart from the Line, which is rewritten whole.
-pub data Question { error: Text }
+// The hash of the secret code with which a student gets back to their place.
+pub type CodeHash = [u8; 32]
 
-pub type State { pub line: Line = Line(), questions: store.Table<Ticket, Question> = store.Table() }
+// What a student in line asked. It's kept apart from the Line, which is rewritten whole.
+pub data Question { error: Text, code_hash: CodeHash }
+data QuestionIndexes { code_hash: store.Index<CodeHash> }
+
+QuestionIndexes is store.Indexes<Ticket, Question> {
+  fn add_keys(edit self, _ticket: Ticket, question: Question) {
+    @code_hash.add_unique(question.code_hash)
+  }
+}
+
+pub type State {
+  pub line: Line = Line(),
+  questions: store.Table<Ticket, Question, store.InMemory, QuestionIndexes> = store.Table(),
+}
 
 pub State is store.Tables
 
@@ -26,9 +40,25 @@ pub fn State.place_named(self, name: Str) -> Place? {
   @line.places.first_where(place => unicode.name_key(place.name) == key)
 }
 
-pub fn State.add_student(edit self, name: Str, exercise: Exercise, error: Str) -> Ticket {
+pub fn State.ticket_with_code(self, code: Str) -> Ticket? {
+  (ticket, _) = try @questions.find(it => it.code_hash, sha256.sha256(code))
+  ticket
+}
+
+pub fn State.add_student(
+  edit self,
+  name: Str,
+  exercise: Exercise,
+  error: Str,
+  code: Str,
+) -> Ticket {
   if @place_named(name) is not none { fail Refusal.taken }
   ticket = @line.join(name, exercise)
-  @questions.insert(ticket, Question { error })
+  @questions.insert(ticket, Question { error, code_hash: sha256.sha256(code) })
   ticket
+}
+
+pub fn State.remove_student(edit self, ticket: Ticket) {
+  @line.remove(ticket)
+  @questions.remove(ticket)
 }

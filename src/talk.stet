@@ -1,17 +1,18 @@
-// Handles one connection. A change gets its reply only once it's safely on disk.
+// Handles one connection: it reads each command, and sends the reply.
 import error
 import net
 import tasks
 import server/listener
-import server/rules
 import ./protocol
 import ./refusal { Refusal }
+import ./session { Reply, Session }
 import ./state { database }
 
 const max_line_size = 8 << 10
 
 pub const options: listener.Options = listener.Options {
   idle_timeout: 10m,
+  request_read_timeout: 10m,
   shutdown_timeout: 4s,
   files_per_connection: 0,
   memory_per_connection: 64 << 10,
@@ -19,29 +20,28 @@ pub const options: listener.Options = listener.Options {
 }
 
 pub fn handle_connection(edit connection: listener.Connection) {
+  var session = Session()
   loop {
+    // A student may wait in silence for as long as the line takes.
+    is_known = session.is_known(database.state())
+    connection.idle_timeout = if is_known { forever } else { options.idle_timeout }
     connection.mark_idle()  // A shutdown doesn't wait for a connection that is between commands.
     text = protocol.printable(connection.read_line(max_line_size))
     if text.is_blank() { continue }
-    reply = respond(protocol.parse(text)) catch e {
+    reply = session.respond(protocol.parse(text)) catch e {
       match e {
-        // The client may be speaking another protocol, so its later lines mustn't run as commands.
-        Refusal(:unknown) => return connection.send("{refused(:unknown)}\n")
-        Refusal(reason) => refused(reason)
-        error.Error(failure) => not_saved(failure)
+        // A stranger may be speaking another protocol, so their later lines mustn't be run.
+        Refusal(:unknown) if session.role is none => Reply.last(refused(:unknown))
+        Refusal(:code) => Reply.last(refused(:code))
+        Refusal(reason) => Reply.more(refused(reason))
+        error.Error(failure) => Reply.more(not_saved(failure))
       }
     }
 
-    connection.send("{reply}\n")
-  }
-}
-
-fn respond(command: protocol.Command) -> Text {
-  match command {
-    :ask(ask) => database.change(rules.no_caller(), (state, _) => {
-      _ = state.add_student(ask.name, ask.exercise, ask.error)
-      "OK you're number {state.line.places.size} in line"
-    })
+    match reply {
+      :more(answer) => connection.send("{answer}\n")
+      :last(answer) => return connection.send("{answer}\n")
+    }
   }
 }
 
