@@ -1,0 +1,33 @@
+fn stripped(error: Str) -> Text { of(error).keys().join(" ") }
+
+test "file names and numbers are stripped" {
+  expect stripped(`File "/home/amina/My First App/main.py", line 12, in <module>`)
+    == "file line in module"
+  expect stripped(`at total (C:\Users\Jean de Dieu\cart.js:14:9)`) == "at total"
+  expect stripped("main.c:3:5: error: expected ';'") == "error expected"
+  expect stripped("/tmp/my old app/a.rb:2: undefined method a/b") == "undefined method"
+  expect stripped("can't open file 'Scores.CSV'.") == "can t open file"
+  expect stripped("see src/app or notes.txt.") == "see or"
+  expect stripped("object at 0x7ffe12 took 250ms of 1.5, in commit a3f9c21")
+    == "object at took of in commit"
+}
+
+test "names and error codes are kept" {
+  expect stripped("TypeError: console.log is not a function")
+    == "typeerror console log is not a function"
+  expect stripped("error[E0382] TS2304 utf8 user_id") == "error e0382 ts2304 utf8 user_id"
+  expect stripped("Fichier NON TROUVÉ, non trouvé") == "fichier non trouvé"
+}
+
+test "an error may have no words" {
+  expect of(each("", "404", "app.py:3", "/", "C:/", "...")).is_empty()
+}
+
+test "the folder, the file and the line make no difference" (folder: u8, file: u8, line: Int) {
+  path = "/home/student{folder}/week {folder} work/exercise_{file}.py"
+  expect of("File \"{path}\", line {line}\nKeyError: 'id'") == of("File line KeyError id")
+}
+
+test "no word of any text is empty or begins with a digit" (error: Text) {
+  for word in of(error) { expect not word.is_empty() and not word[0].is_digit() }
+}
