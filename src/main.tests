@@ -6,8 +6,11 @@ import server/scenarios {
 
 with scenarios
 
+fn token(instructor: Str) -> Text { "the-secret-token-of-{instructor}" }
+
 fn with_server(scenario: fn()) {
-  scenarios.run(main, settings: ["--listen", "127.0.0.1:8090"], scenario)
+  tokens = ["grace", "eric", "diane"].map(name => "{name}:{token(name)}").join(",")
+  scenarios.run(main, settings: ["--listen", "127.0.0.1:8090", "INSTRUCTORS={tokens}"], scenario)
 }
 
 // Sends a line on the named connection, which stays open, and returns what arrives.
@@ -21,6 +24,10 @@ fn ask(name: Str, exercise: Int, error: Str) -> Text {
   expect reply.contains("OK you're number")
   (_, code) = reply.lines()[0].cut_text("RESUME ")
   code else panic("there's no code in {reply}")
+}
+
+fn teach(name: Str) {
+  expect send(name, "TEACH {token(name)}").contains("OK {name}, ")
 }
 
 fn in_line(number: Int) -> Text { "OK you're number {number} in line" }
@@ -110,5 +117,34 @@ test "a shutdown doesn't wait for an idle client" {
     expect since.exit_codes() == [0]
     elapsed_ms = checkpoint().at - since.at
     expect elapsed_ms < 1000
+  })
+}
+
+test "an instructor sees the line and each student's error" {
+  with_server(() => {
+    _ = ask("amina", 7, "KeyError: 'id'")
+    _ = ask("bosco", 2, "no such file")
+    teach("grace")
+    expect send("grace", "STATUS") == "OK grace, the line has 2 students"
+    expect send("grace", "LINE") == """
+      - amina, exercise 7: KeyError: 'id'
+      - bosco, exercise 2: no such file
+      OK 2 in line
+      """
+    expect send("grace", "SHOW Bosco") == "- no such file\nOK bosco is on exercise 2"
+    expect send("grace", "SHOW chantal").starts_with("ERR no_student")
+    expect send("grace", "ASK grace 7 oops").starts_with("ERR teaching")
+  })
+}
+
+test "only an instructor can run an instructor's commands" {
+  with_server(() => {
+    _ = ask("amina", 7, "KeyError")
+    for command in ["LINE", "SHOW amina"] {
+      for who in ["amina", "stranger"] { expect send(who, command).starts_with("ERR forbidden") }
+    }
+
+    reply = write_bytes("stranger", "TEACH {token("nobody")}\nLINE\n", 1s)
+    expect reply.bytes() == "ERR token that isn't an instructor's token\n" and reply.is_closed()
   })
 }

@@ -10,7 +10,17 @@ pub data Ask { name: Text, exercise: Exercise, error: Text }
 // What a student who is in line can do.
 pub type StudentCommand = leave
 
-pub type Command = ask(Ask) | resume(code: Text) | status | student(StudentCommand) | quit
+// What an instructor can look at.
+pub type InstructorQuery = line | show(name: Text)
+
+pub type Command =
+  | ask(Ask)
+  | resume(code: Text)
+  | teach(token: Text)
+  | query(InstructorQuery)
+  | status
+  | student(StudentCommand)
+  | quit
 
 // Makes a client's line safe to show on someone else's terminal.
 pub fn printable(bytes: [u8]) -> Text {
@@ -29,6 +39,9 @@ pub fn parse(text: Str) -> Command {
     "RESUME" => :resume(needed(rest))
     "STATUS" => alone(:status, rest)
     "LEAVE" => alone(:student(:leave), rest)
+    "TEACH" => :teach(needed(rest))
+    "LINE" => alone(:query(:line), rest)
+    "SHOW" => :query(:show(needed(rest)))
     "QUIT" => alone(:quit, rest)
     else => fail Refusal.unknown
   }

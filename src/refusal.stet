@@ -8,5 +8,10 @@ pub table Refusal | explanation: Str {
   asked           | "you're in line already"
   no_ticket       | "you aren't in line: ASK to join it, or RESUME with your code"
   code            | "nobody in line has that code"
+  token           | "that isn't an instructor's token"
+  teaching        | "you're signed in as an instructor"
+  forbidden       | "only an instructor can do that: TEACH with your token"
+  no_student      | "nobody of that name is in line"
+  slow_down       | "that's too many in a short time, so wait a little"
   full            | "the line is full, so try again later"
 }

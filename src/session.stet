@@ -1,14 +1,18 @@
 // Who is on a connection, and so which commands they may run. A change gets its reply only once
 // it's safely on disk.
 import codec
+import net
+import server/auth_throttle
+import server/config
 import server/rules
+import ./instructors
 import ./line { Ticket }
 import ./protocol { Command }
 import ./refusal { Refusal }
 import ./state { database, State }
 import ./students
 
-pub type Role = student(Ticket)
+pub type Role = student(Ticket) | instructor(Text)
 
 // The connection is closed after a `last` reply.
 pub type Reply = more(Text) | last(Text)
@@ -21,15 +25,26 @@ pub fn Session.new() -> Session { Session {} }
 pub fn Session.is_known(self, state: State) -> Bool {
   match @role {
     some(:student(ticket)) => state.line.place_of(ticket) is not none
+    some(:instructor(_)) => true
     none => false
   }
 }
 
-pub fn Session.respond(edit self, command: Command) -> Reply {
+pub fn Session.respond(
+  edit self,
+  command: Command,
+  socket: net.Conn,
+  tokens: config.Tokens,
+) -> Reply {
   :more(match command {
     :ask(request) => @ask(request)
     :resume(code) => @resume(code)
-    :status => students.status(database.state(), @ticket())
+    :teach(token) => @sign_in(token, socket, tokens)
+    :status => @status(database.state())
+    :query(query) => {
+      _ = @instructor()
+      instructors.look_up(database.state(), query)
+    }
     :student(action) => {
       ticket = @ticket()
       database.change(rules.no_caller(), (state, _) => students.run(edit state, ticket, action))
@@ -43,8 +58,21 @@ fn Session.ticket(self) -> Ticket {
   ticket
 }
 
+fn Session.instructor(self) -> Text {
+  some(:instructor(name)) = @role else fail Refusal.forbidden
+  name
+}
+
 fn Session.check_unknown(self) {
+  if @role is some(:instructor(_)) { fail Refusal.teaching }
   if @is_known(database.state()) { fail Refusal.asked }
+}
+
+fn Session.status(self, state: State) -> Text {
+  match @role else fail Refusal.no_ticket {
+    :student(ticket) => students.status(state, ticket)
+    :instructor(name) => instructors.status(state, name)
+  }
 }
 
 fn Session.ask(edit self, request: protocol.Ask) -> Text {
@@ -61,5 +89,16 @@ fn Session.resume(edit self, code: Str) -> Text {
   state = database.state()
   ticket = state.ticket_with_code(code) else fail Refusal.code
   @role = :student(ticket)
-  students.status(state, ticket)
+  @status(state)
+}
+
+fn Session.sign_in(edit self, token: Str, socket: net.Conn, tokens: config.Tokens) -> Text {
+  @check_unknown()
+  match auth_throttle.verify_token_text(socket, token, tokens) {
+    :valid(name) => @role = :instructor(name)
+    :invalid => fail Refusal.token
+    :try_later => fail Refusal.slow_down
+  }
+
+  @status(database.state())
 }

@@ -40,6 +40,10 @@ pub fn State.place_named(self, name: Str) -> Place? {
   @line.places.first_where(place => unicode.name_key(place.name) == key)
 }
 
+pub fn State.question(self, ticket: Ticket) -> Question {
+  @questions.get(ticket) else panic("each student in line has a question")
+}
+
 pub fn State.ticket_with_code(self, code: Str) -> Ticket? {
   (ticket, _) = try @questions.find(it => it.code_hash, sha256.sha256(code))
   ticket

@@ -2,6 +2,7 @@
 import error
 import net
 import tasks
+import server/config
 import server/listener
 import ./protocol
 import ./refusal { Refusal }
@@ -19,7 +20,7 @@ pub const options: listener.Options = listener.Options {
   limits: tasks.Limits { cpu: :per_slice(10s), memory: 64 << 20 },
 }
 
-pub fn handle_connection(edit connection: listener.Connection) {
+pub fn handle_connection(edit connection: listener.Connection, tokens: config.Tokens) {
   var session = Session()
   loop {
     // A student may wait in silence for as long as the line takes.
@@ -28,11 +29,11 @@ pub fn handle_connection(edit connection: listener.Connection) {
     connection.mark_idle()  // A shutdown doesn't wait for a connection that is between commands.
     text = protocol.printable(connection.read_line(max_line_size))
     if text.is_blank() { continue }
-    reply = session.respond(protocol.parse(text)) catch e {
+    reply = session.respond(protocol.parse(text), connection.socket, tokens) catch e {
       match e {
         // A stranger may be speaking another protocol, so their later lines mustn't be run.
         Refusal(:unknown) if session.role is none => Reply.last(refused(:unknown))
-        Refusal(:code) => Reply.last(refused(:code))
+        Refusal(reason) if reason is :code | :token => Reply.last(refused(reason))
         Refusal(reason) => Reply.more(refused(reason))
         error.Error(failure) => Reply.more(not_saved(failure))
       }
