@@ -1,6 +1,6 @@
 // The instructors' commands. Each returns its reply.
 import ./line { Place }
-import ./protocol { InstructorQuery }
+import ./protocol { InstructorCommand, InstructorQuery }
 import ./refusal { Refusal }
 import ./state { State }
 import ./wording
@@ -24,6 +24,19 @@ pub fn look_up(state: State, query: InstructorQuery) -> Text {
       )
     }
   }
+}
+
+pub fn run(edit state: State, instructor: Str, command: InstructorCommand) -> Text {
+  match command {
+    :drop(name) => drop_student(edit state, instructor, name)
+  }
+}
+
+fn drop_student(edit state: State, instructor: Str, name: Str) -> Text {
+  place = find_student(state, name)
+  state.remove_student(place.ticket)
+  state.notices.tell([:student(place.ticket)], "DROPPED {instructor} took you out of the line")
+  "OK {place.name} is out of the line"
 }
 
 fn find_student(state: State, name: Str) -> Place {

@@ -18,6 +18,11 @@ fn send(connection: Str, text: Str) -> Text {
   write_bytes(connection, "{text}\n", 10s).bytes().utf8_lossy().trim_end()
 }
 
+// Returns what has arrived on the connection since it was last read.
+fn heard(connection: Str) -> Text {
+  write_bytes(connection, "", 1s).bytes().utf8_lossy().trim_end()
+}
+
 // Joins the line on a connection that's named after the student, and returns their code.
 fn ask(name: Str, exercise: Int, error: Str) -> Text {
   reply = send(name, "ASK {name} {exercise} {error}")
@@ -140,11 +145,24 @@ test "an instructor sees the line and each student's error" {
 test "only an instructor can run an instructor's commands" {
   with_server(() => {
     _ = ask("amina", 7, "KeyError")
-    for command in ["LINE", "SHOW amina"] {
+    for command in ["LINE", "SHOW amina", "DROP amina"] {
       for who in ["amina", "stranger"] { expect send(who, command).starts_with("ERR forbidden") }
     }
 
     reply = write_bytes("stranger", "TEACH {token("nobody")}\nLINE\n", 1s)
     expect reply.bytes() == "ERR token that isn't an instructor's token\n" and reply.is_closed()
+  })
+}
+
+test "instructors hear who asks, and a student hears that they were dropped" {
+  with_server(() => {
+    teach("grace")
+    _ = ask("amina", 7, "KeyError: 'id'")
+    expect heard("grace") == "* ASKED amina, exercise 7: KeyError: 'id'"
+    _ = ask("bosco", 7, "KeyError: 'id'")
+    teach("eric")
+    expect send("eric", "DROP amina") == "OK amina is out of the line"
+    expect heard("amina") == "* DROPPED eric took you out of the line"
+    expect send("bosco", "STATUS") == in_line(1)
   })
 }

@@ -10,6 +10,9 @@ pub data Ask { name: Text, exercise: Exercise, error: Text }
 // What a student who is in line can do.
 pub type StudentCommand = leave
 
+// What an instructor can change.
+pub type InstructorCommand = drop(name: Text)
+
 // What an instructor can look at.
 pub type InstructorQuery = line | show(name: Text)
 
@@ -20,6 +23,7 @@ pub type Command =
   | query(InstructorQuery)
   | status
   | student(StudentCommand)
+  | instructor(InstructorCommand)
   | quit
 
 // Makes a client's line safe to show on someone else's terminal.
@@ -42,6 +46,7 @@ pub fn parse(text: Str) -> Command {
     "TEACH" => :teach(needed(rest))
     "LINE" => alone(:query(:line), rest)
     "SHOW" => :query(:show(needed(rest)))
+    "DROP" => :instructor(:drop(needed(rest)))
     "QUIT" => alone(:quit, rest)
     else => fail Refusal.unknown
   }

@@ -7,17 +7,16 @@ import server/config
 import server/rules
 import ./instructors
 import ./line { Ticket }
+import ./notices { Role }
 import ./protocol { Command }
 import ./refusal { Refusal }
 import ./state { database, State }
 import ./students
 
-pub type Role = student(Ticket) | instructor(Text)
-
 // The connection is closed after a `last` reply.
 pub type Reply = more(Text) | last(Text)
 
-pub type Session { pub readonly role: Role? = none }
+pub type Session { pub readonly role: Role? = none, pub readonly last_notice: Int = 0 }
 
 pub fn Session.new() -> Session { Session {} }
 
@@ -28,6 +27,12 @@ pub fn Session.is_known(self, state: State) -> Bool {
     some(:instructor(_)) => true
     none => false
   }
+}
+
+// Returns the notices that this connection has yet to be sent.
+pub fn Session.take_notices(edit self, state: State) -> List<Text> {
+  sent = replace(edit @last_notice, state.notices.latest)
+  state.notices.since(sent, @role else return [])
 }
 
 pub fn Session.respond(
@@ -48,6 +53,10 @@ pub fn Session.respond(
     :student(action) => {
       ticket = @ticket()
       database.change(rules.no_caller(), (state, _) => students.run(edit state, ticket, action))
+    }
+    :instructor(action) => {
+      name = @instructor()
+      database.change(rules.no_caller(), (state, _) => instructors.run(edit state, name, action))
     }
     :quit => return :last("BYE")
   })

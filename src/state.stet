@@ -4,6 +4,7 @@ import unicode
 import server/saved_state
 import server/store
 import ./line { Exercise, Line, Place, Ticket }
+import ./notices { Notices }
 import ./refusal { Refusal }
 
 // The hash of the secret code with which a student gets back to their place.
@@ -21,6 +22,7 @@ QuestionIndexes is store.Indexes<Ticket, Question> {
 
 pub type State {
   pub line: Line = Line(),
+  pub notices: Notices = Notices(),
   questions: store.Table<Ticket, Question, store.InMemory, QuestionIndexes> = store.Table(),
 }
 

@@ -4,9 +4,12 @@ import ./line { Ticket }
 import ./protocol { Ask, StudentCommand }
 import ./refusal { Refusal }
 import ./state { State }
+import ./wording
 
 pub fn ask(edit state: State, request: Ask, code: Str) -> (Ticket, Text) {
   ticket = state.add_student(request.name, request.exercise, request.error, code)
+  headline = wording.headline(request.error)
+  state.notices.tell_instructors("ASKED {request.name}, exercise {request.exercise}: {headline}")
   (ticket, "- if you're cut off, connect again and send RESUME {code}\n{status(state, ticket)}")
 }
 

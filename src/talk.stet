@@ -1,4 +1,4 @@
-// Handles one connection: it reads each command, and sends the reply.
+// Handles one connection: it reads each command and sends its reply, and sends notices in between.
 import error
 import net
 import tasks
@@ -23,11 +23,9 @@ pub const options: listener.Options = listener.Options {
 pub fn handle_connection(edit connection: listener.Connection, tokens: config.Tokens) {
   var session = Session()
   loop {
-    // A student may wait in silence for as long as the line takes.
-    is_known = session.is_known(database.state())
-    connection.idle_timeout = if is_known { forever } else { options.idle_timeout }
-    connection.mark_idle()  // A shutdown doesn't wait for a connection that is between commands.
-    text = protocol.printable(connection.read_line(max_line_size))
+    send_notices(edit connection, edit session)
+    text = read_line_or_notice(edit connection, session) else continue
+    send_notices(edit connection, edit session)
     if text.is_blank() { continue }
     reply = session.respond(protocol.parse(text), connection.socket, tokens) catch e {
       match e {
@@ -44,6 +42,23 @@ pub fn handle_connection(edit connection: listener.Connection, tokens: config.To
       :last(answer) => return connection.send("{answer}\n")
     }
   }
+}
+
+fn send_notices(edit connection: listener.Connection, edit session: Session) {
+  for notice in session.take_notices(database.state()) { connection.send("* {notice}\n") }
+}
+
+// Returns none if there may be a notice to send before the next line has arrived.
+fn read_line_or_notice(edit connection: listener.Connection, session: Session) -> Text? {
+  // A student may wait in silence for as long as the line takes.
+  is_known = session.is_known(database.state())
+  connection.idle_timeout = if is_known { forever } else { options.idle_timeout }
+  news = database.watch(state => state.notices.latest > session.last_notice) catch _ {
+    fail listener.EndReason.aborted
+  }
+
+  connection.mark_idle()  // A shutdown doesn't wait for a connection that is between commands.
+  protocol.printable(try connection.read_line_or(max_line_size, news.key, () => news.is_due()))
 }
 
 fn refused(reason: Refusal) -> Text { "ERR {reason.name} {reason.explanation}" }

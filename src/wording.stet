@@ -1,5 +1,6 @@
 // Wording that several replies and notices share. A reply is any number of detail lines, which
-// begin with "- ", and then one line that begins with OK, ERR or BYE.
+// begin with "- ", and then one line that begins with OK, ERR or BYE. A notice is one line
+// that begins with "* ".
 import unicode
 
 const headline_columns = 120
