@@ -12,6 +12,9 @@ pub table Refusal | explanation: Str {
   teaching        | "you're signed in as an instructor"
   forbidden       | "only an instructor can do that: TEACH with your token"
   no_student      | "nobody of that name is in line"
+  nobody          | "nobody is waiting"
+  deciding        | "the longest-waiting student has just been invited to another room, so try again in half a minute"
+  uninvited       | "you have no invitation to answer"
   slow_down       | "that's too many in a short time, so wait a little"
   full            | "the line is full, so try again later"
 }
