@@ -76,6 +76,15 @@ pub fn Line.remove(edit self, ticket: Ticket) {
 
 // ## Rooms
 
+// The same students stand in the same order, and only their spots may differ.
+pub spec fn keeps_every_place(before: [Place], after: [Place]) -> Bool {
+  before.size == after.size and every i in 0..before.size {
+    after[i].ticket == before[i].ticket
+      and after[i].name == before[i].name
+      and after[i].exercise == before[i].exercise
+  }
+}
+
 // Seats the longest-waiting student in a new room, invites those who have a similar error on the
 // same exercise, and returns the seated student's ticket. `errors` has the words of every ticket.
 pub fn Line.open_room(
@@ -85,6 +94,46 @@ pub fn Line.open_room(
   errors: Map<Ticket, Words>,
   rarity: Rarity,
 ) -> Ticket {
+  spec before = old @places
+
+  // **Whose turn it is.** Nobody who is waiting has an earlier ticket than the student who is
+  // seated.
+  claim if succeeds {
+    (every place in before { place.spot is :seated(_) or result <= place.ticket })
+      and (any place in before { place.ticket == result and place.spot is not :seated(_) })
+  }
+
+  // **Who is invited.** Exactly those with no other room or invitation, who are on that student's
+  // exercise and have an error that's similar to that student's own. Nobody else is disturbed.
+  claim if succeeds {
+    every first in before {
+      if first.ticket == result {
+        every i, was in before {
+          if was.ticket == result {
+            @places[i].spot == :seated(room)
+          } else if was.spot is :waiting
+              and was.exercise == first.exercise
+              and rarity.is_similar(errors[result], errors[was.ticket]) {
+            @places[i].spot == :invited(room, now)
+          } else {
+            @places[i].spot == was.spot
+          }
+        }
+      }
+    }
+  }
+
+  // A room opens unless nobody is waiting, or the longest-waiting student was invited to another in
+  // the last 30 seconds.
+  claim succeeds == any i, first in before {
+    (every j in 0..i { before[j].spot is :seated(_) })
+      and first.spot is not :seated(_)
+      and not (first.spot is :invited(_, at) and at <= now < at + 30s)
+  }
+
+  claim if fails { @places == before }
+  claim keeps_every_place(before, @places)
+
   turn = @places.find_where(place => not place.is_seated()) else fail Refusal.nobody
   first = @places[turn]
 
@@ -105,6 +154,18 @@ pub fn Line.open_room(
 
 // Seats a student in the room that they were invited to.
 pub fn Line.accept(edit self, ticket: Ticket) -> RoomNumber {
+  // Nobody gets into a room without an invitation to it.
+  claim succeeds
+    == any place in old @places { place.ticket == ticket and place.spot is :invited(_, _) }
+  claim keeps_every_place(old @places, @places)
+  claim every i, was in old @places {
+    if was.ticket == ticket and was.spot is :invited(room, _) {
+      @places[i].spot == :seated(room)
+    } else {
+      @places[i].spot == was.spot
+    }
+  }
+
   edit place = @places.first_where(place => place.ticket == ticket) else fail Refusal.no_ticket
   :invited(room, _) = place.spot else fail Refusal.uninvited
   place.spot = :seated(room)
@@ -113,6 +174,12 @@ pub fn Line.accept(edit self, ticket: Ticket) -> RoomNumber {
 
 // Sends a student back to wait, as when they decline, they're split off or their room is closed.
 pub fn Line.send_back(edit self, ticket: Ticket) {
+  // **No place is lost.** They wait where they always stood, and nobody else is affected.
+  claim keeps_every_place(old @places, @places)
+  claim every i, was in old @places {
+    @places[i].spot == if was.ticket == ticket { :waiting } else { was.spot }
+  }
+
   @places = @places.map(place => {
     if place.ticket == ticket { Place { ..place, spot: :waiting } } else { place }
   })
