@@ -15,6 +15,7 @@ pub table Refusal | explanation: Str {
   nobody          | "nobody is waiting"
   deciding        | "the longest-waiting student has just been invited to another room, so try again in half a minute"
   uninvited       | "you have no invitation to answer"
+  too_long        | "that error is too long, so send just the part that matters"
   slow_down       | "that's too many in a short time, so wait a little"
   full            | "the line is full, so try again later"
 }

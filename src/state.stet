@@ -6,12 +6,17 @@ import server/store
 import ./line { Exercise, Line, Place, Ticket }
 import ./notices { Notices }
 import ./refusal { Refusal }
+import ./similarity { Rarity }
+import ./words { Words }
+
+const max_words = 300  // Different words in one error.
+const max_recent_errors = 1_000
 
 // The hash of the secret code with which a student gets back to their place.
 pub type CodeHash = [u8; 32]
 
 // What a student in line asked. It's kept apart from the Line, which is rewritten whole.
-pub data Question { error: Text, code_hash: CodeHash }
+pub data Question { error: Text, words: Words, code_hash: CodeHash }
 data QuestionIndexes { code_hash: store.Index<CodeHash> }
 
 QuestionIndexes is store.Indexes<Ticket, Question> {
@@ -20,10 +25,13 @@ QuestionIndexes is store.Indexes<Ticket, Question> {
   }
 }
 
+data RecentError { words: Words }
+
 pub type State {
   pub line: Line = Line(),
   pub notices: Notices = Notices(),
   questions: store.Table<Ticket, Question, store.InMemory, QuestionIndexes> = store.Table(),
+  recent_errors: store.Table<Ticket, RecentError> = store.Table(),
 }
 
 pub State is store.Tables
@@ -36,6 +44,8 @@ pub State is saved_state.Stored {
     tx.guard_rule("there's a question for each student in line, and no other", questions_match)
   }
 }
+
+// ## Students
 
 pub fn State.place_named(self, name: Str) -> Place? {
   key = unicode.name_key(name)
@@ -59,12 +69,33 @@ pub fn State.add_student(
   code: Str,
 ) -> Ticket {
   if @place_named(name) is not none { fail Refusal.taken }
+  question = Question { error, words: words.of(error), code_hash: sha256.sha256(code) }
+  if question.words.size > max_words { fail Refusal.too_long }
   ticket = @line.join(name, exercise)
-  @questions.insert(ticket, Question { error, code_hash: sha256.sha256(code) })
+  @remember_error(ticket, question.words)
+  @questions.insert(ticket, question)
   ticket
 }
 
 pub fn State.remove_student(edit self, ticket: Ticket) {
   @line.remove(ticket)
   @questions.remove(ticket)
+}
+
+// ## Rarity
+
+// An error is counted once, however many students have it. Otherwise the words of a widespread
+// problem would seem common, and count for least just when they matter most.
+fn State.remember_error(edit self, ticket: Ticket, error: Words) {
+  if @recent_errors.all().any(row => row.value().words == error) { return }
+  @recent_errors.insert(ticket, RecentError { words: error })
+  if @recent_errors.size() > max_recent_errors {
+    for oldest in @recent_errors.all().limit(1).keys() { @recent_errors.remove(oldest) }
+  }
+}
+
+pub fn State.rarity(self) -> Rarity {
+  var rarity = Rarity()
+  for row in @recent_errors.all() { rarity.count(row.value().words) }
+  rarity
 }
