@@ -2,11 +2,20 @@
 import ./line { Place }
 import ./protocol { InstructorCommand, InstructorQuery }
 import ./refusal { Refusal }
+import ./rooms
 import ./state { State }
 import ./wording
 
 pub fn status(state: State, instructor: Str) -> Text {
-  "OK {instructor}, the line has {state.line.places.size.with_noun("student", "students")}"
+  room = state.rooms.get(instructor) else {
+    waiting = state.line.places.count(place => not place.is_seated())
+    return "OK {instructor}, you have no room open, and {waiting} waiting"
+  }
+
+  wording.listing(
+    rooms.members(state, room.number).map(place => summary(state, place)),
+    "OK {instructor}, you're in room {room.number}",
+  )
 }
 
 pub fn look_up(state: State, query: InstructorQuery) -> Text {
@@ -26,16 +35,33 @@ pub fn look_up(state: State, query: InstructorQuery) -> Text {
   }
 }
 
-pub fn run(edit state: State, instructor: Str, command: InstructorCommand) -> Text {
+pub fn run(edit state: State, instructor: Str, command: InstructorCommand, now: Moment) -> Text {
   match command {
+    :next => {
+      rooms.open(edit state, instructor, now)
+      status(state, instructor)
+    }
+    :close(whose) => close(edit state, instructor, whose else instructor)
     :drop(name) => drop_student(edit state, instructor, name)
   }
+}
+
+// An instructor may close a colleague's room, so that nobody is stuck in one that was abandoned.
+fn close(edit state: State, instructor: Str, owner: Str) -> Text {
+  room = rooms.room_of(state, owner)
+  rooms.close(edit state, owner)
+  if owner != instructor {
+    state.notices.tell([:instructor(owner)], "CLOSED {instructor} has closed room {room}")
+  }
+
+  "OK room {room} is closed"
 }
 
 fn drop_student(edit state: State, instructor: Str, name: Str) -> Text {
   place = find_student(state, name)
   state.remove_student(place.ticket)
   state.notices.tell([:student(place.ticket)], "DROPPED {instructor} took you out of the line")
+  rooms.tell_of_exit(edit state, place, :instructor(instructor))
   "OK {place.name} is out of the line"
 }
 
@@ -45,5 +71,11 @@ fn find_student(state: State, name: Str) -> Place {
 
 fn summary(state: State, place: Place) -> Text {
   headline = wording.headline(state.question(place.ticket).error)
-  "{place.name}, exercise {place.exercise}: {headline}"
+  spot = match place.spot {
+    :waiting => ""
+    :invited(room, _) => ", invited to room {room} with {rooms.instructor_in(state, room)}"
+    :seated(room) => ", in room {room} with {rooms.instructor_in(state, room)}"
+  }
+
+  "{place.name}, exercise {place.exercise}{spot}: {headline}"
 }

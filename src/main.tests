@@ -130,7 +130,7 @@ test "an instructor sees the line and each student's error" {
     _ = ask("amina", 7, "KeyError: 'id'")
     _ = ask("bosco", 2, "no such file")
     teach("grace")
-    expect send("grace", "STATUS") == "OK grace, the line has 2 students"
+    expect send("grace", "STATUS") == "OK grace, you have no room open, and 2 waiting"
     expect send("grace", "LINE") == """
       - amina, exercise 7: KeyError: 'id'
       - bosco, exercise 2: no such file
@@ -145,7 +145,7 @@ test "an instructor sees the line and each student's error" {
 test "only an instructor can run an instructor's commands" {
   with_server(() => {
     _ = ask("amina", 7, "KeyError")
-    for command in ["LINE", "SHOW amina", "DROP amina"] {
+    for command in ["LINE", "SHOW amina", "DROP amina", "NEXT", "CLOSE grace"] {
       for who in ["amina", "stranger"] { expect send(who, command).starts_with("ERR forbidden") }
     }
 
@@ -164,5 +164,93 @@ test "instructors hear who asks, and a student hears that they were dropped" {
     expect send("eric", "DROP amina") == "OK amina is out of the line"
     expect heard("amina") == "* DROPPED eric took you out of the line"
     expect send("bosco", "STATUS") == in_line(1)
+  })
+}
+
+// ## Rooms
+
+fn key_error(name: Str) -> Text { "/home/{name}/shop.py:{name.size}: KeyError: 'price'" }
+
+// Amina, Chantal and David have the same problem. Bosco has another, and Eliane has theirs on
+// another exercise. Grace opens a room, and Eric is free. Returns Chantal's code.
+fn open_first_room() -> Text {
+  _ = ask("amina", 7, key_error("amina"))
+  _ = ask("bosco", 7, "IndentationError: unexpected indent")
+  code = ask("chantal", 7, key_error("chantal"))
+  _ = ask("david", 7, key_error("david"))
+  _ = ask("eliane", 8, key_error("eliane"))
+  for name in ["grace", "eric"] { teach(name) }
+
+  expect send("grace", "NEXT") == """
+    - amina, exercise 7, in room 1 with grace: {key_error("amina")}
+    - chantal, exercise 7, invited to room 1 with grace: {key_error("chantal")}
+    - david, exercise 7, invited to room 1 with grace: {key_error("david")}
+    OK grace, you're in room 1
+    """
+  expect heard("amina") == "* TURN it's your turn: you're in room 1 with grace"
+  for name in ["chantal", "david"] {
+    expect heard(name)
+      == "* INVITED to room 1 with grace, so ACCEPT or DECLINE. It's about: {key_error("amina")}"
+  }
+
+  code
+}
+
+test "a guest may accept, or decline and keep their place" {
+  with_server(() => {
+    _ = open_first_room()
+    for name in ["amina", "bosco", "eliane"] {
+      for answer in ["ACCEPT", "DECLINE"] { expect send(name, answer).starts_with("ERR uninvited") }
+    }
+
+    expect send("chantal", "DECLINE") == in_line(2)
+    expect send("david", "ACCEPT") == "OK you're in room 1 with grace, amina"
+    expect send("amina", "LEAVE") == "* JOINED david: {key_error("david")}\nOK you've left the line"
+    expect heard("grace")
+      == "* DECLINED chantal\n* JOINED david: {key_error("david")}\n* LEFT amina"
+    expect send("grace", "NEXT").starts_with("ERR busy")
+  })
+}
+
+test "a room outlasts a power cut, and closing it gives everyone their place back" {
+  with_server(() => {
+    code = open_first_room()
+    power_loss()
+    start([])
+    expect send("phone", "RESUME {code}")
+      .ends_with("{in_line(2)}, and invited to room 1 with grace")
+    expect send("phone", "ACCEPT") == "OK you're in room 1 with grace, amina"
+
+    teach("diane")
+    expect send("diane", "CLOSE").starts_with("ERR no_room")
+    expect send("diane", "CLOSE grace") == "OK room 1 is closed"
+    expect send("phone", "STATUS")
+      == "* CLOSED room 1 has closed, and you keep your place\n{in_line(3)}"
+    expect send("diane", "NEXT").starts_with("- amina, exercise 7, in room 2 with diane")
+  })
+}
+
+test "a student who doesn't answer holds up the line for half a minute, and keeps their turn" {
+  with_server(() => {
+    _ = open_first_room()
+    _ = send("bosco", "LEAVE")
+    expect send("eric", "NEXT").starts_with("ERR deciding")
+    wait(30s)
+    expect send("eric", "NEXT").starts_with("- chantal, exercise 7, in room 2 with eric")
+    expect send("chantal", "DECLINE").contains("ERR uninvited")
+  })
+}
+
+test "three instructors who call at once get the three longest-waiting students" {
+  with_server(() => {
+    for i in 0..4 { _ = ask("s{i}", i, "oops") }
+    names = ["grace", "eric", "diane"]
+    for name in names { teach(name) }
+
+    replies = simulate(only: [], () => tasks.map(names, name => send(name, "NEXT")))
+    for i, reply in replies.sorted() {
+      expect reply.starts_with("- s{i}, exercise {i}, in room {i + 1} with")
+        and reply.lines().size == 2
+    }
   })
 }

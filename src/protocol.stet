@@ -8,10 +8,10 @@ const max_name_chars = 32
 pub data Ask { name: Text, exercise: Exercise, error: Text }
 
 // What a student who is in line can do.
-pub type StudentCommand = leave
+pub type StudentCommand = accept | decline | leave
 
 // What an instructor can change.
-pub type InstructorCommand = drop(name: Text)
+pub type InstructorCommand = next | close(whose: Text?) | drop(name: Text)
 
 // What an instructor can look at.
 pub type InstructorQuery = line | show(name: Text)
@@ -42,10 +42,14 @@ pub fn parse(text: Str) -> Command {
     "ASK" => :ask(parse_ask(rest))
     "RESUME" => :resume(needed(rest))
     "STATUS" => alone(:status, rest)
+    "ACCEPT" => alone(:student(:accept), rest)
+    "DECLINE" => alone(:student(:decline), rest)
     "LEAVE" => alone(:student(:leave), rest)
     "TEACH" => :teach(needed(rest))
     "LINE" => alone(:query(:line), rest)
     "SHOW" => :query(:show(needed(rest)))
+    "NEXT" => alone(:instructor(:next), rest)
+    "CLOSE" => :instructor(:close(if rest.is_empty() { none } else { rest }))
     "DROP" => :instructor(:drop(needed(rest)))
     "QUIT" => alone(:quit, rest)
     else => fail Refusal.unknown

@@ -16,6 +16,8 @@ pub table Refusal | explanation: Str {
   deciding        | "the longest-waiting student has just been invited to another room, so try again in half a minute"
   uninvited       | "you have no invitation to answer"
   too_long        | "that error is too long, so send just the part that matters"
+  busy            | "you have a room open already"
+  no_room         | "there's no room open to do that in"
   slow_down       | "that's too many in a short time, so wait a little"
   full            | "the line is full, so try again later"
 }

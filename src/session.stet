@@ -56,7 +56,10 @@ pub fn Session.respond(
     }
     :instructor(action) => {
       name = @instructor()
-      database.change(rules.no_caller(), (state, _) => instructors.run(edit state, name, action))
+      database.change(
+        rules.no_caller(),
+        (state, tx) => instructors.run(edit state, name, action, tx.now),
+      )
     }
     :quit => return :last("BYE")
   })

@@ -3,7 +3,7 @@ import sha256
 import unicode
 import server/saved_state
 import server/store
-import ./line { Exercise, Line, Place, Ticket }
+import ./line { Exercise, Line, Place, RoomNumber, Ticket }
 import ./notices { Notices }
 import ./refusal { Refusal }
 import ./similarity { Rarity }
@@ -27,8 +27,12 @@ QuestionIndexes is store.Indexes<Ticket, Question> {
 
 data RecentError { words: Words }
 
+pub data Room { number: RoomNumber }
+
 pub type State {
   pub line: Line = Line(),
+  pub rooms: store.Table<Text, Room> = store.Table(),  // By their instructors' names.
+  pub last_room: RoomNumber = 0,
   pub notices: Notices = Notices(),
   questions: store.Table<Ticket, Question, store.InMemory, QuestionIndexes> = store.Table(),
   recent_errors: store.Table<Ticket, RecentError> = store.Table(),
@@ -42,6 +46,11 @@ pub State is saved_state.Stored {
   fn rules(_before: State, after: State, edit tx: saved_state.Tx) {
     questions_match = after.questions.all().keys() == after.line.places.map(place => place.ticket)
     tx.guard_rule("there's a question for each student in line, and no other", questions_match)
+
+    open_rooms = after.rooms.all().map(row => row.value().number)
+    is_nobody_stranded =
+      after.line.places.filter_map(place => place.room()).all(room => open_rooms.has(room))
+    tx.guard_rule("nobody is in a closed room, or invited to one", is_nobody_stranded)
   }
 }
 

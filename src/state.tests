@@ -40,3 +40,7 @@ test "a student and their question go together" {
   expect not is_allowed(state => state.line.remove(1))
   expect not is_allowed(state => state.questions.remove(1))
 }
+
+test "a student can't be in a room that isn't open" {
+  expect not is_allowed(state => { _ = state.line.open_room(1, Moment.epoch(), Map(), Rarity()) })
+}

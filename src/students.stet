@@ -1,8 +1,9 @@
 // The students' commands. Each edits a draft of the State, which is discarded if it's refused, and
 // returns its reply.
-import ./line { Ticket }
+import ./line { Place, Ticket }
 import ./protocol { Ask, StudentCommand }
 import ./refusal { Refusal }
+import ./rooms
 import ./state { State }
 import ./wording
 
@@ -14,16 +15,47 @@ pub fn ask(edit state: State, request: Ask, code: Str) -> (Ticket, Text) {
 }
 
 pub fn status(state: State, ticket: Ticket) -> Text {
-  _ = state.line.place_of(ticket) else fail Refusal.no_ticket
-  "OK you're number {state.line.number_in_line(ticket)} in line"
+  place = state.line.place_of(ticket) else fail Refusal.no_ticket
+  in_line = "OK you're number {state.line.number_in_line(ticket)} in line"
+  match place.spot {
+    :waiting => in_line
+    :invited(room, _) =>
+      "{in_line}, and invited to room {room} with {rooms.instructor_in(state, room)}"
+    :seated(room) => {
+      others = rooms.seated(state, room).filter(other => other.ticket != ticket)
+      names = [rooms.instructor_in(state, room)] + others.map(other => other.name)
+      "OK you're in room {room} with {names.join(", ")}"
+    }
+  }
 }
 
 pub fn run(edit state: State, ticket: Ticket, command: StudentCommand) -> Text {
   place = state.line.place_of(ticket) else fail Refusal.no_ticket
   match command {
-    :leave => {
-      state.remove_student(place.ticket)
-      "OK you've left the line"
-    }
+    :accept => accept(edit state, place)
+    :decline => decline(edit state, place)
+    :leave => leave(edit state, place)
   }
+}
+
+fn accept(edit state: State, place: Place) -> Text {
+  room = state.line.accept(place.ticket)
+  headline = wording.headline(state.question(place.ticket).error)
+  rooms.tell(edit state, room, :student(place.ticket), "JOINED {place.name}: {headline}")
+  status(state, place.ticket)
+}
+
+// A DECLINE that arrives just as the student's own turn comes is refused, so it can't cost them
+// that.
+fn decline(edit state: State, place: Place) -> Text {
+  :invited(room, _) = place.spot else fail Refusal.uninvited
+  state.line.send_back(place.ticket)
+  state.notices.tell([:instructor(rooms.instructor_in(state, room))], "DECLINED {place.name}")
+  status(state, place.ticket)
+}
+
+fn leave(edit state: State, place: Place) -> Text {
+  state.remove_student(place.ticket)
+  rooms.tell_of_exit(edit state, place, :student(place.ticket))
+  "OK you've left the line"
 }

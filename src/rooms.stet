@@ -1,0 +1,71 @@
+// Opens and closes rooms, and tells the people in them what happens. Each instructor has one room
+// at most, which stays open until an instructor ends it, even if it's empty.
+import ./line { Place, RoomNumber }
+import ./notices { Role }
+import ./refusal { Refusal }
+import ./state { Room, State }
+import ./wording
+
+pub fn room_of(state: State, instructor: Str) -> RoomNumber {
+  state.rooms.get(instructor)?.number else fail Refusal.no_room
+}
+
+pub fn instructor_in(state: State, room: RoomNumber) -> Text {
+  (instructor, _) = state.rooms.all().to_list().first_where(((_, open)) => open.number == room)
+    else panic("a student's room is open")
+  instructor
+}
+
+// Those who are in the room or invited to it, longest-waiting first.
+pub fn members(state: State, room: RoomNumber) -> List<Place> {
+  state.line.places.filter(place => place.room() == room)
+}
+
+pub fn seated(state: State, room: RoomNumber) -> List<Place> {
+  members(state, room).filter(place => place.is_seated())
+}
+
+pub fn as_readers(places: [Place]) -> List<Role> { places.map(place => Role.student(place.ticket)) }
+
+// Tells the instructor and the seated students, apart from whoever it comes from.
+pub fn tell(edit state: State, room: RoomNumber, from: Role, text: Str) {
+  present = as_readers(seated(state, room)) + [Role.instructor(instructor_in(state, room))]
+  state.notices.tell(present.filter(person => person != from), text)
+}
+
+// Tells a student's room, if they had one, that they're gone. `was` is their place until now.
+pub fn tell_of_exit(edit state: State, was: Place, from: Role) {
+  if was.room() is some(room) { tell(edit state, room, from, "LEFT {was.name}") }
+}
+
+pub fn open(edit state: State, instructor: Str, now: Moment) {
+  if state.rooms.has(instructor) { fail Refusal.busy }
+  state.last_room += 1
+  room = state.last_room
+  errors = Map.of(state.line.places, place => (place.ticket, state.question(place.ticket).words))
+  ticket = state.line.open_room(room, now, errors, state.rarity())
+  state.rooms.insert(instructor, Room { number: room })
+
+  state.notices.tell(
+    [:student(ticket)],
+    "TURN it's your turn: you're in room {room} with {instructor}",
+  )
+  headline = wording.headline(state.question(ticket).error)
+  state.notices.tell(
+    as_readers(members(state, room).filter(place => not place.is_seated())),
+    "INVITED to room {room} with {instructor}, so ACCEPT or DECLINE. It's about: {headline}",
+  )
+}
+
+// Whoever is still in the room or invited to it goes back to waiting.
+pub fn close(edit state: State, instructor: Str) {
+  room = room_of(state, instructor)
+  remaining = members(state, room)
+  for place in remaining { state.line.send_back(place.ticket) }
+
+  state.notices.tell(
+    as_readers(remaining),
+    "CLOSED room {room} has closed, and you keep your place",
+  )
+  state.rooms.remove(instructor)
+}
