@@ -41,9 +41,25 @@ pub fn run(edit state: State, instructor: Str, command: InstructorCommand, now: 
       rooms.open(edit state, instructor, now)
       status(state, instructor)
     }
+    :split(name) => split_off(edit state, instructor, name)
     :close(whose) => close(edit state, instructor, whose else instructor)
     :drop(name) => drop_student(edit state, instructor, name)
   }
+}
+
+fn split_off(edit state: State, instructor: Str, name: Str) -> Text {
+  room = rooms.room_of(state, instructor)
+  place = find_student(state, name)
+  if place.room() != room { fail Refusal.elsewhere }
+  state.line.send_back(place.ticket)
+
+  number = state.line.number_in_line(place.ticket)
+  state.notices.tell(
+    [:student(place.ticket)],
+    "SPLIT {instructor} thinks that your problem is different. You keep your place, number {number} in line",
+  )
+  rooms.tell_of_exit(edit state, place, :instructor(instructor))
+  "OK {place.name} is number {number} in line"
 }
 
 // An instructor may close a colleague's room, so that nobody is stuck in one that was abandoned.

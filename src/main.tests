@@ -145,7 +145,7 @@ test "an instructor sees the line and each student's error" {
 test "only an instructor can run an instructor's commands" {
   with_server(() => {
     _ = ask("amina", 7, "KeyError")
-    for command in ["LINE", "SHOW amina", "DROP amina", "NEXT", "CLOSE grace"] {
+    for command in ["LINE", "SHOW amina", "DROP amina", "NEXT", "SPLIT amina", "CLOSE grace"] {
       for who in ["amina", "stranger"] { expect send(who, command).starts_with("ERR forbidden") }
     }
 
@@ -252,5 +252,39 @@ test "three instructors who call at once get the three longest-waiting students"
       expect reply.starts_with("- s{i}, exercise {i}, in room {i + 1} with")
         and reply.lines().size == 2
     }
+  })
+}
+
+test "a student who is split off is ahead of everyone who asked after them" {
+  with_server(() => {
+    _ = open_first_room()
+    _ = send("chantal", "ACCEPT")
+    expect send("eric", "NEXT").starts_with("- bosco")
+    expect send("eric", "SPLIT chantal").starts_with("ERR elsewhere")
+    expect send("grace", "SPLIT eliane").contains("ERR elsewhere")
+
+    expect send("grace", "SPLIT chantal") == "OK chantal is number 1 in line"
+    expect heard("chantal")
+      == "* SPLIT grace thinks that your problem is different. You keep your place, number 1 in line"
+    expect heard("amina").ends_with("* LEFT chantal")
+    _ = send("eric", "CLOSE")
+    _ = send("bosco", "LEAVE")
+    expect send("eric", "NEXT").starts_with("- chantal, exercise 7, in room 3 with eric")
+  })
+}
+
+test "a student who accepts just as they're split off ends up waiting in their place" {
+  with_server(() => {
+    _ = open_first_room()
+    _ = simulate(
+      only: [],
+      () => tasks.all(
+        () => send("chantal", "ACCEPT"),
+        () => send("grace", "SPLIT chantal"),
+        () => send("david", "DECLINE"),
+      ),
+    )
+    expect send("chantal", "STATUS").ends_with(in_line(2))
+    expect send("david", "STATUS") == in_line(3)
   })
 }

@@ -11,7 +11,7 @@ pub data Ask { name: Text, exercise: Exercise, error: Text }
 pub type StudentCommand = accept | decline | leave
 
 // What an instructor can change.
-pub type InstructorCommand = next | close(whose: Text?) | drop(name: Text)
+pub type InstructorCommand = next | split(name: Text) | close(whose: Text?) | drop(name: Text)
 
 // What an instructor can look at.
 pub type InstructorQuery = line | show(name: Text)
@@ -49,6 +49,7 @@ pub fn parse(text: Str) -> Command {
     "LINE" => alone(:query(:line), rest)
     "SHOW" => :query(:show(needed(rest)))
     "NEXT" => alone(:instructor(:next), rest)
+    "SPLIT" => :instructor(:split(needed(rest)))
     "CLOSE" => :instructor(:close(if rest.is_empty() { none } else { rest }))
     "DROP" => :instructor(:drop(needed(rest)))
     "QUIT" => alone(:quit, rest)
