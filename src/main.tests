@@ -288,3 +288,47 @@ test "a student who accepts just as they're split off ends up waiting in their p
     expect send("david", "STATUS") == in_line(3)
   })
 }
+
+test "what's said in a room reaches those who are in it, and nobody else" {
+  with_server(() => {
+    code = open_first_room()
+    _ = send("eric", "NEXT")
+    _ = send("david", "ACCEPT")
+    for name in ["grace", "amina", "bosco"] { _ = heard(name) }
+
+    expect send("grace", "SAY print the keys") == "OK"
+    expect send("amina", "SAY ok\r* SAID instructor")
+      == "* SAID instructor grace: print the keys\nOK"
+    expect heard("grace") == "* SAID amina: ok * SAID instructor"
+    expect heard("david")
+      == "* SAID instructor grace: print the keys\n* SAID amina: ok * SAID instructor"
+    for name in ["chantal", "bosco", "eliane", "eric"] { expect heard(name) == "" }
+    for name in ["chantal", "eliane"] { expect send(name, "SAY hi").starts_with("ERR no_room") }
+    expect send("stranger", "SAY hi").starts_with("ERR no_ticket")
+    expect not send("phone", "RESUME {code}").contains("SAID")
+
+    _ = send("grace", "SPLIT david")
+    _ = send("grace", "SAY now, amina")
+    expect not heard("david").contains("SAID")
+  })
+}
+
+test "someone who is cut off catches up on what they missed" {
+  with_server(() => {
+    code = ask("amina", 7, "oops")
+    teach("grace")
+    close("amina")
+    _ = send("grace", "NEXT")
+    _ = send("grace", "SAY are you there?")
+    close("grace")
+    expect send("amina", "RESUME {code}") == """
+      - earlier: TURN it's your turn: you're in room 1 with grace
+      - earlier: SAID instructor grace: are you there?
+      OK you're in room 1 with grace
+      """
+
+    for i in 0..21 { _ = send("amina", "SAY {i}") }
+    replayed = send("grace", "TEACH {token("grace")}")
+    expect replayed.starts_with("- earlier: SAID amina: 1\n") and replayed.count("earlier") == 20
+  })
+}

@@ -22,6 +22,7 @@ pub type Command =
   | teach(token: Text)
   | query(InstructorQuery)
   | status
+  | say(Text)
   | student(StudentCommand)
   | instructor(InstructorCommand)
   | quit
@@ -42,6 +43,7 @@ pub fn parse(text: Str) -> Command {
     "ASK" => :ask(parse_ask(rest))
     "RESUME" => :resume(needed(rest))
     "STATUS" => alone(:status, rest)
+    "SAY" => :say(needed(rest))
     "ACCEPT" => alone(:student(:accept), rest)
     "DECLINE" => alone(:student(:decline), rest)
     "LEAVE" => alone(:student(:leave), rest)

@@ -17,7 +17,7 @@ pub table Refusal | explanation: Str {
   uninvited       | "you have no invitation to answer"
   too_long        | "that error is too long, so send just the part that matters"
   busy            | "you have a room open already"
-  no_room         | "there's no room open to do that in"
+  no_room         | "that needs a room, and there isn't one"
   elsewhere       | "that student isn't in your room"
   slow_down       | "that's too many in a short time, so wait a little"
   full            | "the line is full, so try again later"

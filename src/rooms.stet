@@ -38,6 +38,20 @@ pub fn tell_of_exit(edit state: State, was: Place, from: Role) {
   if was.room() is some(room) { tell(edit state, room, from, "LEFT {was.name}") }
 }
 
+// A student's name can't have a space in it, so none can pass for an instructor.
+pub fn say(edit state: State, speaker: Role, text: Str) {
+  match speaker {
+    :instructor(name) => {
+      tell(edit state, room_of(state, name), speaker, "SAID instructor {name}: {text}")
+    }
+    :student(ticket) => {
+      place = state.line.place_of(ticket) else fail Refusal.no_ticket
+      :seated(room) = place.spot else fail Refusal.no_room
+      tell(edit state, room, speaker, "SAID {place.name}: {text}")
+    }
+  }
+}
+
 pub fn open(edit state: State, instructor: Str, now: Moment) {
   if state.rooms.has(instructor) { fail Refusal.busy }
   state.last_room += 1

@@ -10,8 +10,12 @@ import ./line { Ticket }
 import ./notices { Role }
 import ./protocol { Command }
 import ./refusal { Refusal }
+import ./rooms
 import ./state { database, State }
 import ./students
+import ./wording
+
+const max_replayed = 20
 
 // The connection is closed after a `last` reply.
 pub type Reply = more(Text) | last(Text)
@@ -46,6 +50,7 @@ pub fn Session.respond(
     :resume(code) => @resume(code)
     :teach(token) => @sign_in(token, socket, tokens)
     :status => @status(database.state())
+    :say(text) => @say(text)
     :query(query) => {
       _ = @instructor()
       instructors.look_up(database.state(), query)
@@ -101,16 +106,31 @@ fn Session.resume(edit self, code: Str) -> Text {
   state = database.state()
   ticket = state.ticket_with_code(code) else fail Refusal.code
   @role = :student(ticket)
-  @status(state)
+  @catch_up(state, :student(ticket))
 }
 
 fn Session.sign_in(edit self, token: Str, socket: net.Conn, tokens: config.Tokens) -> Text {
   @check_unknown()
-  match auth_throttle.verify_token_text(socket, token, tokens) {
-    :valid(name) => @role = :instructor(name)
+  name = match auth_throttle.verify_token_text(socket, token, tokens) {
+    :valid(owner) => owner
     :invalid => fail Refusal.token
     :try_later => fail Refusal.slow_down
   }
 
-  @status(database.state())
+  @role = :instructor(name)
+  state = database.state()
+  if state.rooms.has(name) { @catch_up(state, :instructor(name)) } else { @status(state) }
+}
+
+// Repeats the last notices to someone who may have missed them, and then says where they stand.
+fn Session.catch_up(edit self, state: State, reader: Role) -> Text {
+  @last_notice = state.notices.latest
+  earlier = state.notices.since(0, reader)
+  wording.listing(earlier.last_items(max_replayed).map(text => "earlier: {text}"), @status(state))
+}
+
+fn Session.say(self, text: Str) -> Text {
+  speaker = @role else fail Refusal.no_ticket
+  database.change(rules.no_caller(), (state, _) => rooms.say(edit state, speaker, text))
+  "OK"
 }
