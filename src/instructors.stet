@@ -24,6 +24,13 @@ pub fn look_up(state: State, query: InstructorQuery) -> Text {
       state.line.places.map(place => summary(state, place)),
       "OK {state.line.places.size} in line",
     )
+    :notes(exercise) => {
+      found = state.notebook.on(exercise)
+      wording.listing(
+        found.map(note => "note {note.text()}"),
+        "OK {found.size.with_noun("note", "notes")} on exercise {exercise}",
+      )
+    }
     :show(name) => {
       place = find_student(state, name)
       error = state.question(place.ticket).error
@@ -43,6 +50,11 @@ pub fn run(edit state: State, instructor: Str, command: InstructorCommand, now: 
     }
     :split(name) => split_off(edit state, instructor, name)
     :close(whose) => close(edit state, instructor, whose else instructor)
+    :solve(advice) => "OK that's note {rooms.solve(edit state, instructor, advice).number}"
+    :forget(number) => {
+      state.notebook.forget(number)
+      "OK note {number} is gone"
+    }
     :drop(name) => drop_student(edit state, instructor, name)
   }
 }

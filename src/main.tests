@@ -145,7 +145,10 @@ test "an instructor sees the line and each student's error" {
 test "only an instructor can run an instructor's commands" {
   with_server(() => {
     _ = ask("amina", 7, "KeyError")
-    for command in ["LINE", "SHOW amina", "DROP amina", "NEXT", "SPLIT amina", "CLOSE grace"] {
+    for command in [
+      "LINE", "SHOW amina", "DROP amina", "NEXT", "SPLIT amina", "CLOSE grace", "SOLVE so",
+      "NOTES 7", "FORGET 1",
+    ] {
       for who in ["amina", "stranger"] { expect send(who, command).starts_with("ERR forbidden") }
     }
 
@@ -330,5 +333,79 @@ test "someone who is cut off catches up on what they missed" {
     for i in 0..21 { _ = send("amina", "SAY {i}") }
     replayed = send("grace", "TEACH {token("grace")}")
     expect replayed.starts_with("- earlier: SAID amina: 1\n") and replayed.count("earlier") == 20
+  })
+}
+
+// ## Notes
+
+// Asks, and returns the notes that were offered.
+fn offered(name: Str, exercise: Int, error: Str) -> List<Text> {
+  reply = send(name, "ASK {name} {exercise} {error}")
+  expect reply.contains("OK you're number")
+  reply.lines().filter_map(text => text.strip_prefix("- note ").map(note => copy note))
+}
+
+test "a solved room's note is offered to later students with that problem, until it's forgotten" {
+  with_server(() => {
+    _ = open_first_room()
+    _ = send("david", "ACCEPT")
+    expect send("grace", "SOLVE it's cost").ends_with("OK that's note 1")
+    note = "1 from grace, on \"{key_error("amina")}\": it's cost"
+    for name in ["amina", "david"] { expect heard(name).ends_with("* SOLVED by grace: it's cost") }
+    expect send("chantal", "STATUS")
+      == "* CLOSED room 1 has closed, and you keep your place\n* NOTE {note}\n{in_line(2)}"
+    for name in ["bosco", "eliane"] { expect heard(name) == "" }
+
+    power_loss()
+    start([])
+    expect offered("fabrice", 7, key_error("fabrice")) == [note]
+    expect send("fabrice", "STATUS") == in_line(4)
+    expect offered("gisele", 8, key_error("gisele")) == []
+    expect offered("hirwa", 7, "IndentationError: unexpected indent") == []
+
+    teach("diane")
+    expect send("diane", "NOTES 7") == "- note {note}\nOK 1 note on exercise 7"
+    expect send("diane", "FORGET 1") == "OK note 1 is gone"
+    expect offered("ines", 7, key_error("ines")) == []
+  })
+}
+
+test "a note is about a student who was helped, even one who has left, and not one who was split off" {
+  with_server(() => {
+    _ = open_first_room()
+    _ = send("grace", "SPLIT amina")
+    expect send("grace", "SOLVE too soon").starts_with("ERR empty")
+    for command in ["ACCEPT", "LEAVE"] { _ = send("david", command) }
+
+    _ = send("grace", "SOLVE it's cost")
+    expect send("grace", "NOTES 7").contains(key_error("david"))
+    expect send("amina", "STATUS").ends_with(in_line(1))
+  })
+}
+
+// This runs many times, each with a different fault inside `simulate`: a crash, a power loss, a
+// full disk or a failed sync.
+test "whatever fails, a room is solved whole or not at all, and a confirmed note is kept" {
+  with_server(() => {
+    for name in ["amina", "bosco"] { _ = ask(name, 7, name) }
+    teach("grace")
+    _ = send("grace", "NEXT")
+    reply = simulate(() => send("grace", "SOLVE rename it"))
+
+    teach("eric")
+    seen = "{send("eric", "LINE")}\n{send("eric", "NOTES 7")}"
+    was_saved = seen == """
+      - bosco, exercise 7: bosco
+      OK 1 in line
+      - note 1 from grace, on "amina": rename it
+      OK 1 note on exercise 7
+      """
+    was_dropped = seen == """
+      - amina, exercise 7, in room 1 with grace: amina
+      - bosco, exercise 7: bosco
+      OK 2 in line
+      OK 0 notes on exercise 7
+      """
+    expect was_saved or (was_dropped and not reply.starts_with("OK"))
   })
 }

@@ -11,10 +11,16 @@ pub data Ask { name: Text, exercise: Exercise, error: Text }
 pub type StudentCommand = accept | decline | leave
 
 // What an instructor can change.
-pub type InstructorCommand = next | split(name: Text) | close(whose: Text?) | drop(name: Text)
+pub type InstructorCommand =
+  | next
+  | split(name: Text)
+  | close(whose: Text?)
+  | solve(advice: Text)
+  | drop(name: Text)
+  | forget(note: Int)
 
 // What an instructor can look at.
-pub type InstructorQuery = line | show(name: Text)
+pub type InstructorQuery = line | show(name: Text) | notes(Exercise)
 
 pub type Command =
   | ask(Ask)
@@ -54,6 +60,9 @@ pub fn parse(text: Str) -> Command {
     "SPLIT" => :instructor(:split(needed(rest)))
     "CLOSE" => :instructor(:close(if rest.is_empty() { none } else { rest }))
     "DROP" => :instructor(:drop(needed(rest)))
+    "SOLVE" => :instructor(:solve(needed(rest)))
+    "NOTES" => :query(:notes(parse_exercise(rest)))
+    "FORGET" => :instructor(:forget(rest.to_int() else fail Refusal.usage))
     "QUIT" => alone(:quit, rest)
     else => fail Refusal.unknown
   }

@@ -19,6 +19,7 @@ pub table Refusal | explanation: Str {
   busy            | "you have a room open already"
   no_room         | "that needs a room, and there isn't one"
   elsewhere       | "that student isn't in your room"
+  empty           | "nobody is left in your room to have been helped, so CLOSE it"
   no_note         | "there's no note with that number"
   notes_full      | "this exercise has all the notes that it can hold, so FORGET one"
   slow_down       | "that's too many in a short time, so wait a little"

@@ -1,6 +1,7 @@
 // Opens and closes rooms, and tells the people in them what happens. Each instructor has one room
 // at most, which stays open until an instructor ends it, even if it's empty.
 import ./line { Place, RoomNumber }
+import ./notes { Note }
 import ./notices { Role }
 import ./refusal { Refusal }
 import ./state { Room, State }
@@ -82,4 +83,30 @@ pub fn close(edit state: State, instructor: Str) {
     "CLOSED room {room} has closed, and you keep your place",
   )
   state.rooms.remove(instructor)
+}
+
+// Ends the wait of those who are seated, leaves a note and closes the room. The note is filed under
+// the problem of someone who stayed, since the student that it opened for may have been split off.
+pub fn solve(edit state: State, instructor: Str, advice: Str) -> Note {
+  room = state.rooms.get(instructor) else fail Refusal.no_room
+  helped = seated(state, room.number)
+  problem = helped.first().map(place => state.problem(place))
+    else (room.last_to_leave else fail Refusal.empty)
+  note = state.notebook.add(problem, instructor, advice)
+  for place in helped { state.remove_student(place.ticket) }
+
+  state.notices.tell(as_readers(helped), "SOLVED by {instructor}: {advice}")
+  close(edit state, instructor)
+  offer_to_those_waiting(edit state, note)
+  note
+}
+
+// Some students asked while the room was open, or didn't join it.
+fn offer_to_those_waiting(edit state: State, note: Note) {
+  rarity = state.rarity()
+  suited = state.line.places.filter(place => {
+    not place.is_seated() and note.suits(state.problem(place), rarity)
+  })
+
+  state.notices.tell(as_readers(suited), "NOTE {note.text()}")
 }

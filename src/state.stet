@@ -4,9 +4,11 @@ import unicode
 import server/saved_state
 import server/store
 import ./line { Exercise, Line, Place, RoomNumber, Ticket }
+import ./notes { Notebook, Problem }
 import ./notices { Notices }
 import ./refusal { Refusal }
 import ./similarity { Rarity }
+import ./wording
 import ./words { Words }
 
 const max_words = 300  // Different words in one error.
@@ -27,12 +29,15 @@ QuestionIndexes is store.Indexes<Ticket, Question> {
 
 data RecentError { words: Words }
 
-pub data Room { number: RoomNumber }
+// A student may leave as soon as they're helped, so a room remembers the last one's problem for its
+// note.
+pub data Room { number: RoomNumber, last_to_leave: Problem? = none }
 
 pub type State {
   pub line: Line = Line(),
   pub rooms: store.Table<Text, Room> = store.Table(),  // By their instructors' names.
   pub last_room: RoomNumber = 0,
+  pub notebook: Notebook = Notebook(),
   pub notices: Notices = Notices(),
   questions: store.Table<Ticket, Question, store.InMemory, QuestionIndexes> = store.Table(),
   recent_errors: store.Table<Ticket, RecentError> = store.Table(),
@@ -63,6 +68,15 @@ pub fn State.place_named(self, name: Str) -> Place? {
 
 pub fn State.question(self, ticket: Ticket) -> Question {
   @questions.get(ticket) else panic("each student in line has a question")
+}
+
+pub fn State.problem(self, place: Place) -> Problem {
+  question = @question(place.ticket)
+  Problem {
+    exercise: place.exercise,
+    headline: wording.headline(question.error),
+    words: question.words,
+  }
 }
 
 pub fn State.ticket_with_code(self, code: Str) -> Ticket? {

@@ -1,17 +1,27 @@
 // The students' commands. Each edits a draft of the State, which is discarded if it's refused, and
 // returns its reply.
 import ./line { Place, Ticket }
+import ./notes
 import ./protocol { Ask, StudentCommand }
 import ./refusal { Refusal }
 import ./rooms
-import ./state { State }
+import ./state { Room, State }
 import ./wording
 
 pub fn ask(edit state: State, request: Ask, code: Str) -> (Ticket, Text) {
   ticket = state.add_student(request.name, request.exercise, request.error, code)
-  headline = wording.headline(request.error)
-  state.notices.tell_instructors("ASKED {request.name}, exercise {request.exercise}: {headline}")
-  (ticket, "- if you're cut off, connect again and send RESUME {code}\n{status(state, ticket)}")
+  place = state.line.place_of(ticket) else panic("the student has just joined")
+  problem = state.problem(place)
+  state.notices.tell_instructors(
+    "ASKED {place.name}, exercise {place.exercise}: {problem.headline}"
+  )
+
+  var details: List<Text> = ["if you're cut off, connect again and send RESUME {code}"]
+  offers = notes.offers(state.notebook.on(place.exercise), problem, state.rarity())
+  for note in offers { details.push("note {note.text()}") }
+
+  if not offers.is_empty() { details.push("if that solves it, please LEAVE") }
+  (ticket, wording.listing(details, status(state, ticket)))
 }
 
 pub fn status(state: State, ticket: Ticket) -> Text {
@@ -55,6 +65,13 @@ fn decline(edit state: State, place: Place) -> Text {
 }
 
 fn leave(edit state: State, place: Place) -> Text {
+  if place.spot is :seated(number) {
+    state.rooms.put(rooms.instructor_in(state, number), Room {
+      number,
+      last_to_leave: state.problem(place),
+    })
+  }
+
   state.remove_student(place.ticket)
   rooms.tell_of_exit(edit state, place, :student(place.ticket))
   "OK you've left the line"
