@@ -409,3 +409,27 @@ test "whatever fails, a room is solved whole or not at all, and a confirmed note
     expect was_saved or (was_dropped and not reply.starts_with("OK"))
   })
 }
+
+// ## Pasting
+
+test "an error may be pasted over several lines, none of which runs as a command" {
+  with_server(() => {
+    expect send("amina", "ASK amina 7")
+      == "- paste your error, and then send a line with just a dot"
+    expect send("amina", "Traceback:\r\n\r\nQUIT\r\n  KeyError: 'id'\r\n.\r").ends_with(in_line(1))
+    teach("grace")
+    expect send("grace", "LINE") == "- amina, exercise 7: KeyError: 'id'\nOK 1 in line"
+    expect send("grace", "SHOW amina")
+      == "- Traceback:\n- \n- QUIT\n-   KeyError: 'id'\nOK amina is on exercise 7"
+  })
+}
+
+test "a paste that's empty, unfinished or over 8 KB doesn't join the line" {
+  with_server(() => {
+    expect send("amina", "ASK amina 7\n\n.").contains("ERR usage")
+    _ = send("amina", "ASK amina 7\nKeyError")
+    close("amina")
+    expect send("bosco", "ASK bosco 7\n{"x\n".repeat(4097)}.").contains("BYE that's over 8 KB")
+    expect send("chantal", "ASK chantal 7\n{"x\n".repeat(4096)}.").ends_with(in_line(1))
+  })
+}

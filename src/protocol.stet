@@ -4,6 +4,7 @@ import ./line { Exercise }
 import ./refusal { Refusal }
 
 const max_name_chars = 32
+const color_digits = ascii_set("0123456789;")
 
 pub data Ask { name: Text, exercise: Exercise, error: Text }
 
@@ -24,6 +25,7 @@ pub type InstructorQuery = line | show(name: Text) | notes(Exercise)
 
 pub type Command =
   | ask(Ask)
+  | paste(name: Text, exercise: Exercise)  // An ASK whose error is on the lines that follow.
   | resume(code: Text)
   | teach(token: Text)
   | query(InstructorQuery)
@@ -36,17 +38,27 @@ pub type Command =
 // Makes a client's line safe to show on someone else's terminal.
 pub fn printable(bytes: [u8]) -> Text {
   var text = ""
-  for char in bytes.utf8_lossy().chars {
+  for char in without_colors(bytes.utf8_lossy()).chars {
     text.push_char(if char.is_unsafe_to_print() { ' ' } else { char })
   }
 
   text
 }
 
+// A compiler's output has codes such as ESC[1;31m in it, which would stick to the word after them.
+fn without_colors(text: Str) -> Text {
+  var plain = ""
+  for index, part in text.split_text("\u{1b}[") {
+    plain.add(if index == 0 { part } else { part[part.skip(0, color_digits)..].trim_prefix("m") })
+  }
+
+  plain
+}
+
 pub fn parse(text: Str) -> Command {
   (verb, rest) = cut_word(text)
   match verb.upper_ascii() {
-    "ASK" => :ask(parse_ask(rest))
+    "ASK" => parse_ask(rest)
     "RESUME" => :resume(needed(rest))
     "STATUS" => alone(:status, rest)
     "SAY" => :say(needed(rest))
@@ -85,11 +97,12 @@ fn cut_word(text: Str) -> (Str, Str) {
   (word, (rest else "").trim())
 }
 
-fn parse_ask(text: Str) -> Ask {
+fn parse_ask(text: Str) -> Command {
   (name, after_name) = cut_word(text)
   (exercise, error) = cut_word(after_name)
-  if error.is_empty() { fail Refusal.usage }
-  Ask { name: parse_name(name), exercise: parse_exercise(exercise), error }
+  if exercise.is_empty() { fail Refusal.usage }
+  if error.is_empty() { return :paste(parse_name(name), parse_exercise(exercise)) }
+  :ask(Ask { name: parse_name(name), exercise: parse_exercise(exercise), error })
 }
 
 fn parse_name(text: Str) -> Text {

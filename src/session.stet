@@ -4,11 +4,13 @@ import codec
 import net
 import server/auth_throttle
 import server/config
+import server/listener
 import server/rules
 import ./instructors
 import ./line { Ticket }
 import ./notices { Role }
-import ./protocol { Command }
+import ./paste
+import ./protocol { Ask, Command }
 import ./refusal { Refusal }
 import ./rooms
 import ./state { database, State }
@@ -41,14 +43,15 @@ pub fn Session.take_notices(edit self, state: State) -> List<Text> {
 
 pub fn Session.respond(
   edit self,
+  edit connection: listener.Connection,
   command: Command,
-  socket: net.Conn,
   tokens: config.Tokens,
 ) -> Reply {
   :more(match command {
     :ask(request) => @ask(request)
+    :paste(name, exercise) => @ask(Ask { name, exercise, error: paste.read(edit connection) })
     :resume(code) => @resume(code)
-    :teach(token) => @sign_in(token, socket, tokens)
+    :teach(token) => @sign_in(token, connection.socket, tokens)
     :status => @status(database.state())
     :say(text) => @say(text)
     :query(query) => {
@@ -92,7 +95,7 @@ fn Session.status(self, state: State) -> Text {
   }
 }
 
-fn Session.ask(edit self, request: protocol.Ask) -> Text {
+fn Session.ask(edit self, request: Ask) -> Text {
   @check_unknown()
   code = codec.hex(Random.bytes(16))
   (ticket, reply) =

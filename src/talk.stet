@@ -27,13 +27,14 @@ pub fn handle_connection(edit connection: listener.Connection, tokens: config.To
     text = read_line_or_notice(edit connection, session) else continue
     send_notices(edit connection, edit session)
     if text.is_blank() { continue }
-    reply = session.respond(protocol.parse(text), connection.socket, tokens) catch e {
+    reply = session.respond(edit connection, protocol.parse(text), tokens) catch e {
       match e {
         // A stranger may be speaking another protocol, so their later lines mustn't be run.
         Refusal(:unknown) if session.role is none => Reply.last(refused(:unknown))
         Refusal(reason) if reason is :code | :token => Reply.last(refused(reason))
         Refusal(reason) => Reply.more(refused(reason))
         error.Error(failure) => Reply.more(not_saved(failure))
+        listener.EndReason(reason) => fail reason
       }
     }
 
@@ -75,7 +76,7 @@ pub fn send_goodbye(socket: net.Conn, reason: listener.EndReason) {
     :draining =>
       _ = Net.write(socket, "BYE the relay is stopping, and everyone keeps their place\n")
     :idle => _ = Net.write(socket, "BYE you've been quiet for too long\n")
-    :too_long => _ = Net.write(socket, "BYE that line is too long\n")
+    :too_long => _ = Net.write(socket, "BYE that's over 8 KB, so send just the part that matters\n")
     :stopped(_) | :closed | :aborted => {}
   }
 }
