@@ -2,7 +2,9 @@
 import tasks
 import server/scenarios {
   checkpoint, close, power_loss, send_sigterm, set_disk_fault, start, wait, write_bytes,
+  write_bytes_until,
 }
+import ./help
 
 with scenarios
 
@@ -13,9 +15,15 @@ fn with_server(scenario: fn()) {
   scenarios.run(main, settings: ["--listen", "127.0.0.1:8090", "INSTRUCTORS={tokens}"], scenario)
 }
 
+fn after_welcome(bytes: [u8]) -> Text {
+  bytes.utf8_lossy().trim_prefix("* {help.welcome}\n").trim_end()
+}
+
 // Sends a line on the named connection, which stays open, and returns what arrives.
 fn send(connection: Str, text: Str) -> Text {
-  write_bytes(connection, "{text}\n", 10s).bytes().utf8_lossy().trim_end()
+  reply =
+    write_bytes_until(connection, "{text}\n", 10s, so_far => after_welcome(so_far.bytes()) != "")
+  after_welcome(reply.bytes())
 }
 
 // Returns what has arrived on the connection since it was last read.
@@ -72,7 +80,8 @@ test "nobody can act on a ticket without its code" {
     _ = ask("amina", 7, "KeyError")
     expect send("stranger", "LEAVE").starts_with("ERR no_ticket")
     reply = write_bytes("stranger", "RESUME amina\nLEAVE\n", 1s)
-    expect reply.bytes() == "ERR code nobody in line has that code\n" and reply.is_closed()
+    expect after_welcome(reply.bytes()) == "ERR code nobody in line has that code"
+      and reply.is_closed()
     expect send("amina", "STATUS") == in_line(1)
   })
 }
@@ -100,7 +109,7 @@ test "students who ask at once each get a different place" {
 test "a stranger's line that isn't a command closes the connection" {
   with_server(() => {
     reply = write_bytes("stranger", "EHLO\nASK amina 7 oops\n", 1s)
-    expect reply.bytes().starts_with("ERR unknown") and reply.is_closed()
+    expect after_welcome(reply.bytes()).starts_with("ERR unknown") and reply.is_closed()
     expect send("amina", "ASK amina 7 oops").ends_with(in_line(1))
   })
 }
@@ -153,7 +162,8 @@ test "only an instructor can run an instructor's commands" {
     }
 
     reply = write_bytes("stranger", "TEACH {token("nobody")}\nLINE\n", 1s)
-    expect reply.bytes() == "ERR token that isn't an instructor's token\n" and reply.is_closed()
+    expect after_welcome(reply.bytes()) == "ERR token that isn't an instructor's token"
+      and reply.is_closed()
   })
 }
 
@@ -431,5 +441,17 @@ test "a paste that's empty, unfinished or over 8 KB doesn't join the line" {
     close("amina")
     expect send("bosco", "ASK bosco 7\n{"x\n".repeat(4097)}.").contains("BYE that's over 8 KB")
     expect send("chantal", "ASK chantal 7\n{"x\n".repeat(4096)}.").ends_with(in_line(1))
+  })
+}
+
+// ## Help
+
+test "a caller is told how to begin, and HELP lists their own commands" {
+  with_server(() => {
+    expect heard("amina").starts_with("* WELCOME")
+    teach("grace")
+    (student, instructor) = (send("amina", "help"), send("grace", "help"))
+    expect student.contains("- DECLINE") and not student.contains("- NEXT")
+    expect instructor.contains("- NEXT") and not instructor.contains("- DECLINE")
   })
 }

@@ -33,6 +33,7 @@ pub type Command =
   | say(Text)
   | student(StudentCommand)
   | instructor(InstructorCommand)
+  | help
   | quit
 
 // Makes a client's line safe to show on someone else's terminal.
@@ -75,6 +76,7 @@ pub fn parse(text: Str) -> Command {
     "SOLVE" => :instructor(:solve(needed(rest)))
     "NOTES" => :query(:notes(parse_exercise(rest)))
     "FORGET" => :instructor(:forget(rest.to_int() else fail Refusal.usage))
+    "HELP" => :help
     "QUIT" => alone(:quit, rest)
     else => fail Refusal.unknown
   }

@@ -1,7 +1,7 @@
 // Why a command was refused. The client gets "ERR", the case's name and its explanation.
 pub table Refusal | explanation: Str {
-  unknown         | "there's no such command"
-  usage           | "that isn't how the command is written"
+  unknown         | "there's no such command: try HELP"
+  usage           | "that isn't how the command is written: try HELP"
   name            | "a name is one word of up to 32 letters, digits, - or _"
   exercise        | "an exercise is a whole number"
   taken           | "someone of that name is in line already: if it's you, RESUME with your code"

@@ -6,6 +6,7 @@ import server/auth_throttle
 import server/config
 import server/listener
 import server/rules
+import ./help
 import ./instructors
 import ./line { Ticket }
 import ./notices { Role }
@@ -69,6 +70,7 @@ pub fn Session.respond(
         (state, tx) => instructors.run(edit state, name, action, tx.now),
       )
     }
+    :help => help.text(@role)
     :quit => return :last("BYE")
   })
 }

@@ -4,6 +4,7 @@ import net
 import tasks
 import server/config
 import server/listener
+import ./help
 import ./protocol
 import ./refusal { Refusal }
 import ./session { Reply, Session }
@@ -22,6 +23,7 @@ pub const options: listener.Options = listener.Options {
 
 pub fn handle_connection(edit connection: listener.Connection, tokens: config.Tokens) {
   var session = Session()
+  connection.send("* {help.welcome}\n")
   loop {
     send_notices(edit connection, edit session)
     text = read_line_or_notice(edit connection, session) else continue

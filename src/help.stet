@@ -1,0 +1,37 @@
+// What someone who has dialed in by hand needs to be told.
+import ./notices { Role }
+
+pub const welcome = "WELCOME to office hours. Send ASK, your name and the exercise number, or HELP"
+
+const for_students = """
+  - ASK name exercise        join the line, and then paste your error
+  - ASK name exercise error  the same, for an error of one line
+  - RESUME code              get back to your place after being cut off
+  - ACCEPT                   join the room that you're invited to
+  - DECLINE                  turn the invitation down, and keep your place
+  - LEAVE                    give up your place
+  - TEACH token              sign in as an instructor
+  """
+
+const for_instructors = """
+  - LINE                     list everyone, longest-waiting first
+  - SHOW name                read a student's whole error
+  - NEXT                     open a room for the longest-waiting student
+  - SPLIT name               send a mismatch back to their place
+  - SOLVE note               finish with those in your room, and leave a note
+  - CLOSE [instructor]       close your room or a colleague's, and send everyone back to their place
+  - DROP name                take someone who has gone home out of the line
+  - NOTES exercise           list an exercise's notes
+  - FORGET number            delete a note
+  """
+
+const for_everyone = """
+  - SAY text                 talk to your room
+  - STATUS                   see where you stand
+  - QUIT                     hang up, and keep your place or your room
+  """
+
+pub fn text(role: Role?) -> Text {
+  own = if role is some(:instructor(_)) { for_instructors } else { for_students }
+  "{own}\n{for_everyone}\nOK"
+}
