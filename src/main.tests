@@ -455,3 +455,26 @@ test "a caller is told how to begin, and HELP lists their own commands" {
     expect instructor.contains("- NEXT") and not instructor.contains("- DECLINE")
   })
 }
+
+// ## Floods
+
+test "a student who floods their room is slowed down, and nobody else is" {
+  with_server(() => {
+    _ = open_first_room()
+    replies = send("amina", "SAY help\n".repeat(70)).lines().map(text => copy text)
+    expect replies[..60].all(reply => reply == "OK") and replies[69].starts_with("ERR slow_down")
+    expect send("grace", "SAY one moment").ends_with("\nOK")
+    wait(2s)
+    expect send("amina", "SAY sorry").ends_with("\nOK")
+  })
+}
+
+test "an address that keeps asking is slowed down" {
+  with_server(() => {
+    _ = ask("amina", 7, "oops")
+    for _ in 0..20 { _ = send("flood", "ASK amina 7 oops\n".repeat(60)) }
+    expect send("flood", "ASK amina 7 oops\n".repeat(10)).contains("ERR slow_down")
+    wait(1s)
+    _ = ask("bosco", 7, "oops")
+  })
+}

@@ -5,6 +5,7 @@ import net
 import server/auth_throttle
 import server/config
 import server/listener
+import server/rate
 import server/rules
 import ./help
 import ./instructors
@@ -19,6 +20,10 @@ import ./students
 import ./wording
 
 const max_replayed = 20
+
+// A whole class may be behind one address, so it can fill the line twice over without waiting.
+const questions_per_address = rate.Rate { name: "questions", n: 5, per: 1s, burst: 1_000 }
+const lines_per_speaker = rate.Rate { name: "speech", n: 1, per: 1s, burst: 60 }
 
 // The connection is closed after a `last` reply.
 pub type Reply = more(Text) | last(Text)
@@ -49,8 +54,11 @@ pub fn Session.respond(
   tokens: config.Tokens,
 ) -> Reply {
   :more(match command {
-    :ask(request) => @ask(request)
-    :paste(name, exercise) => @ask(Ask { name, exercise, error: paste.read(edit connection) })
+    :ask(request) => @ask(request, connection.source())
+    :paste(name, exercise) => {
+      error = paste.read(edit connection)
+      @ask(Ask { name, exercise, error }, connection.source())
+    }
     :resume(code) => @resume(code)
     :teach(token) => @sign_in(token, connection.socket, tokens)
     :status => @status(database.state())
@@ -97,8 +105,9 @@ fn Session.status(self, state: State) -> Text {
   }
 }
 
-fn Session.ask(edit self, request: Ask) -> Text {
+fn Session.ask(edit self, request: Ask, address: u64) -> Text {
   @check_unknown()
+  if not rate.spend(questions_per_address, "{address}", 1) { fail Refusal.slow_down }
   code = codec.hex(Random.bytes(16))
   (ticket, reply) =
     database.change(rules.no_caller(), (state, _) => students.ask(edit state, request, code))
@@ -136,6 +145,7 @@ fn Session.catch_up(edit self, state: State, reader: Role) -> Text {
 
 fn Session.say(self, text: Str) -> Text {
   speaker = @role else fail Refusal.no_ticket
+  if not rate.spend(lines_per_speaker, "{speaker}", 1) { fail Refusal.slow_down }
   database.change(rules.no_caller(), (state, _) => rooms.say(edit state, speaker, text))
   "OK"
 }
