@@ -60,6 +60,8 @@ pub fn run(edit state: State, instructor: Str, command: InstructorCommand, now: 
 }
 
 fn split_off(edit state: State, instructor: Str, name: Str) -> Text {
+  claim line.keeps_every_place(old state.line.places, state.line.places)
+
   room = rooms.room_of(state, instructor)
   place = find_student(state, name)
   if place.room() != room { fail Refusal.elsewhere }

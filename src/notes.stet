@@ -21,6 +21,19 @@ pub fn Note.suits(self, problem: Problem, rarity: Rarity) -> Bool {
 
 // The closest notes come first, and of equally close ones, the newest.
 pub fn offers(notes: [Note], problem: Problem, rarity: Rarity) -> List<Note> {
+  // A student is only offered notes on a similar error in their own exercise, and is offered all of
+  // those, up to three.
+  claim every note in result {
+    notes.has(note)
+      and note.problem.exercise == problem.exercise
+      and rarity.is_similar(note.problem.words, problem.words)
+  }
+
+  claim result.size == min(3, notes.count(note => {
+    note.problem.exercise == problem.exercise
+      and rarity.is_similar(note.problem.words, problem.words)
+  }))
+
   var suitable = notes.filter(note => note.suits(problem, rarity))
   suitable.sort_by_int(note => note.number)
   suitable.sort_by_int(note => rarity.likeness(note.problem.words, problem.words))

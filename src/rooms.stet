@@ -54,6 +54,15 @@ pub fn say(edit state: State, speaker: Role, text: Str) {
 }
 
 pub fn open(edit state: State, instructor: Str, now: Moment) {
+  // Whoever is first in line, apart from those in rooms, is now in this instructor's.
+  claim if succeeds {
+    (old state.line.places).find_where(place => place.spot is not :seated(_)) is some(first)
+      and state.rooms.row(instructor) is some(opened)
+      and state.line.places[first].spot == :seated(opened.number)
+  }
+
+  claim line.keeps_every_place(old state.line.places, state.line.places)
+
   if state.rooms.has(instructor) { fail Refusal.busy }
   state.last_room += 1
   room = state.last_room
@@ -74,6 +83,8 @@ pub fn open(edit state: State, instructor: Str, now: Moment) {
 
 // Whoever is still in the room or invited to it goes back to waiting.
 pub fn close(edit state: State, instructor: Str) {
+  claim line.keeps_every_place(old state.line.places, state.line.places)
+
   room = room_of(state, instructor)
   remaining = members(state, room)
   for place in remaining { state.line.send_back(place.ticket) }

@@ -22,19 +22,28 @@ pub fn Rarity.weight(self, word: Str) -> Weight {
 
 // The weight of the words that two errors share, as a percentage of the weight of all their words.
 pub fn Rarity.likeness(self, a: Words, b: Words) -> Int {
-  var shared = 0, total = 0
-  for word in a {
-    weight = @weight(word)
-    total += weight
-    if b.has(word) { shared += weight }
-  }
-
-  for word in b {
-    if not a.has(word) { total += @weight(word) }
-  }
+  shared = a.keys().sum(word => if b.has(word) { @weight(word) } else { 0 })
+  only_in_a = a.keys().sum(word => if b.has(word) { 0 } else { @weight(word) })
+  only_in_b = b.keys().sum(word => if a.has(word) { 0 } else { @weight(word) })
 
   // Errors with no words, such as "404" and "500", give no reason to think that they're alike.
-  if total == 0 { 0 } else { 100 * shared / total }
+  if shared == 0 { 0 } else { 100 * shared / (shared + only_in_a + only_in_b) }
 }
 
-pub fn Rarity.is_similar(self, a: Words, b: Words) -> Bool { @likeness(a, b) >= 50 }
+pub fn Rarity.is_similar(self, a: Words, b: Words) -> Bool {
+  // The shared words weigh something, and at least as much as all the others.
+  spec shared = a.keys().sum(word => if b.has(word) { @weight(word) } else { 0 })
+  spec others = a.keys().sum(word => if b.has(word) { 0 } else { @weight(word) })
+    + b.keys().sum(word => if a.has(word) { 0 } else { @weight(word) })
+
+  claim result == (shared > 0 and shared >= others)
+
+  // Whatever the weights, two students with the very same words are brought together, and two with
+  // no word in common aren't.
+  claim if a == b and not a.is_empty() { result }
+  claim if result {
+    any word in a { b.has(word) }
+  }
+
+  @likeness(a, b) >= 50
+}

@@ -58,6 +58,8 @@ fn accept(edit state: State, place: Place) -> Text {
 // A DECLINE that arrives just as the student's own turn comes is refused, so it can't cost them
 // that.
 fn decline(edit state: State, place: Place) -> Text {
+  claim line.keeps_every_place(old state.line.places, state.line.places)
+
   :invited(room, _) = place.spot else fail Refusal.uninvited
   state.line.send_back(place.ticket)
   state.notices.tell([:instructor(rooms.instructor_in(state, room))], "DECLINED {place.name}")
