@@ -1,0 +1,101 @@
+#!/usr/bin/env python3
+# Runs the built relay with a full line: 500 students, each with an error of 300 words and 8 KB, who
+# all end up in one room. It's killed and restarted on the way. The test runner sets PROGRAM and
+# PORT, and NOTES is how many rooms are solved first.
+import atexit
+import os
+import socket
+import subprocess
+import time
+
+PORT = int(os.environ["PORT"])
+NOTES = int(os.environ.get("NOTES", 20))
+TOKEN = "a-token-for-this-test-only"
+slowest = {}
+
+
+def start_server():
+    server = subprocess.Popen(
+        [os.environ["PROGRAM"], "--listen", f"127.0.0.1:{PORT}"],
+        env={**os.environ, "INSTRUCTORS": f"grace:{TOKEN}"},
+        stdout=subprocess.PIPE,
+    )
+    atexit.register(server.kill)
+    assert server.stdout.readline().startswith(b"listening"), "the relay didn't start"
+    return server
+
+
+class Client:
+    def __init__(self):
+        with socket.create_connection(("127.0.0.1", PORT), timeout=60) as connection:
+            self.file = connection.makefile("rw", encoding="utf-8")
+
+    def read_through(self, *starts):
+        lines = []
+        while not lines or not lines[-1].startswith(starts):
+            lines.append(self.file.readline())
+            assert lines[-1], "the relay hung up"
+        return lines
+
+    # Returns the lines of the reply, which has to be OK.
+    def send(self, command):
+        began = time.monotonic()
+        self.file.write(command + "\n")
+        self.file.flush()
+        lines = self.read_through("OK", "ERR", "BYE")
+        assert lines[-1].startswith("OK"), f"{command[:40]} gave {lines[-1]}"
+        verb = command.split()[0]
+        slowest[verb] = max(slowest.get(verb, 0), time.monotonic() - began)
+        return [line for line in lines if not line.startswith("* ")]
+
+
+def words(owner, count):
+    return " ".join(f"{owner}_{i}_".ljust(26, "x") for i in range(count))
+
+
+server = start_server()
+grace = Client()
+grace.send(f"TEACH {TOKEN}")
+
+# No two of these errors share a word, which is the most that rarity can have to count.
+early = Client()
+for i in range(NOTES):
+    early.send(f"ASK early 7 {words(f'early{i}', 300)}")
+    grace.send("NEXT")
+    grace.send("SOLVE " + "advice ".ljust(8000, "x"))
+assert len(grace.send("NOTES 7")) == NOTES + 1
+
+# These all differ, but are similar.
+students, codes = [Client() for _ in range(500)], []
+for i, student in enumerate(students):
+    reply = student.send(f"ASK s{i} 7 {words('same', 299)} s{i}")
+    assert reply[-1] == f"OK you're number {i + 1} in line\n"
+    codes.append(reply[0].split()[-1])
+assert len(grace.send("LINE")) == 501
+grace.send("SHOW s499")
+assert len(grace.send("NEXT")) == 501
+grace.send("FORGET 1")
+
+server.kill()
+server.wait()
+grace, early, students = None, None, None
+server = start_server()
+grace = Client()
+grace.send(f"TEACH {TOKEN}")
+students = [Client() for _ in codes]
+for student, code in zip(students, codes):
+    student.send(f"RESUME {code}")
+for student in students[1:]:
+    student.send("ACCEPT")
+
+grace.send("SAY " + "x" * 8000)
+assert grace.send("SPLIT s250") == ["OK s250 is number 1 in line\n"]
+assert grace.send("SOLVE " + "x" * 8000) == [f"OK that's note {NOTES + 1}\n"]
+for i, student in enumerate(students):
+    student.read_through(f"* NOTE {NOTES + 1}" if i == 250 else "* SOLVED")
+assert len(grace.send("LINE")) == 2
+assert Client().send(f"ASK late 7 {words('same', 299)}")[1].startswith(f"- note {NOTES + 1} ")
+
+server.terminate()
+assert server.wait(20) == 0, "the relay didn't stop cleanly"
+print("slowest, in ms:", {verb: round(seconds * 1000) for verb, seconds in slowest.items()})
