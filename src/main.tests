@@ -393,6 +393,21 @@ test "a note is about a student who was helped, even one who has left, and not o
   })
 }
 
+test "a student who has been silent for an hour still hears the solution before the relay hangs up" {
+  with_server(() => {
+    _ = ask("amina", 7, "oops")
+    teach("grace")
+    wait(1h, jumps: 10)
+    for command in ["NEXT", "SOLVE rename it"] { _ = send("grace", command) }
+
+    expect heard("amina") == """
+      * TURN it's your turn: you're in room 1 with grace
+      * SOLVED by grace: rename it
+      BYE you've been quiet for too long
+      """
+  })
+}
+
 // This runs many times, each with a different fault inside `simulate`: a crash, a power loss, a
 // full disk or a failed sync.
 test "whatever fails, a room is solved whole or not at all, and a confirmed note is kept" {
