@@ -346,6 +346,19 @@ test "someone who is cut off catches up on what they missed" {
   })
 }
 
+test "on its first morning, the relay looks past a traceback's boilerplate" {
+  with_server(() => {
+    traceback = "Traceback (most recent call last): File \"shop.py\", line 12, in <module>"
+    _ = ask("amina", 7, "{traceback} KeyError: 'price'")
+    _ = ask("bosco", 7, "{traceback} ZeroDivisionError: division by zero")
+    _ = ask("chantal", 7, "KeyError: 'price'")
+    teach("grace")
+    _ = send("grace", "NEXT")
+    expect heard("bosco") == ""
+    expect heard("chantal").starts_with("* INVITED")
+  })
+}
+
 // ## Notes
 
 // Asks, and returns the notes that were offered.

@@ -8,6 +8,13 @@ pub type Rarity { errors: Size = 0, counts: Map<Text, Int> = Map() }
 
 pub fn Rarity.new() -> Rarity { Rarity {} }
 
+// A new relay has seen too few errors to know that these words are in most of them, and would take
+// any two short tracebacks for the same problem. So it starts as if it had seen them 64 times.
+pub fn Rarity.knowing_boilerplate() -> Rarity {
+  boilerplate = "traceback most recent call last file line in module at anonymous uncaught error"
+  Rarity { errors: 64, counts: Map.of(boilerplate.words().list(), word => (copy word, 64)) }
+}
+
 pub fn Rarity.count(edit self, error: Words) {
   @errors += 1
   for word in error { @counts.increment(word) }

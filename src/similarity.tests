@@ -1,5 +1,5 @@
-fn after_seeing(errors: [Str]) -> Rarity {
-  var rarity = Rarity()
+fn after_seeing(errors: [Str], take start: Rarity = Rarity()) -> Rarity {
+  var rarity = start
   for error in errors { rarity.count(words.of(error)) }
   rarity
 }
@@ -55,7 +55,8 @@ test "a morning's errors are grouped by their problem" {
     ["TypeError: 'int' object is not iterable"],
     ["ModuleNotFoundError: No module named 'flask'"],
   ]
-  rarity = after_seeing(problems.flat_map(errors => errors))
+  rarity =
+    after_seeing(problems.flat_map(errors => errors), each(Rarity(), Rarity.knowing_boilerplate()))
   for i, these in problems {
     for j, those in problems {
       for a in these {

@@ -118,7 +118,7 @@ fn State.remember_error(edit self, ticket: Ticket, error: Words) {
 }
 
 pub fn State.rarity(self) -> Rarity {
-  var rarity = Rarity()
+  var rarity = Rarity.knowing_boilerplate()
   for row in @recent_errors.all() { rarity.count(row.value().words) }
   rarity
 }

@@ -5,16 +5,16 @@ test "an error that many students have counts once toward rarity" {
   var state = State {}
   for i in 0..20 { state.see("KeyError at main.py:{i}") }
   state.see("IndexError at")
-  expect ["keyerror", "indexerror", "at"].map(word => state.rarity().weight(word)) == [2, 2, 1]
+  expect ["keyerror", "indexerror", "at"].map(word => state.rarity().weight(word)) == [7, 7, 1]
 }
 
 test "rarity goes by the last thousand different errors" {
   var state = State {}
   for i in 0..2 { state.see("early e{i}") }
   for i in 0..998 { state.see("late e{i}") }
-  expect state.rarity().weight("early") == 9
-  state.see("one more")
   expect state.rarity().weight("early") == 10
+  state.see("one more")
+  expect state.rarity().weight("early") == 11
 }
 
 test "an error may have 300 different words" {
