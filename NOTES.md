@@ -21,6 +21,46 @@ SPEC.md is a short brief. These are the places where it could be read two ways, 
 3. Declining an invitation or being split off never costs me my place.
 4. I stay in line until my problem is solved, I leave, or an instructor drops me. A lost connection
    or a power cut doesn't take my place, or a note that was saved.
-5. The note from a solved room is offered to me if I come later with a like error on that exercise.
+5. The note from a solved room is offered to me if I come later with a like error on that exercise,
+   unless three other notes are closer.
 6. Only instructors run rooms, only I can act on my ticket, and what's said in a room stays among
    those who are in it.
+
+## Other rules that a user would notice
+**Comparing errors**
+- A file name is anything with a slash in it, or with a well-known extension, so `res.json` is taken
+  for one. A number is a word that begins with a digit, or seven or more hex digits. `TS2304` is kept.
+- Case, word order and repeats don't count. An error with no words left, such as `404`, is like no other.
+- Rarity goes by the last 1,000 different errors, on any exercise. An error counts once, however many
+  students have it. A few words, such as "traceback" and "line", count as common from the start. A
+  framework's own stack frames have to be learned, so expect more mismatches in the first days.
+
+**Rooms**
+- Invitations go out when a room opens, and not to later arrivals. A student has one at a time. It
+  lasts until they answer, they're split off, the room closes or their own turn comes.
+- Declining or being split off isn't remembered, so a student may be invited to a similar room later.
+- A student's number in line doesn't count those who are in rooms.
+- An instructor has one room at a time, and it stays open when they disconnect or everyone leaves.
+
+**Notes**
+- A note is filed under the error of the longest-waiting student in the room, or if it's empty, of
+  the last one who left by themselves. With neither, the room can only be closed.
+- A student who asks is offered the three closest notes, the newer first in a tie. A new note is also
+  offered to those who are waiting. An offer doesn't cost a place.
+
+**Names and connections**
+- A name is one word of up to 32 letters, digits, `-` or `_`, and only one student in line may have
+  it, in any case. Nobody checks that it's theirs. An exercise is any whole number from 0.
+- A code works until its student is out of the line. A student who never got theirs, or lost it, has
+  to ask under another name, or be dropped first.
+- Coming back repeats the last 20 notices to a student, or to an instructor who has a room open. The
+  relay keeps its last 10,000 notices on disk, including what was said in rooms.
+- A wrong code or token ends the connection, and so does an unknown command from someone who hasn't
+  yet asked or signed in. So do ten minutes' silence, except from an instructor or a student in line.
+- Colors and control characters are removed from all that clients send.
+
+**Limits**
+- The line holds 500 students, and an exercise 500 notes.
+- An error may have 300 different words. A line or a paste over 8 KB ends the connection.
+- An address may ask 1,000 times in a burst, and then five times a second. A person may say 60 lines
+  in a burst, and then one a second.
