@@ -1,10 +1,13 @@
 // These tests run the real main on a simulated network, disk and clock.
+import random
 import tasks
 import server/scenarios {
-  checkpoint, close, power_loss, send_sigterm, set_disk_fault, start, wait, write_bytes,
+  checkpoint, close, move_clock, power_loss, send_sigterm, set_disk_fault, start, wait, write_bytes,
   write_bytes_until,
 }
 import ./help
+import ./model { Relay }
+import ./refusal { Refusal }
 
 with scenarios
 
@@ -504,5 +507,142 @@ test "an address that keeps asking is slowed down" {
     expect send("flood", "ASK amina 7 oops\n".repeat(10)).contains("ERR slow_down")
     wait(1s)
     _ = ask("bosco", 7, "oops")
+  })
+}
+
+// ## The whole relay against a model
+
+const connections: List<Text> = ["c0", "c1", "c2", "c3", "c4", "c5", "c6", "c7"]
+const student_names: List<Text> = ["amina", "bosco", "chantal", "david", "eliane", "fabrice"]
+
+// Neighbors are similar, and those that are further apart mostly aren't.
+const errors: List<Text> = ["a b c d e", "b c d e f", "c d e f g", "d e f g h", "x y z"]
+
+// A random morning, which is played on the relay and on the model. `real_codes` has the code for
+// each ticket, which the model calls code1, code2 and so on.
+type Morning {
+  rng: random.Rng,
+  model: Relay = Relay(),
+  real_codes: List<Text> = [],
+  history: Text = "",
+}
+
+fn Morning.pick(edit self, choices: [Text]) -> Text {
+  @rng.choice(choices) else panic("there's something to choose")
+}
+
+// Most commands suit whoever is on the connection, but anyone may send any of them.
+fn Morning.choose_command(edit self, connection: Str) -> Text {
+  for_instructors =
+    "NEXT NEXT NEXT NEXT SOLVE SOLVE SPLIT SPLIT CLOSE DROP SAY SAY LINE SHOW NOTES FORGET STATUS"
+  for_students = "ACCEPT ACCEPT ACCEPT DECLINE DECLINE SAY SAY LEAVE STATUS"
+  who = @model.person_on(connection)
+  verbs = if @rng.chance(0.1) {
+    "{for_instructors} {for_students}"
+  } else if who is :instructor(_) {
+    "{for_instructors} ASK"
+  } else if @model.pupils.any(pupil => who == :student(pupil.ticket)) {
+    "{for_students} ASK"
+  } else {
+    "ASK"
+  }
+
+  verb = @pick(verbs.words().map(word => copy word))
+  exercise = if @rng.chance(0.85) { 7 } else { 8 }
+  match verb {
+    "ASK" => "ASK {@pick(student_names)} {exercise} {@pick(errors)}"
+    "SAY" | "SOLVE" => "{verb} words{@rng.below(1000)}"
+    "SPLIT" | "DROP" | "SHOW" => "{verb} {@pick(student_names)}"
+    "CLOSE" if @rng.chance(0.5) => "CLOSE {@pick(model.staff)}"
+    "NOTES" => "NOTES {exercise}"
+    "FORGET" => "FORGET {@rng.below(@model.last_tip + 2)}"
+    else => verb
+  }
+}
+
+// The model's clock is a few milliseconds off, so it can't judge an invitation that's just running
+// out. line.tests has that boundary.
+fn Morning.set_model_clock(edit self) {
+  loop {
+    @model.now_ms = checkpoint().at
+    if @model.pupils.all(pupil => (@model.now_ms - pupil.invited_ms - 30_000).abs() > 500) {
+      return
+    }
+
+    move_clock(1s)
+  }
+}
+
+// Sends a command, and checks all that's sent to every connection.
+fn Morning.run(edit self, connection: Str, command: Str) {
+  @set_model_clock()
+  @history.add("{connection}> {command}\n")
+  already_told = @model.told.size
+  expected = @model.reply(connection, command)
+  real_command = if command.strip_prefix("TEACH ") is some(name) {
+    "TEACH {token(name)}"
+  } else {
+    copy command
+  }
+
+  @expect_sent(connection, @in_models_words(send(connection, real_command)), expected)
+
+  for other in connections {
+    reader = @model.person_on(other)
+    notices = @model.told[already_told..].filter(((who, _)) => who == reader)
+    arrived = after_welcome(write_bytes(other, "", 1ms).bytes())
+    @expect_sent(other, arrived, notices.map(((_, text)) => "* {text}").join("\n"))
+  }
+}
+
+fn Morning.in_models_words(edit self, reply: Str) -> Text {
+  for reason in Refusal.all {
+    if reply == "ERR {reason.name} {reason.explanation}" { return "ERR {reason.name}" }
+  }
+
+  code = reply.cut_text("again and send RESUME ").1?.first_bytes(32) else return reply
+  expect not @real_codes.has(code)
+  @real_codes.push(code)
+  reply.replace(code, "code{@real_codes.size}")
+}
+
+fn Morning.expect_sent(edit self, connection: Str, sent: Str, expected: Str) {
+  if sent != expected {
+    panic("after\n{@history}\n{connection} got\n{sent}\nand not\n{expected}")
+  }
+
+  if sent != "" { @history.add("{sent}\n") }
+}
+
+// Returns all that was sent in either direction.
+fn play_morning(seed: u64, steps: Int) -> Text {
+  var morning = Morning { rng: random.new(seed) }
+  morning.run("c0", "TEACH grace")
+  morning.run("c1", "TEACH eric")
+  for _ in 0..steps {
+    if morning.rng.chance(0.03) { move_clock(20s) }
+    connection = morning.pick(connections)
+    morning.run(connection, morning.choose_command(connection))
+  }
+
+  morning.run("c0", "LINE")
+  morning.history
+}
+
+test "whatever anyone sends, in any order, the relay agrees with a plain model" (seed: u64) {
+  with_server(() => expect play_morning(seed, 150).ends_with(" in line\n"))
+}
+
+test "a long morning with the model has every notice and every refusal that it knows" {
+  with_server(() => {
+    history = play_morning(1, 1_000)
+    notices = "ASKED TURN INVITED JOINED DECLINED SAID LEFT SPLIT SOLVED CLOSED DROPPED NOTE"
+    for word in notices.words() { expect history.contains("* {word} ") }
+
+    refusals = """
+      forbidden teaching asked taken no_ticket no_room uninvited no_note no_student elsewhere busy
+      deciding empty
+      """
+    for word in refusals.words() { expect history.contains("ERR {word}\n") }
   })
 }

@@ -1,0 +1,335 @@
+// A plain model of the whole relay, written from README.md and NOTES.md. It shares no code with the
+// relay. It takes a command, and says what every caller should be sent.
+
+pub type Person = stranger | student(ticket: Int) | instructor(Text)
+
+// A room of 0 is none.
+pub data Pupil {
+  ticket: Int,
+  name: Text,
+  exercise: Int,
+  error: Text,
+  room: Int = 0,
+  is_inside: Bool = false,
+  invited_ms: Int = 0,
+}
+
+data Office { room: Int, instructor: Text, last_to_leave: Pupil? = none }
+data Tip { number: Int, exercise: Int, error: Text, text: Text }
+data Refused { word: Text }
+
+pub type Relay {
+  pub callers: Map<Text, Person> = Map(),  // By the names of their connections.
+  pub pupils: List<Pupil> = [],
+  pub told: List<(Person, Text)> = [],  // Every notice so far.
+  pub now_ms: Int = 0,
+  pub last_ticket: Int = 0,
+  pub last_tip: Int = 0,
+  last_room: Int = 0,
+  offices: List<Office> = [],
+  tips: List<Tip> = [],
+  errors_seen: List<Text> = [],
+}
+
+pub fn Relay.new() -> Relay { Relay {} }
+
+pub const staff: List<Text> = ["grace", "eric", "diane"]
+
+pub fn Relay.person_on(self, connection: Str) -> Person { @callers.get(connection) else :stranger }
+
+// Returns the reply to a command. Of a refusal, that's just ERR and its word.
+pub fn Relay.reply(edit self, connection: Str, command: Str) -> Text {
+  (verb, after_verb) = command.cut(' ')
+  rest = after_verb else ""
+  who = @person_on(connection)
+  match verb {
+    "ASK" | "TEACH" => @admit(connection, verb, rest)
+    "STATUS" => @status(who)
+    "SAY" => @say(who, rest)
+    "ACCEPT" | "DECLINE" | "LEAVE" => @run_as_student(@pupil_who_is(who), verb)
+    else => {
+      :instructor(name) = who else fail Refused { word: "forbidden" }
+      @run_as_instructor(name, verb, rest)
+    }
+  } catch refused {
+    "ERR {refused.word}"
+  }
+}
+
+fn Relay.admit(edit self, connection: Str, verb: Str, rest: Str) -> Text {
+  match @person_on(connection) {
+    :instructor(_) => fail Refused { word: "teaching" }
+    :student(ticket) if @pupils.any(pupil => pupil.ticket == ticket) => fail Refused {
+      word: "asked",
+    }
+    else => {}
+  }
+
+  if verb == "ASK" { return @ask(connection, rest) }
+  @callers[connection] = :instructor(rest)
+  @status(:instructor(rest))
+}
+
+fn Relay.ask(edit self, connection: Str, request: Str) -> Text {
+  parts = request.words().list()
+  (name, error) = (parts[0], parts[2..].join(" "))
+  exercise = parts[1].to_int() else panic("the test gives a number")
+  if @pupils.any(pupil => pupil.name == name) { fail Refused { word: "taken" } }
+
+  @last_ticket += 1
+  pupil = Pupil { ticket: @last_ticket, name, exercise, error }
+  @pupils.push(pupil)
+  @errors_seen.push_unique(error)
+  @callers[connection] = :student(pupil.ticket)
+  for instructor in staff {
+    @tell(:instructor(instructor), "ASKED {name}, exercise {exercise}: {error}")
+  }
+
+  var reply = "- if you're cut off, connect again and send RESUME code{pupil.ticket}\n"
+  suited = @tips.filter(tip => @suits(tip, pupil))
+  ranked = suited.sorted_by(tip => (-@closeness(tip.error, error), -tip.number))
+  for tip in ranked.first_items(3) { reply.add("- note {tip.text}\n") }
+  if not suited.is_empty() { reply.add("- if that solves it, please LEAVE\n") }
+  reply + @status(:student(pupil.ticket))
+}
+
+fn Relay.status(self, who: Person) -> Text {
+  if who is :instructor(name) {
+    office = @offices.first_where(open => open.instructor == name) else {
+      waiting = @pupils.count(pupil => not pupil.is_inside)
+      return "OK {name}, you have no room open, and {waiting} waiting"
+    }
+
+    members = @pupils.filter(pupil => pupil.room == office.room)
+    return "{@listing(members)}OK {name}, you're in room {office.room}"
+  }
+
+  me = @pupil_who_is(who)
+  if me.is_inside {
+    others = @inside(me.room).filter(pupil => pupil != me).map(pupil => ", {pupil.name}")
+    return "OK you're in {@room_name(me.room)}{others.join("")}"
+  }
+
+  invitation = if me.room == 0 { "" } else { ", and invited to {@room_name(me.room)}" }
+  "OK you're number {@number_of(me)} in line{invitation}"
+}
+
+fn Relay.say(edit self, who: Person, text: Str) -> Text {
+  if who is :instructor(name) {
+    @tell_room(@office_of(name).room, who, "SAID instructor {name}: {text}")
+  } else {
+    me = @pupil_who_is(who)
+    if not me.is_inside { fail Refused { word: "no_room" } }
+    @tell_room(me.room, who, "SAID {me.name}: {text}")
+  }
+
+  "OK"
+}
+
+fn Relay.run_as_student(edit self, me: Pupil, verb: Str) -> Text {
+  who = Person.student(me.ticket)
+  if verb == "LEAVE" {
+    for edit office in @offices {
+      if me.is_inside and office.room == me.room { office.last_to_leave = me }
+    }
+
+    @pupils.retain(pupil => pupil != me)
+    @tell_room(me.room, who, "LEFT {me.name}")
+    return "OK you've left the line"
+  }
+
+  if me.room == 0 or me.is_inside { fail Refused { word: "uninvited" } }
+  if verb == "ACCEPT" {
+    @move(me, me.room, is_inside: true)
+    @tell_room(me.room, who, "JOINED {me.name}: {me.error}")
+  } else {
+    @move(me, 0)
+    @tell(:instructor(@instructor_of(me.room)), "DECLINED {me.name}")
+  }
+
+  @status(who)
+}
+
+fn Relay.run_as_instructor(edit self, name: Str, verb: Str, rest: Str) -> Text {
+  match verb {
+    "LINE" => "{@listing(@pupils)}OK {@pupils.size} in line"
+    "SHOW" => {
+      pupil = @pupil_named(rest)
+      "- {pupil.error}\nOK {pupil.name} is on exercise {pupil.exercise}"
+    }
+    "NOTES" => {
+      lines = @tips.filter(tip => "{tip.exercise}" == rest).map(tip => "- note {tip.text}\n")
+      "{lines.join("")}OK {lines.size.with_noun("note", "notes")} on exercise {rest}"
+    }
+    "FORGET" => {
+      @tips.remove(@tips.find_where(tip => "{tip.number}" == rest)
+        else fail Refused { word: "no_note" })
+      "OK note {rest} is gone"
+    }
+    "NEXT" => @open(name)
+    "SOLVE" => @solve(name, rest)
+    "SPLIT" => {
+      room = @office_of(name).room
+      pupil = @pupil_named(rest)
+      if pupil.room != room { fail Refused { word: "elsewhere" } }
+      @move(pupil, 0)
+      place = "number {@number_of(pupil)} in line"
+      @tell(
+        :student(pupil.ticket),
+        "SPLIT {name} thinks that your problem is different. You keep your place, {place}",
+      )
+      @tell_room(room, :instructor(name), "LEFT {rest}")
+      "OK {rest} is {place}"
+    }
+    "CLOSE" => {
+      owner = if rest == "" { name } else { rest }
+      room = @office_of(owner).room
+      @close(room)
+      if owner != name {
+        @tell(:instructor(owner), "CLOSED {name} has closed room {room}")
+      }
+
+      "OK room {room} is closed"
+    }
+    "DROP" => {
+      dropped = @pupil_named(rest)
+      @pupils.retain(pupil => pupil != dropped)
+      @tell(:student(dropped.ticket), "DROPPED {name} took you out of the line")
+      @tell_room(dropped.room, :instructor(name), "LEFT {rest}")
+      "OK {rest} is out of the line"
+    }
+    else => panic("the model has no {verb}")
+  }
+}
+
+fn Relay.open(edit self, name: Str) -> Text {
+  if @offices.any(office => office.instructor == name) { fail Refused { word: "busy" } }
+  first = copy @pupils.filter(pupil => not pupil.is_inside).min_by(pupil => pupil.ticket)
+    else fail Refused { word: "nobody" }
+  if first.room != 0 and @now_ms - first.invited_ms < 30_000 { fail Refused { word: "deciding" } }
+
+  @last_room += 1
+  room = @last_room
+  @offices.push(Office { room, instructor: name })
+  @move(first, room, is_inside: true)
+  @tell(:student(first.ticket), "TURN it's your turn: you're in {@room_name(room)}")
+  for guest in @pupils.filter(pupil => pupil.room == 0 and pupil.exercise == first.exercise) {
+    if @closeness(first.error, guest.error) < 0.5 { continue }
+    @move(guest, room)
+    @tell(
+      :student(guest.ticket),
+      "INVITED to {@room_name(room)}, so ACCEPT or DECLINE. It's about: {first.error}",
+    )
+  }
+
+  @status(:instructor(name))
+}
+
+fn Relay.solve(edit self, name: Str, advice: Str) -> Text {
+  office = @office_of(name)
+  helped = @inside(office.room)
+  about = helped.first() else (office.last_to_leave else fail Refused { word: "empty" })
+  @last_tip += 1
+  text = "{@last_tip} from {name}, on \"{about.error}\": {advice}"
+  tip = Tip { number: @last_tip, exercise: about.exercise, error: about.error, text }
+  @tips.push(tip)
+
+  @pupils.retain(pupil => not helped.has(pupil))
+  for pupil in helped { @tell(:student(pupil.ticket), "SOLVED by {name}: {advice}") }
+  @close(office.room)
+  for pupil in @pupils.filter(pupil => not pupil.is_inside and @suits(tip, pupil)) {
+    @tell(:student(pupil.ticket), "NOTE {text}")
+  }
+
+  "OK that's note {tip.number}"
+}
+
+fn Relay.close(edit self, room: Int) {
+  for pupil in @pupils.filter(pupil => pupil.room == room) {
+    @move(pupil, 0)
+    @tell(:student(pupil.ticket), "CLOSED room {room} has closed, and you keep your place")
+  }
+
+  @offices.retain(office => office.room != room)
+}
+
+fn Relay.move(edit self, moved: Pupil, room: Int, is_inside: Bool = false) {
+  @pupils = @pupils.map(pupil => {
+    if pupil == moved { Pupil { ..pupil, room, is_inside, invited_ms: @now_ms } } else { pupil }
+  })
+}
+
+fn Relay.tell(edit self, who: Person, text: Str) { @told.push((who, text)) }
+
+fn Relay.tell_room(edit self, room: Int, from: Person, text: Str) {
+  if room == 0 { return }
+  students = @inside(room).map(pupil => Person.student(pupil.ticket))
+  for who in students + [Person.instructor(@instructor_of(room))] {
+    if who != from { @tell(who, text) }
+  }
+}
+
+// ## Comparing errors
+
+// The errors here are plain words that differ, with no file names, numbers or boilerplate.
+fn Relay.closeness(self, a: Str, b: Str) -> F64 {
+  (these, those) =
+    (Set.of(a.words().map(word => copy word)), Set.of(b.words().map(word => copy word)))
+  F64(@weight(these.intersection(those))) / F64(@weight(these.union(those)))
+}
+
+fn Relay.weight(self, words: Set<Text>) -> Int {
+  var total = 0
+  for word in words {
+    var count = @errors_seen.count(error => error.words().list().has(word))
+    while count <= 64 + @errors_seen.size {
+      count *= 2
+      total += 1
+    }
+  }
+
+  total
+}
+
+fn Relay.suits(self, tip: Tip, pupil: Pupil) -> Bool {
+  tip.exercise == pupil.exercise and @closeness(tip.error, pupil.error) >= 0.5
+}
+
+// ## Looking things up
+
+fn Relay.pupil_who_is(self, who: Person) -> Pupil {
+  @pupils.first_where(pupil => who == :student(pupil.ticket))
+    else fail Refused { word: "no_ticket" }
+}
+
+fn Relay.pupil_named(self, name: Str) -> Pupil {
+  @pupils.first_where(pupil => pupil.name == name) else fail Refused { word: "no_student" }
+}
+
+fn Relay.office_of(self, name: Str) -> Office {
+  @offices.first_where(office => office.instructor == name) else fail Refused { word: "no_room" }
+}
+
+fn Relay.instructor_of(self, room: Int) -> Text {
+  @offices.first_where(office => office.room == room)?.instructor else panic("{room} is open")
+}
+
+fn Relay.inside(self, room: Int) -> List<Pupil> {
+  @pupils.filter(pupil => pupil.is_inside and pupil.room == room)
+}
+
+fn Relay.number_of(self, me: Pupil) -> Int {
+  1 + @pupils.count(pupil => not pupil.is_inside and pupil.ticket < me.ticket)
+}
+
+fn Relay.room_name(self, room: Int) -> Text { "room {room} with {@instructor_of(room)}" }
+
+fn Relay.listing(self, pupils: [Pupil]) -> Text {
+  pupils
+    .map(pupil => {
+      how = if pupil.is_inside { "in" } else { "invited to" }
+      spot = if pupil.room == 0 { "" } else { ", {how} {@room_name(pupil.room)}" }
+      "- {pupil.name}, exercise {pupil.exercise}{spot}: {pupil.error}\n"
+    })
+    .join("")
+}
