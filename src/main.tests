@@ -2,8 +2,8 @@
 import random
 import tasks
 import server/scenarios {
-  checkpoint, close, move_clock, power_loss, send_sigterm, set_disk_fault, start, wait, write_bytes,
-  write_bytes_until,
+  checkpoint, close, kill, move_clock, power_loss, send_sigterm, set_disk_fault, start, wait,
+  write_bytes, write_bytes_until,
 }
 import ./help
 import ./model { Relay }
@@ -22,12 +22,12 @@ fn after_welcome(bytes: [u8]) -> Text {
   bytes.utf8_lossy().trim_prefix("* {help.welcome}\n").trim_end()
 }
 
-// Sends a line on the named connection, which stays open, and returns what arrives.
-fn send(connection: Str, text: Str) -> Text {
-  reply =
-    write_bytes_until(connection, "{text}\n", 10s, so_far => after_welcome(so_far.bytes()) != "")
-  after_welcome(reply.bytes())
+fn exchange(connection: Str, text: Str) -> scenarios.Reply {
+  write_bytes_until(connection, "{text}\n", 10s, so_far => after_welcome(so_far.bytes()) != "")
 }
+
+// Sends a line on the named connection, which stays open, and returns what arrives.
+fn send(connection: Str, text: Str) -> Text { after_welcome(exchange(connection, text).bytes()) }
 
 // Returns what has arrived on the connection since it was last read.
 fn heard(connection: Str) -> Text {
@@ -512,8 +512,11 @@ test "an address that keeps asking is slowed down" {
 
 // ## The whole relay against a model
 
-const connections: List<Text> = ["c0", "c1", "c2", "c3", "c4", "c5", "c6", "c7"]
-const student_names: List<Text> = ["amina", "bosco", "chantal", "david", "eliane", "fabrice"]
+const connections: List<Text> = ["c0", "c1", "c2", "c3", "c4", "c5", "c6", "c7", "c8", "c9"]
+
+const student_names: List<Text> = [
+  "amina", "bosco", "chantal", "david", "eliane", "fabrice", "gisele", "hirwa",
+]
 
 // Neighbors are similar, and those that are further apart mostly aren't.
 const errors: List<Text> = ["a b c d e", "b c d e f", "c d e f g", "d e f g h", "x y z"]
@@ -524,6 +527,7 @@ type Morning {
   rng: random.Rng,
   model: Relay = Relay(),
   real_codes: List<Text> = [],
+  outcomes: Map<Text, Int> = Map(),
   history: Text = "",
 }
 
@@ -533,18 +537,13 @@ fn Morning.pick(edit self, choices: [Text]) -> Text {
 
 // Most commands suit whoever is on the connection, but anyone may send any of them.
 fn Morning.choose_command(edit self, connection: Str) -> Text {
-  for_instructors =
-    "NEXT NEXT NEXT NEXT SOLVE SOLVE SPLIT SPLIT CLOSE DROP SAY SAY LINE SHOW NOTES FORGET STATUS"
-  for_students = "ACCEPT ACCEPT ACCEPT DECLINE DECLINE SAY SAY LEAVE STATUS"
-  who = @model.person_on(connection)
-  verbs = if @rng.chance(0.1) {
-    "{for_instructors} {for_students}"
-  } else if who is :instructor(_) {
-    "{for_instructors} ASK"
-  } else if @model.pupils.any(pupil => who == :student(pupil.ticket)) {
-    "{for_students} ASK"
-  } else {
-    "ASK"
+  for_instructors = "NEXT SPLIT SOLVE CLOSE DROP LINE SHOW NOTES FORGET SAY STATUS"
+  for_students = "ASK ACCEPT DECLINE LEAVE SAY STATUS"
+  verbs = match @model.person_on(connection) {
+    _ if @rng.chance(0.05) => "{for_instructors} {for_students} RESUME TEACH QUIT"
+    :instructor(_) => for_instructors
+    :student(ticket) if @model.pupils.any(pupil => pupil.ticket == ticket) => for_students
+    else => if connection is "c0" | "c1" | "c2" { "TEACH" } else { "ASK RESUME" }
   }
 
   verb = @pick(verbs.words().map(word => copy word))
@@ -554,10 +553,43 @@ fn Morning.choose_command(edit self, connection: Str) -> Text {
     "SAY" | "SOLVE" => "{verb} words{@rng.below(1000)}"
     "SPLIT" | "DROP" | "SHOW" => "{verb} {@pick(student_names)}"
     "CLOSE" if @rng.chance(0.5) => "CLOSE {@pick(model.staff)}"
+    "TEACH" => "TEACH {@pick(model.staff + ["nobody"])}"
+    "RESUME" => {
+      // The code may be in use on another connection, or its student may have left.
+      tickets = @model.pupils.map(pupil => pupil.ticket) + [@rng.below(@model.last_ticket + 1)]
+      "RESUME {@pick(tickets.map(ticket => "code{ticket}"))}"
+    }
     "NOTES" => "NOTES {exercise}"
     "FORGET" => "FORGET {@rng.below(@model.last_tip + 2)}"
     else => verb
   }
+}
+
+// Most random commands are refused, so this draws several, and takes the one whose outcome has been
+// seen least. Asking and opening count for less, so that the line and the rooms fill up.
+fn Morning.choose_step(edit self) -> (Text, Text) {
+  told = replace(edit @model.told, [])  // It's slow to copy, and no outcome depends on it.
+  var steps = List<(Text, Text, Text)>()
+  for _ in 0..10 {
+    connection = @pick(connections)
+    command = @choose_command(connection)
+    var trial = copy @model
+    reply = trial.reply(connection, command)
+    steps.push(
+      (connection, command, if reply.starts_with("ERR") { reply } else { copy command.cut(' ').0 })
+    )
+  }
+
+  @model.told = told
+  (connection, command, outcome) =
+    steps.min_by(step => @outcomes.get(step.2) else 0) else panic("it drew ten")
+  @outcomes.get_or_insert(outcome, 0) += match outcome {
+    "ASK" => 1
+    "NEXT" => 2
+    else => if outcome.starts_with("ERR") { 12 } else { 4 }
+  }
+
+  (connection, command)
 }
 
 // The model's clock is a few milliseconds off, so it can't judge an invitation that's just running
@@ -579,13 +611,10 @@ fn Morning.run(edit self, connection: Str, command: Str) {
   @history.add("{connection}> {command}\n")
   already_told = @model.told.size
   expected = @model.reply(connection, command)
-  real_command = if command.strip_prefix("TEACH ") is some(name) {
-    "TEACH {token(name)}"
-  } else {
-    copy command
-  }
-
-  @expect_sent(connection, @in_models_words(send(connection, real_command)), expected)
+  reply = exchange(connection, @with_secret(command))
+  @expect_sent(connection, @in_models_words(after_welcome(reply.bytes())), expected)
+  expect reply.is_closed() == (expected is "BYE" | "ERR code" | "ERR token")
+  if reply.is_closed() { @model.hang_up(connection) }
 
   for other in connections {
     reader = @model.person_on(other)
@@ -593,6 +622,25 @@ fn Morning.run(edit self, connection: Str, command: Str) {
     arrived = after_welcome(write_bytes(other, "", 1ms).bytes())
     @expect_sent(other, arrived, notices.map(((_, text)) => "* {text}").join("\n"))
   }
+}
+
+fn Morning.cut_off(edit self, connection: Str) {
+  @history.add("{connection} is cut off\n")
+  close(connection)
+  @model.hang_up(connection)
+}
+
+fn Morning.restart(edit self) {
+  @history.add("the relay restarts\n")
+  if @rng.chance(0.5) { power_loss() } else { kill() }
+  for connection in connections { @cut_off(connection) }
+  start([])
+}
+
+fn Morning.with_secret(self, command: Str) -> Text {
+  if command.strip_prefix("TEACH ") is some(name) { return "TEACH {token(name)}" }
+  ticket = command.strip_prefix("RESUME code")?.to_int() else return command
+  "RESUME {@real_codes.get(ticket - 1) else "nonsense"}"
 }
 
 fn Morning.in_models_words(edit self, reply: Str) -> Text {
@@ -607,30 +655,34 @@ fn Morning.in_models_words(edit self, reply: Str) -> Text {
 }
 
 fn Morning.expect_sent(edit self, connection: Str, sent: Str, expected: Str) {
-  if sent != expected {
-    panic("after\n{@history}\n{connection} got\n{sent}\nand not\n{expected}")
-  }
-
+  expect "{connection} gets\n{sent}" == "{connection} gets\n{expected}"
   if sent != "" { @history.add("{sent}\n") }
 }
 
 // Returns all that was sent in either direction.
 fn play_morning(seed: u64, steps: Int) -> Text {
   var morning = Morning { rng: random.new(seed) }
-  morning.run("c0", "TEACH grace")
-  morning.run("c1", "TEACH eric")
+  for command in ["TEACH grace", "NEXT"] { morning.run("c0", command) }
   for _ in 0..steps {
-    if morning.rng.chance(0.03) { move_clock(20s) }
-    connection = morning.pick(connections)
-    morning.run(connection, morning.choose_command(connection))
+    match morning.rng.below(100) {
+      0..=2 => move_clock(20s)
+      3..=6 => morning.cut_off(morning.pick(connections))
+      7 => morning.restart()
+      else => {}
+    }
+
+    (connection, command) = morning.choose_step()
+    morning.run(connection, command)
   }
 
-  morning.run("c0", "LINE")
+  morning.restart()
+  for command in ["TEACH grace", "NOTES 7", "NOTES 8", "LINE"] { morning.run("c0", command) }
   morning.history
 }
 
 test "whatever anyone sends, in any order, the relay agrees with a plain model" (seed: u64) {
-  with_server(() => expect play_morning(seed, 150).ends_with(" in line\n"))
+  set_time_limit(120s)
+  with_server(() => expect play_morning(seed, 200).ends_with(" in line\n"))
 }
 
 test "a long morning with the model has every notice and every refusal that it knows" {
@@ -638,10 +690,11 @@ test "a long morning with the model has every notice and every refusal that it k
     history = play_morning(1, 1_000)
     notices = "ASKED TURN INVITED JOINED DECLINED SAID LEFT SPLIT SOLVED CLOSED DROPPED NOTE"
     for word in notices.words() { expect history.contains("* {word} ") }
+    expect history.contains("- earlier: SAID ") and history.contains("please LEAVE")
 
     refusals = """
       forbidden teaching asked taken no_ticket no_room uninvited no_note no_student elsewhere busy
-      deciding empty
+      deciding nobody empty code token
       """
     for word in refusals.words() { expect history.contains("ERR {word}\n") }
   })

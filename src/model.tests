@@ -43,8 +43,9 @@ pub fn Relay.reply(edit self, connection: Str, command: Str) -> Text {
   rest = after_verb else ""
   who = @person_on(connection)
   match verb {
-    "ASK" | "TEACH" => @admit(connection, verb, rest)
+    "ASK" | "TEACH" | "RESUME" => @admit(connection, verb, rest)
     "STATUS" => @status(who)
+    "QUIT" => "BYE"
     "SAY" => @say(who, rest)
     "ACCEPT" | "DECLINE" | "LEAVE" => @run_as_student(@pupil_who_is(who), verb)
     else => {
@@ -66,9 +67,29 @@ fn Relay.admit(edit self, connection: Str, verb: Str, rest: Str) -> Text {
   }
 
   if verb == "ASK" { return @ask(connection, rest) }
+  if verb == "RESUME" {
+    owner = @pupils.first_where(pupil => "code{pupil.ticket}" == rest)
+      else fail Refused { word: "code" }
+    return @welcome_back(connection, :student(owner.ticket))
+  }
+
+  if not staff.has(rest) { fail Refused { word: "token" } }
+  if @offices.any(office => office.instructor == rest) {
+    return @welcome_back(connection, :instructor(rest))
+  }
+
   @callers[connection] = :instructor(rest)
   @status(:instructor(rest))
 }
+
+fn Relay.welcome_back(edit self, connection: Str, who: Person) -> Text {
+  @callers[connection] = who
+  earlier = @told.filter(((reader, _)) => reader == who).map(((_, text)) => "- earlier: {text}\n")
+  earlier.last_items(20).join("") + @status(who)
+}
+
+// Losing a connection changes nothing else, and nor does a restart, which loses them all.
+pub fn Relay.hang_up(edit self, connection: Str) { @callers[connection] = :stranger }
 
 fn Relay.ask(edit self, connection: Str, request: Str) -> Text {
   parts = request.words().list()
