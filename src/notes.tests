@@ -25,3 +25,14 @@ test "an exercise has room for 500 notes, and forgetting one makes room for anot
   expect notebook.forget(3) fails :no_note
   expect notebook.add(problem(7, "a"), "grace", "advice").number == 502
 }
+
+test "an old note that's closer by less than one percent beats three newer ones" {
+  var notebook = Notebook()
+  _ = notebook.add(problem(7, "a b c d e f g x y z"), "grace", "7 words of 13")
+  for _ in 0..3 {
+    _ = notebook.add(problem(7, "a b c d e f g h v w x y z"), "grace", "8 of 15")
+  }
+
+  found = offers(notebook.on(7), problem(7, "a b c d e f g h i j"), Rarity())
+  expect found.map(note => note.number) == [1, 4, 3]
+}

@@ -27,14 +27,18 @@ pub fn Rarity.weight(self, word: Str) -> Weight {
   max(one_in.bit_width(), 1)
 }
 
-// The weight of the words that two errors share, as a percentage of the weight of all their words.
+// The likeness of two errors with the very same words. It's this large so that rounding never makes
+// a closer note tie with another.
+const whole = 1 << 32
+
+// The weight of the words that two errors share, as a part of the weight of all their words.
 pub fn Rarity.likeness(self, a: Words, b: Words) -> Int {
   shared = a.keys().sum(word => if b.has(word) { @weight(word) } else { 0 })
   only_in_a = a.keys().sum(word => if b.has(word) { 0 } else { @weight(word) })
   only_in_b = b.keys().sum(word => if a.has(word) { 0 } else { @weight(word) })
 
   // Errors with no words, such as "404" and "500", give no reason to think that they're alike.
-  if shared == 0 { 0 } else { 100 * shared / (shared + only_in_a + only_in_b) }
+  if shared == 0 { 0 } else { whole * shared / (shared + only_in_a + only_in_b) }
 }
 
 pub fn Rarity.is_similar(self, a: Words, b: Words) -> Bool {
@@ -52,5 +56,20 @@ pub fn Rarity.is_similar(self, a: Words, b: Words) -> Bool {
     any word in a { b.has(word) }
   }
 
-  @likeness(a, b) >= 50
+  @likeness(a, b) >= whole / 2
+}
+
+// Two errors have up to 600 words between them, and each weighs up to 64. Of two such fractions,
+// the greater is still the greater once they're rounded.
+pub proof fn rounding_makes_no_ties(shared: Int, total: Int, other_shared: Int, other_total: Int) {
+  require 0 <= shared <= total <= 600 * 64, 0 <= other_shared <= other_total <= 600 * 64
+  require shared * other_total > other_shared * total, total > 0, other_total > 0
+  claim whole * shared / total > whole * other_shared / other_total
+
+  spec other = whole * other_shared / other_total
+  prove total * other_total <= whole
+  prove other * other_total <= whole * other_shared
+  prove other * other_total * total <= whole * other_shared * total
+  prove (other + 1) * total * other_total <= whole * shared * other_total
+  prove (other + 1) * total <= whole * shared
 }

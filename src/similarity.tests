@@ -79,6 +79,6 @@ test "likeness is the same both ways, whole for the same words and nil for none 
   for error in seen { rarity.count(Word.set(error)) }
   (a, b) = (Word.set(these), Word.set(those))
   expect rarity.likeness(a, b) == rarity.likeness(b, a)
-  expect (rarity.likeness(a, b) == 100) == (a == b and not a.is_empty())
+  expect (rarity.likeness(a, b) == whole) == (a == b and not a.is_empty())
   expect (rarity.likeness(a, b) == 0) == not a.has_any(b)
 }
