@@ -19,6 +19,12 @@ pub fn Note.suits(self, problem: Problem, rarity: Rarity) -> Bool {
   @problem.exercise == problem.exercise and rarity.is_similar(@problem.words, problem.words)
 }
 
+pub spec fn ranks_no_lower(a: Note, b: Note, problem: Problem, rarity: Rarity) -> Bool {
+  of_a = rarity.likeness(a.problem.words, problem.words)
+  of_b = rarity.likeness(b.problem.words, problem.words)
+  of_a > of_b or (of_a == of_b and a.number >= b.number)
+}
+
 // The closest notes come first, and of equally close ones, the newest.
 pub fn offers(notes: [Note], problem: Problem, rarity: Rarity) -> List<Note> {
   // A student is only offered notes on a similar error in their own exercise, and is offered all of
@@ -34,10 +40,43 @@ pub fn offers(notes: [Note], problem: Problem, rarity: Rarity) -> List<Note> {
       and rarity.is_similar(note.problem.words, problem.words)
   }))
 
+  // **The closest.** A suitable note is only left out if three are offered that rank above it.
+  claim every note in notes {
+    if note.problem.exercise == problem.exercise
+        and rarity.is_similar(note.problem.words, problem.words) {
+      (any offer in result { identical(offer, note) })
+        or (result.size == 3
+          and every offer in result { ranks_no_lower(offer, note, problem, rarity) })
+    }
+  }
+
+  claim every later in 0..result.size {
+    every earlier in 0..later {
+      ranks_no_lower(result[earlier], result[later], problem, rarity)
+    }
+  }
+
+  // No note is offered twice.
+  claim if notes.all_distinct(note => note.number) { result.all_distinct(note => note.number) }
+
   var suitable = notes.filter(note => note.suits(problem, rarity))
-  suitable.sort_by_int(note => note.number)
-  suitable.sort_by_int(note => rarity.likeness(note.problem.words, problem.words))
+  suitable.sort_by(note => (rarity.likeness(note.problem.words, problem.words), note.number))
+  prove every j in 0..suitable.size {
+    every i in 0..j { ranks_no_lower(suitable[j], suitable[i], problem, rarity) }
+  }
+
+  prove if notes.all_distinct(note => note.number) { suitable.all_distinct(note => note.number) }
   suitable.reverse()
+  prove every j in 0..suitable.size {
+    every i in 0..j { ranks_no_lower(suitable[i], suitable[j], problem, rarity) }
+  }
+
+  prove every note in notes {
+    if note.suits(problem, rarity) {
+      any other in suitable { identical(other, note) }
+    }
+  }
+
   suitable.truncate(max_offers)
   suitable
 }
@@ -57,11 +96,35 @@ pub Notebook is store.Tables
 
 pub fn Notebook.new() -> Notebook { Notebook {} }
 
+pub spec fn Notebook.note(self, number: Int) -> Note? { @notes.row(number) }
+
 pub fn Notebook.on(self, exercise: Exercise) -> List<Note> {
+  claim every note in result {
+    note.problem.exercise == exercise and any number: Int { identical(@note(number), some(note)) }
+  }
+
+  claim every number: Int {
+    if @note(number) is some(note) and note.problem.exercise == exercise {
+      any found in result { identical(found, note) }
+    }
+  }
+
   @notes.all_with_key(it => it.exercise, exercise).values()
 }
 
 pub fn Notebook.add(edit self, problem: Problem, instructor: Str, advice: Str) -> Note {
+  // The note is saved as it was given, and replaces no other.
+  claim if succeeds {
+    identical(result.problem, problem)
+      and result.advice == advice
+      and (old self).note(result.number) is none
+      and identical(@note(result.number), some(result))
+  }
+
+  claim every number: Int {
+    (succeeds and number == result.number) or identical(@note(number), (old self).note(number))
+  }
+
   if @notes.count_by(it => it.exercise, problem.exercise) >= max_per_exercise {
     fail Refusal.notes_full
   }
@@ -73,6 +136,11 @@ pub fn Notebook.add(edit self, problem: Problem, instructor: Str, advice: Str) -
 }
 
 pub fn Notebook.forget(edit self, number: Int) {
+  claim @note(number) is none
+  claim every other: Int {
+    other == number or identical(@note(other), (old self).note(other))
+  }
+
   if not @notes.has(number) { fail Refusal.no_note }
   @notes.remove(number)
 }

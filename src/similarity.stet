@@ -33,6 +33,12 @@ const whole = 1 << 32
 
 // The weight of the words that two errors share, as a part of the weight of all their words.
 pub fn Rarity.likeness(self, a: Words, b: Words) -> Int {
+  spec in_both = a.keys().sum(word => if b.has(word) { @weight(word) } else { 0 })
+  spec in_one = a.keys().sum(word => if b.has(word) { 0 } else { @weight(word) })
+    + b.keys().sum(word => if a.has(word) { 0 } else { @weight(word) })
+
+  claim result == if in_both == 0 { 0 } else { whole * in_both / (in_both + in_one) }
+
   shared = a.keys().sum(word => if b.has(word) { @weight(word) } else { 0 })
   only_in_a = a.keys().sum(word => if b.has(word) { 0 } else { @weight(word) })
   only_in_b = b.keys().sum(word => if a.has(word) { 0 } else { @weight(word) })

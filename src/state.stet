@@ -66,11 +66,18 @@ pub fn State.place_named(self, name: Str) -> Place? {
   @line.places.first_where(place => unicode.name_key(place.name) == key)
 }
 
+pub spec fn State.saved_question(self, ticket: Ticket) -> Question? { @questions.row(ticket) }
+
 pub fn State.question(self, ticket: Ticket) -> Question {
+  claim identical(@saved_question(ticket), some(result))
+
   @questions.get(ticket) else panic("each student in line has a question")
 }
 
 pub fn State.problem(self, place: Place) -> Problem {
+  claim result.exercise == place.exercise
+  claim @saved_question(place.ticket) is some(saved) and identical(result.words, saved.words)
+
   question = @question(place.ticket)
   Problem {
     exercise: place.exercise,

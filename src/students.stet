@@ -1,7 +1,7 @@
 // The students' commands. Each edits a draft of the State, which is discarded if it's refused, and
 // returns its reply.
 import ./line { Place, Ticket }
-import ./notes
+import ./notes { Note, Problem }
 import ./protocol { Ask, StudentCommand }
 import ./refusal { Refusal }
 import ./rooms
@@ -17,11 +17,27 @@ pub fn ask(edit state: State, request: Ask, code: Str) -> (Ticket, Text) {
   )
 
   var details: List<Text> = ["if you're cut off, connect again and send RESUME {code}"]
-  offers = notes.offers(state.notebook.on(place.exercise), problem, state.rarity())
+  offers = notes_for(state, problem)
   for note in offers { details.push("note {note.text()}") }
 
   if not offers.is_empty() { details.push("if that solves it, please LEAVE") }
   (ticket, wording.listing(details, status(state, ticket)))
+}
+
+fn notes_for(state: State, problem: Problem) -> List<Note> {
+  // Of all the saved notes, one on a like error in this exercise is offered unless three others
+  // rank above it.
+  claim every number: Int {
+    if state.notebook.note(number) is some(note)
+        and note.problem.exercise == problem.exercise
+        and state.rarity().is_similar(note.problem.words, problem.words) {
+      (any offer in result { identical(offer, note) })
+        or (result.size == 3
+          and every offer in result { notes.ranks_no_lower(offer, note, problem, state.rarity()) })
+    }
+  }
+
+  notes.offers(state.notebook.on(problem.exercise), problem, state.rarity())
 }
 
 pub fn status(state: State, ticket: Ticket) -> Text {
