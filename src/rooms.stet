@@ -53,21 +53,54 @@ pub fn say(edit state: State, speaker: Role, text: Str) {
   }
 }
 
+// The two are on the same exercise, and the errors that are saved under their tickets are similar.
+spec fn is_alike(state: State, first: Place, guest: Place) -> Bool {
+  guest.exercise == first.exercise
+    and state.saved_question(first.ticket) is some(firsts)
+    and state.saved_question(guest.ticket) is some(guests)
+    and state.rarity().is_similar(firsts.words, guests.words)
+}
+
 pub fn open(edit state: State, instructor: Str, now: Moment) {
+  spec before = old state.line.places
+
   // Whoever is first in line, apart from those in rooms, is now in this instructor's.
   claim if succeeds {
-    (old state.line.places).find_where(place => place.spot is not :seated(_)) is some(first)
+    before.find_where(place => place.spot is not :seated(_)) is some(first)
       and state.rooms.row(instructor) is some(opened)
       and state.line.places[first].spot == :seated(opened.number)
   }
 
-  claim line.keeps_every_place(old state.line.places, state.line.places)
+  // **Who is invited.** Exactly those with no other room or invitation, who are on the first
+  // student's exercise, and whose own saved error is like that student's. Nobody else is moved.
+  claim if succeeds {
+    before.find_where(place => place.spot is not :seated(_)) is some(first)
+      and state.rooms.row(instructor) is some(opened)
+      and every i, was in before {
+        i == first
+          or state.line.places[i].spot
+            == if was.spot is :waiting and is_alike(old state, before[first], was) {
+              :invited(opened.number, now)
+            } else {
+              was.spot
+            }
+      }
+  }
+
+  // A free instructor gets a room, unless nobody is waiting or the first student is deciding.
+  claim succeeds
+    == (old state.rooms.row(instructor) is none
+      and before.find_where(place => place.spot is not :seated(_)) is some(first)
+      and not (before[first].spot is :invited(_, at) and at <= now < at + 30s))
+
+  claim line.keeps_every_place(before, state.line.places)
 
   if state.rooms.has(instructor) { fail Refusal.busy }
+  errors = state.errors_in_line()
+  rarity = state.rarity()
   state.last_room += 1
   room = state.last_room
-  errors = Map.of(state.line.places, place => (place.ticket, state.question(place.ticket).words))
-  ticket = state.line.open_room(room, now, errors, state.rarity())
+  ticket = state.line.open_room(room, now, errors, rarity)
   state.rooms.insert(instructor, Room { number: room })
 
   state.notices.tell(

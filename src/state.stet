@@ -74,6 +74,15 @@ pub fn State.question(self, ticket: Ticket) -> Question {
   @questions.get(ticket) else panic("each student in line has a question")
 }
 
+pub fn State.errors_in_line(self) -> Map<Ticket, Words> {
+  claim every place in @line.places {
+    @saved_question(place.ticket) is some(saved)
+      and identical(result.get(place.ticket), some(saved.words))
+  }
+
+  Map.of(@line.places, place => (place.ticket, @question(place.ticket).words))
+}
+
 pub fn State.problem(self, place: Place) -> Problem {
   claim result.exercise == place.exercise
   claim @saved_question(place.ticket) is some(saved) and identical(result.words, saved.words)
@@ -98,6 +107,17 @@ pub fn State.add_student(
   error: Str,
   code: Str,
 ) -> Ticket {
+  // The student goes to the back of the line, and the words that are saved under their ticket are
+  // those of their own error.
+  claim if succeeds {
+    @line.places == old @line.places + [Place { ticket: result, name, exercise }]
+      and @saved_question(result) is some(saved)
+      and saved.error == error
+      and identical(saved.words, words.of(error))
+  }
+
+  claim if fails { @line.places == old @line.places }
+
   if @place_named(name) is not none { fail Refusal.taken }
   question = Question { error, words: words.of(error), code_hash: sha256.sha256(code) }
   if question.words.size > max_words { fail Refusal.too_long }
