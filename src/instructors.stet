@@ -62,6 +62,20 @@ pub fn run(edit state: State, instructor: Str, command: InstructorCommand, now: 
 fn split_off(edit state: State, instructor: Str, name: Str) -> Text {
   claim line.keeps_every_place(old state.line.places, state.line.places)
 
+  // The student who is named waits again, if they're in this instructor's room or invited to it.
+  claim if (old state).place_named(name) is some(named)
+      and old state.rooms.row(instructor) is some(own)
+      and line.is_seated_or_invited(named, own.number) {
+    succeeds
+      and line.sends_back(
+        old state.line.places,
+        state.line.places,
+        was => was.ticket == named.ticket,
+      )
+  } else {
+    fails
+  }
+
   room = rooms.room_of(state, instructor)
   place = find_student(state, name)
   if place.room() != room { fail Refusal.elsewhere }

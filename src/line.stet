@@ -85,6 +85,17 @@ pub spec fn keeps_every_place(before: [Place], after: [Place]) -> Bool {
   }
 }
 
+// The chosen students are waiting again where they always stood, and nobody else has moved.
+pub spec fn sends_back(before: [Place], after: [Place], is_chosen: fn(Place) -> Bool) -> Bool {
+  keeps_every_place(before, after) and every i, was in before {
+    after[i].spot == if is_chosen(was) { :waiting } else { was.spot }
+  }
+}
+
+pub spec fn is_seated_or_invited(place: Place, room: RoomNumber) -> Bool {
+  place.spot == :seated(room) or place.spot is :invited(to, _) and to == room
+}
+
 // Seats the longest-waiting student in a new room, invites those who have a similar error on the
 // same exercise, and returns the seated student's ticket. `errors` has the words of every ticket.
 pub fn Line.open_room(
@@ -172,7 +183,7 @@ pub fn Line.accept(edit self, ticket: Ticket) -> RoomNumber {
   room
 }
 
-// Sends a student back to wait, as when they decline, they're split off or their room is closed.
+// Sends a student back to wait, as when they decline or they're split off.
 pub fn Line.send_back(edit self, ticket: Ticket) {
   // **No place is lost.** They wait where they always stood, and nobody else is affected.
   claim keeps_every_place(old @places, @places)
@@ -182,5 +193,14 @@ pub fn Line.send_back(edit self, ticket: Ticket) {
 
   @places = @places.map(place => {
     if place.ticket == ticket { Place { ..place, spot: :waiting } } else { place }
+  })
+}
+
+// Sends back everyone who is in the room or invited to it.
+pub fn Line.send_back_from(edit self, room: RoomNumber) {
+  claim sends_back(old @places, @places, was => is_seated_or_invited(was, room))
+
+  @places = @places.map(place => {
+    if place.room() == room { Place { ..place, spot: :waiting } } else { place }
   })
 }

@@ -117,11 +117,21 @@ pub fn open(edit state: State, instructor: Str, now: Moment) {
 // Whoever is still in the room or invited to it goes back to waiting.
 pub fn close(edit state: State, instructor: Str) {
   claim line.keeps_every_place(old state.line.places, state.line.places)
+  claim if old state.rooms.row(instructor) is some(closed) {
+    succeeds
+      and state.rooms.row(instructor) is none
+      and line.sends_back(
+        old state.line.places,
+        state.line.places,
+        was => line.is_seated_or_invited(was, closed.number),
+      )
+  } else {
+    fails
+  }
 
   room = room_of(state, instructor)
   remaining = members(state, room)
-  for place in remaining { state.line.send_back(place.ticket) }
-
+  state.line.send_back_from(room)
   state.notices.tell(
     as_readers(remaining),
     "CLOSED room {room} has closed, and you keep your place",

@@ -62,6 +62,12 @@ pub State is saved_state.Stored {
 // ## Students
 
 pub fn State.place_named(self, name: Str) -> Place? {
+  claim match result {
+    some(found) =>
+      @line.places.has(found) and unicode.name_key(found.name) == unicode.name_key(name)
+    none => every place in @line.places { unicode.name_key(place.name) != unicode.name_key(name) }
+  }
+
   key = unicode.name_key(name)
   @line.places.first_where(place => unicode.name_key(place.name) == key)
 }

@@ -75,6 +75,12 @@ fn accept(edit state: State, place: Place) -> Text {
 // that.
 fn decline(edit state: State, place: Place) -> Text {
   claim line.keeps_every_place(old state.line.places, state.line.places)
+  claim if succeeds {
+    line.sends_back(old state.line.places, state.line.places, was => was.ticket == place.ticket)
+  }
+
+  // An invitation can always be declined.
+  claim if (old state.line.places).has(place) { succeeds == (place.spot is :invited(_, _)) }
 
   :invited(room, _) = place.spot else fail Refusal.uninvited
   state.line.send_back(place.ticket)
