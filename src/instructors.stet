@@ -43,6 +43,35 @@ pub fn look_up(state: State, query: InstructorQuery) -> Text {
 }
 
 pub fn run(edit state: State, instructor: Str, command: InstructorCommand, now: Moment) -> Text {
+  spec before = old state.line.places
+
+  // What each command does to the line. A new one has to say so too.
+  claim if succeeds {
+    match command {
+      :next => line.keeps_every_place(before, state.line.places)
+      :split(name) => (old state).place_named(name) is some(named)
+        and line.sends_back(before, state.line.places, was => was.ticket == named.ticket)
+      :close(whose) => old state.rooms.row(whose else instructor) is some(room)
+        and line.sends_back(
+          before,
+          state.line.places,
+          was => line.is_seated_or_invited(was, room.number),
+        )
+      :solve(_) => old state.rooms.row(instructor) is some(room)
+        and line.solves(before, state.line.places, room.number)
+      :forget(_) => state.line.places == before
+      :drop(name) => (old state).place_named(name) is some(named)
+        and state.line.places == before.filter(was => was.ticket != named.ticket)
+    }
+  }
+
+  // A note only goes when an instructor forgets it by its number.
+  claim every number: Int {
+    if (old state.notebook).note(number) is some(note) and command != :forget(number) {
+      identical(state.notebook.note(number), some(note))
+    }
+  }
+
   match command {
     :next => {
       rooms.open(edit state, instructor, now)

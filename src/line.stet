@@ -67,11 +67,17 @@ pub fn Line.number_in_line(self, ticket: Ticket) -> Int {
   @places.count(place => place.ticket < ticket and not place.is_seated()) + 1
 }
 
-// This is the only way out of the line.
+// This and `remove_seated_in` are the only ways out of the line.
 pub fn Line.remove(edit self, ticket: Ticket) {
   claim @places == (old @places).filter(place => place.ticket != ticket)
 
   @places.retain(place => place.ticket != ticket)
+}
+
+pub fn Line.remove_seated_in(edit self, room: RoomNumber) {
+  claim @places == (old @places).filter(place => place.spot != :seated(room))
+
+  @places.retain(place => place.spot != :seated(room))
 }
 
 // ## Rooms
@@ -94,6 +100,12 @@ pub spec fn sends_back(before: [Place], after: [Place], is_chosen: fn(Place) -> 
 
 pub spec fn is_seated_or_invited(place: Place, room: RoomNumber) -> Bool {
   place.spot == :seated(room) or place.spot is :invited(to, _) and to == room
+}
+
+// Those seated in the room are gone, those invited to it are waiting, and nobody else has moved.
+pub spec fn solves(before: [Place], after: [Place], room: RoomNumber) -> Bool {
+  unhelped = before.filter(was => was.spot != :seated(room))
+  sends_back(unhelped, after, was => is_seated_or_invited(was, room))
 }
 
 // Seats the longest-waiting student in a new room, invites those who have a similar error on the

@@ -23,7 +23,7 @@ pub fn members(state: State, room: RoomNumber) -> List<Place> {
 }
 
 pub fn seated(state: State, room: RoomNumber) -> List<Place> {
-  members(state, room).filter(place => place.is_seated())
+  state.line.places.filter(place => place.spot == :seated(room))
 }
 
 pub fn as_readers(places: [Place]) -> List<Role> { places.map(place => Role.student(place.ticket)) }
@@ -142,13 +142,31 @@ pub fn close(edit state: State, instructor: Str) {
 // Ends the wait of those who are seated, leaves a note and closes the room. The note is filed under
 // the problem of someone who stayed, since the student that it opened for may have been split off.
 pub fn solve(edit state: State, instructor: Str, advice: Str) -> Note {
+  claim if succeeds {
+    old state.rooms.row(instructor) is some(solved)
+      and line.solves(old state.line.places, state.line.places, solved.number)
+  }
+
+  // The note is saved, under the error of the longest-waiting student who was helped.
+  claim if succeeds {
+    identical(state.notebook.note(result.number), some(result)) and result.advice == advice
+  }
+
+  claim if succeeds
+      and old state.rooms.row(instructor) is some(solved)
+      and (old state.line.places).first_where(was => was.spot == :seated(solved.number))
+        is some(first) {
+    result.problem.exercise == first.exercise
+      and (old state).saved_question(first.ticket) is some(asked)
+      and identical(result.problem.words, asked.words)
+  }
+
   room = state.rooms.get(instructor) else fail Refusal.no_room
   helped = seated(state, room.number)
   problem = helped.first().map(place => state.problem(place))
     else (room.last_to_leave else fail Refusal.empty)
   note = state.notebook.add(problem, instructor, advice)
-  for place in helped { state.remove_student(place.ticket) }
-
+  state.remove_students_seated_in(room.number)
   state.notices.tell(as_readers(helped), "SOLVED by {instructor}: {advice}")
   close(edit state, instructor)
   offer_to_those_waiting(edit state, note)

@@ -134,8 +134,20 @@ pub fn State.add_student(
 }
 
 pub fn State.remove_student(edit self, ticket: Ticket) {
+  claim @line.places == (old @line.places).filter(place => place.ticket != ticket)
+
   @line.remove(ticket)
   @questions.remove(ticket)
+}
+
+pub fn State.remove_students_seated_in(edit self, room: RoomNumber) {
+  claim @line.places == (old @line.places).filter(place => place.spot != :seated(room))
+
+  for place in @line.places {
+    if place.spot == :seated(room) { @questions.remove(place.ticket) }
+  }
+
+  @line.remove_seated_in(room)
 }
 
 // ## Rarity

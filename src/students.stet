@@ -7,8 +7,17 @@ import ./refusal { Refusal }
 import ./rooms
 import ./state { Room, State }
 import ./wording
+import ./words
 
 pub fn ask(edit state: State, request: Ask, code: Str) -> (Ticket, Text) {
+  claim if succeeds {
+    state.line.places
+        == old state.line.places
+          + [Place { ticket: result.0, name: request.name, exercise: request.exercise }]
+      and state.saved_question(result.0) is some(saved)
+      and identical(saved.words, words.of(request.error))
+  }
+
   ticket = state.add_student(request.name, request.exercise, request.error, code)
   place = state.line.place_of(ticket) else panic("the student has just joined")
   problem = state.problem(place)
@@ -56,6 +65,28 @@ pub fn status(state: State, ticket: Ticket) -> Text {
 }
 
 pub fn run(edit state: State, ticket: Ticket, command: StudentCommand) -> Text {
+  spec before = old state.line.places
+
+  // All that each command does to the line. A new one has to say so too.
+  claim if succeeds {
+    match command {
+      :accept => line.keeps_every_place(before, state.line.places) and every i, was in before {
+        state.line.places[i].spot
+          == if was.ticket == ticket and was.spot is :invited(room, _) {
+            :seated(room)
+          } else {
+            was.spot
+          }
+      }
+      :decline => line.sends_back(before, state.line.places, was => was.ticket == ticket)
+      :leave => state.line.places == before.filter(was => was.ticket != ticket)
+    }
+  }
+
+  // Whatever a student does, everyone else stays as they were, and so do the notes.
+  claim every other in before { other.ticket == ticket or state.line.places.has(other) }
+  claim identical(state.notebook, old state.notebook)
+
   place = state.line.place_of(ticket) else fail Refusal.no_ticket
   match command {
     :accept => accept(edit state, place)
