@@ -65,6 +65,8 @@ pub fn run(edit state: State, instructor: Str, command: InstructorCommand, now: 
     }
   }
 
+  claim state.has_only_questions_of(old state)
+
   // A note only goes when an instructor forgets it by its number.
   claim every number: Int {
     if (old state.notebook).note(number) is some(note) and command != :forget(number) {

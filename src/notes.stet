@@ -89,7 +89,7 @@ NoteIndexes is store.Indexes<Int, Note> {
 
 pub type Notebook {
   notes: store.Table<Int, Note, store.InMemory, NoteIndexes> = store.Table(),
-  last_number: Int = 0,
+  pub readonly last_number: Int = 0,
 }
 
 pub Notebook is store.Tables

@@ -3,6 +3,7 @@ import sha256
 import unicode
 import server/saved_state
 import server/store
+import ./fairness
 import ./line { Exercise, Line, Place, RoomNumber, Ticket }
 import ./notes { Notebook, Problem }
 import ./notices { Notices }
@@ -48,7 +49,7 @@ pub State is store.Tables
 pub const database = saved_state.Database<State>.new()
 
 pub State is saved_state.Stored {
-  fn rules(_before: State, after: State, edit tx: saved_state.Tx) {
+  fn rules(before: State, after: State, edit tx: saved_state.Tx) {
     questions_match = after.questions.all().keys() == after.line.places.map(place => place.ticket)
     tx.guard_rule("there's a question for each student in line, and no other", questions_match)
 
@@ -56,6 +57,38 @@ pub State is saved_state.Stored {
     is_nobody_stranded =
       after.line.places.filter_map(place => place.room()).all(room => open_rooms.has(room))
     tx.guard_rule("nobody is in a closed room, or invited to one", is_nobody_stranded)
+
+    kept_places = tx.keeps_rule(
+      "nobody's place in line changes",
+      fairness.keeps_places(before.line, after.line),
+    )
+    proved require kept_places
+
+    has_new_note = after.notebook.last_number > before.notebook.last_number
+    kept_bystanders = tx.keeps_rule(
+      "students go one at a time, unless their room is solved",
+      fairness.loses_no_bystander(before.line, after.line, has_new_note),
+    )
+    proved require kept_bystanders
+
+    has_opened_room = after.last_room != before.last_room
+    kept_turn = tx.keeps_rule(
+      "a new room seats the longest-waiting student",
+      not has_opened_room
+        or fairness.seats_longest_waiting(before.line, after.line, after.last_room),
+    )
+    proved require kept_turn
+
+    kept_guests = tx.keeps_rule(
+      "a room is only for its first student and their guests",
+      fairness.lets_in_only_guests(before.line, after.line, has_opened_room),
+    )
+    proved require kept_guests
+
+    is_as_asked =
+      after.questions.all_changes(before.questions, (_, was, now) => was is none or now is none)
+    kept_questions = tx.keeps_rule("a question is never edited", is_as_asked)
+    proved require kept_questions
   }
 }
 
@@ -73,6 +106,14 @@ pub fn State.place_named(self, name: Str) -> Place? {
 }
 
 pub spec fn State.saved_question(self, ticket: Ticket) -> Question? { @questions.row(ticket) }
+
+// No question has been added or edited, though some may have been removed.
+pub spec fn State.has_only_questions_of(self, before: State) -> Bool {
+  every ticket: Ticket {
+    @saved_question(ticket) is none
+      or identical(@saved_question(ticket), before.saved_question(ticket))
+  }
+}
 
 pub fn State.question(self, ticket: Ticket) -> Question {
   claim identical(@saved_question(ticket), some(result))
@@ -142,6 +183,7 @@ pub fn State.remove_student(edit self, ticket: Ticket) {
 
 pub fn State.remove_students_seated_in(edit self, room: RoomNumber) {
   claim @line.places == (old @line.places).filter(place => place.spot != :seated(room))
+  claim @has_only_questions_of(old self)
 
   for place in @line.places {
     if place.spot == :seated(room) { @questions.remove(place.ticket) }

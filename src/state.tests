@@ -44,3 +44,86 @@ test "a student and their question go together" {
 test "a student can't be in a room that isn't open" {
   expect not is_allowed(state => { _ = state.line.open_room(1, Moment.epoch(), Map(), Rarity()) })
 }
+
+// ## Rules that compare the line before and after
+
+// Amina has ticket 1, Bosco 2, Chantal 3 and David 4. Only David is on another exercise.
+fn class_of_four() -> State {
+  var state = State {}
+  for name in ["amina", "bosco", "chantal"] { _ = state.add_student(name, 7, "oops", name) }
+  _ = state.add_student("david", 8, "oops", "david")
+  state
+}
+
+fn State.open(edit self) {
+  @last_room += 1
+  @rooms.insert("instructor {@last_room}", Room { number: @last_room })
+  _ = @line.open_room(@last_room, Moment.epoch(), @errors_in_line(), Rarity())
+}
+
+fn State.add_note(edit self) {
+  _ = @notebook.add(@problem(@line.places[0]), "grace", "advice")
+}
+
+fn broken_rule(before: State, make_edit: fn(edit State) fails Refusal) -> Text? {
+  var after = copy before, tx = saved_state.fake_tx("", Moment.epoch())
+  make_edit(edit after)
+  saved_state.run_rules(before, after, edit tx)
+  tx.broken_rule.map(rule => "{rule.text()}")
+}
+
+test "a ticket can't pass to another student or another exercise" {
+  (name, exercise) = each(("bosco", 7), ("amina", 8))
+  var before = State {}
+  _ = before.add_student("amina", 7, "oops", "code")
+  expect broken_rule(before, state => {
+    state.line = Line()
+    _ = state.line.join(name, exercise)
+  }) == "nobody's place in line changes"
+}
+
+test "several students only go at once if they were seated in the room that's solved" {
+  var before = class_of_four()
+  before.open()
+  _ = before.line.accept(2)
+  rule = "students go one at a time, unless their room is solved"
+
+  expect broken_rule(before, state => state.remove_students_seated_in(1)) == rule
+  expect broken_rule(before, state => {
+    state.add_note()
+    state.remove_students_seated_in(1)
+  }) is none
+
+  expect broken_rule(before, state => {
+    state.add_note()
+    state.remove_students_seated_in(1)
+    state.remove_student(each(3, 4))
+  }) == rule
+}
+
+test "a room can't open without the longest-waiting student" {
+  expect broken_rule(class_of_four(), state => state.open()) is none
+  expect broken_rule(class_of_four(), state => {
+    state.open()
+    state.line.send_back(1)
+  }) == "a new room seats the longest-waiting student"
+}
+
+test "a guest can't be seated without accepting, or be invited from another exercise" {
+  before = class_of_four()
+  expect broken_rule(before, state => {
+    state.open()
+    _ = state.line.accept(2)
+  }) == "a room is only for its first student and their guests"
+
+  var all_on_eight = Line()
+  for place in before.line.places { _ = all_on_eight.join(place.name, 8) }
+  _ = all_on_eight.open_room(1, Moment.epoch(), before.errors_in_line(), Rarity())
+  expect not fairness.lets_in_only_guests(before.line, all_on_eight, has_opened_room: true)
+}
+
+test "a student's question can't be swapped for another's" {
+  expect broken_rule(class_of_four(), state => {
+    state.questions.put(1, Question { ..state.question(1), words: words.of("other") })
+  }) == "a question is never edited"
+}
