@@ -17,7 +17,34 @@ pub Notices is store.Tables
 
 pub fn Notices.new() -> Notices { Notices {} }
 
+// The text of the notice with this number, if it's kept and is addressed to the reader.
+pub spec fn Notices.text_for(self, reader: Role, number: Int) -> Text? {
+  notice = @kept.row(number) else return none
+  is_addressed = match notice.audience {
+    :instructors => reader is :instructor(_)
+    :people(people) => people.has(reader)
+  }
+
+  if is_addressed { some(notice.text) } else { none }
+}
+
+// The reader has been told nothing since `before`, though an old notice may have been dropped.
+pub spec fn Notices.tells_nothing_new(self, before: Notices, reader: Role) -> Bool {
+  every number: Int {
+    @text_for(reader, number) is none
+      or @text_for(reader, number) == before.text_for(reader, number)
+  }
+}
+
 pub fn Notices.tell(edit self, people: [Role], text: Str) {
+  claim every reader: Role {
+    if people.has(reader) {
+      @latest == old @latest + 1 and @text_for(reader, @latest) == text
+    } else {
+      @tells_nothing_new(old self, reader)
+    }
+  }
+
   if not people.is_empty() { @add(Notice { audience: :people(people), text }) }
 }
 
@@ -40,8 +67,23 @@ fn Notice.is_for(self, reader: Role) -> Bool {
 
 // The reader's notices after the one with this number, oldest first.
 pub fn Notices.since(self, number: Int, reader: Role) -> List<Text> {
+  // They're given all that's addressed to them, and nothing else.
+  claim every text in result {
+    any later: Int { later > number and @text_for(reader, later) == text }
+  }
+
+  claim every later: Int {
+    if later > number and @text_for(reader, later) is some(text) { result.has(text) }
+  }
+
   var texts = List<Text>()
   for row in @kept.all().after(number) {
+    invariant every later: Int {
+      if later > number and @text_for(reader, later) is some(text) {
+        _rest.rows_left().has(later) or texts.has(text)
+      }
+    }
+
     notice = row.value()
     if notice.is_for(reader) { texts.push(notice.text) }
   }

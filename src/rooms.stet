@@ -12,6 +12,8 @@ pub fn room_of(state: State, instructor: Str) -> RoomNumber {
 }
 
 pub fn instructor_in(state: State, room: RoomNumber) -> Text {
+  claim state.rooms.row(result)?.number == room
+
   (instructor, _) = state.rooms.all().to_list().first_where(((_, open)) => open.number == room)
     else panic("a student's room is open")
   instructor
@@ -30,6 +32,18 @@ pub fn as_readers(places: [Place]) -> List<Role> { places.map(place => Role.stud
 
 // Tells the instructor and the seated students, apart from whoever it comes from.
 pub fn tell(edit state: State, room: RoomNumber, from: Role, text: Str) {
+  claim every reader: Role {
+    state.notices.tells_nothing_new(old state.notices, reader) or is_in(old state, reader, room)
+  }
+
+  claim every place in state.line.places {
+    if place.spot == :seated(room) and from != :student(place.ticket) {
+      state.notices.text_for(:student(place.ticket), state.notices.latest) == text
+    }
+  }
+
+  claim state.differs_only_in_notices(old state)
+
   present = as_readers(seated(state, room)) + [Role.instructor(instructor_in(state, room))]
   state.notices.tell(present.filter(person => person != from), text)
 }
@@ -39,8 +53,28 @@ pub fn tell_of_exit(edit state: State, was: Place, from: Role) {
   if was.room() is some(room) { tell(edit state, room, from, "LEFT {was.name}") }
 }
 
+// The person is seated in this room, or it's their own.
+spec fn is_in(state: State, person: Role, room: RoomNumber) -> Bool {
+  match person {
+    :instructor(name) => state.rooms.row(name)?.number == room
+    :student(ticket) => any place in state.line.places {
+      place.ticket == ticket and place.spot == :seated(room)
+    }
+  }
+}
+
 // A student's name can't have a space in it, so none can pass for an instructor.
 pub fn say(edit state: State, speaker: Role, text: Str) {
+  // **It stays in the room.** Nobody is told anything unless they're in a room with the speaker.
+  claim every reader: Role {
+    state.notices.tells_nothing_new(old state.notices, reader) or any room: RoomNumber {
+      is_in(old state, speaker, room) and is_in(old state, reader, room)
+    }
+  }
+
+  // And it's kept nowhere but in that notice.
+  claim state.differs_only_in_notices(old state)
+
   match speaker {
     :instructor(name) => {
       tell(edit state, room_of(state, name), speaker, "SAID instructor {name}: {text}")
@@ -175,6 +209,18 @@ pub fn solve(edit state: State, instructor: Str, advice: Str) -> Note {
 
 // Some students asked while the room was open, or didn't join it.
 fn offer_to_those_waiting(edit state: State, note: Note) {
+  // It's offered to just those outside a room whose own saved error is like the note's.
+  claim every place in state.line.places {
+    if place.spot is not :seated(_)
+        and place.exercise == note.problem.exercise
+        and (old state).saved_question(place.ticket) is some(asked)
+        and (old state).rarity().is_similar(note.problem.words, asked.words) {
+      state.notices.text_for(:student(place.ticket), state.notices.latest) == "NOTE {note.text()}"
+    } else {
+      state.notices.tells_nothing_new(old state.notices, :student(place.ticket))
+    }
+  }
+
   rarity = state.rarity()
   suited = state.line.places.filter(place => {
     not place.is_seated() and note.suits(state.problem(place), rarity)

@@ -92,6 +92,10 @@ pub State is saved_state.Stored {
   }
 }
 
+pub spec fn State.differs_only_in_notices(self, before: State) -> Bool {
+  identical(self, State { ..before, notices: @notices })
+}
+
 // ## Students
 
 pub fn State.place_named(self, name: Str) -> Place? {
