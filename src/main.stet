@@ -9,8 +9,25 @@ import tasks
 import server/config
 import server/listener
 import server/saved_state
-import ./state { database }
+import ./instructors
+import ./notices { Notices }
+import ./rooms
+import ./session { Session }
+import ./state { database, State }
+import ./students
 import ./talk
+
+// There's no way round the claims on Session.respond, which say who may do what.
+claim never uses saved_state.Database.change except [Session.respond]
+claim never uses instructors.look_up except [Session.respond]
+claim never uses rooms.open except [instructors.run]
+claim never uses rooms.close except [instructors.run]
+claim never uses rooms.solve except [instructors.run]
+claim never uses State.remove_student except [students.run, instructors.run]
+claim never uses State.remove_students_seated_in except [instructors.run]
+
+// What's said in a room is only in the notices, and just these two read those.
+claim never uses Notices.since except [Session.take_notices, Session.catch_up]
 
 data Options is cli.Cli {
   listen: net.Address,  // where students and instructors connect

@@ -10,7 +10,7 @@ import server/rules
 import ./help
 import ./instructors
 import ./line { Ticket }
-import ./notices { Role }
+import ./notices { Notices, Role }
 import ./paste
 import ./protocol { Ask, Command }
 import ./refusal { Refusal }
@@ -43,6 +43,10 @@ pub fn Session.is_known(self, state: State) -> Bool {
 
 // Returns the notices that this connection has yet to be sent.
 pub fn Session.take_notices(edit self, state: State) -> List<Text> {
+  claim every text in result {
+    @role is some(reader) and any number: Int { state.notices.text_for(reader, number) == text }
+  }
+
   sent = replace(edit @last_notice, state.notices.latest)
   state.notices.since(sent, @role else return [])
 }
@@ -53,6 +57,24 @@ pub fn Session.respond(
   command: Command,
   tokens: config.Tokens,
 ) -> Reply {
+  // **Who may do what.** A command only ever runs as whoever is on this connection.
+  claim before instructors.run(_, name) { old @role == some(:instructor(name)) }
+  claim before instructors.look_up { old @role is some(:instructor(_)) }
+  claim before students.run(_, ticket) { old @role == some(:student(ticket)) }
+  claim before rooms.say(_, speaker) { old @role == some(speaker) }
+
+  // And that only changes with a new ticket, a student's code or an instructor's token.
+  claim @role == old @role or match command {
+    :ask(_) | :paste(_, _) => any students.ask returned asked { @role == some(:student(asked.0)) }
+    :resume(code) => any State.ticket_with_code(_, given) returned found {
+      given == code and found is some(ticket) and @role == some(:student(ticket))
+    }
+    :teach(token) => any auth_throttle.verify_token_text(_, given, _) returned outcome {
+      given == token and outcome is :valid(name) and @role == some(:instructor(name))
+    }
+    else => false
+  }
+
   :more(match command {
     :ask(request) => @ask(request, connection.source())
     :paste(name, exercise) => {
@@ -99,6 +121,9 @@ fn Session.check_unknown(self) {
 }
 
 fn Session.status(self, state: State) -> Text {
+  claim before students.status(_, ticket) { @role == some(:student(ticket)) }
+  claim before instructors.status(_, name) { @role == some(:instructor(name)) }
+
   match @role else fail Refusal.no_ticket {
     :student(ticket) => students.status(state, ticket)
     :instructor(name) => instructors.status(state, name)
@@ -138,6 +163,9 @@ fn Session.sign_in(edit self, token: Str, socket: net.Conn, tokens: config.Token
 
 // Repeats the last notices to someone who may have missed them, and then says where they stand.
 fn Session.catch_up(edit self, state: State, reader: Role) -> Text {
+  proved require @role == reader
+  claim before Notices.since(_, _, whose) { whose == reader }
+
   @last_notice = state.notices.latest
   earlier = state.notices.since(0, reader)
   wording.listing(earlier.last_items(max_replayed).map(text => "earlier: {text}"), @status(state))

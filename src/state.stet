@@ -147,6 +147,8 @@ pub fn State.problem(self, place: Place) -> Problem {
 }
 
 pub fn State.ticket_with_code(self, code: Str) -> Ticket? {
+  claim if result is some(ticket) { @saved_question(ticket)?.code_hash == sha256.sha256(code) }
+
   (ticket, _) = try @questions.find(it => it.code_hash, sha256.sha256(code))
   ticket
 }
@@ -164,6 +166,7 @@ pub fn State.add_student(
     @line.places == old @line.places + [Place { ticket: result, name, exercise }]
       and @saved_question(result) is some(saved)
       and saved.error == error
+      and saved.code_hash == sha256.sha256(code)
       and identical(saved.words, words.of(error))
   }
 
