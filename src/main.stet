@@ -11,6 +11,7 @@ import server/listener
 import server/saved_state
 import ./instructors
 import ./notices { Notices }
+import ./privacy
 import ./rooms
 import ./session { Session }
 import ./state { database, State }

@@ -2,6 +2,7 @@
 // returns its reply.
 import ./line { Place, Ticket }
 import ./notes { Note, Problem }
+import ./notices { Role }
 import ./protocol { Ask, StudentCommand }
 import ./refusal { Refusal }
 import ./rooms
@@ -17,6 +18,19 @@ pub fn ask(edit state: State, request: Ask, code: Str) -> (Ticket, Text) {
       and state.saved_question(result.0) is some(saved)
       and identical(saved.words, words.of(request.error))
   }
+
+  // Only the instructors are told, and not the code.
+  claim every reader: Role {
+    if succeeds and reader is :instructor(_) {
+      state.notices.text_for(reader, state.notices.latest)
+        == "ASKED {request.name}, exercise {request.exercise}: {wording.headline(request.error)}"
+    } else {
+      state.notices.tells_nothing_new(old state.notices, reader)
+    }
+  }
+
+  claim state.notices.latest <= old state.notices.latest + 1
+  claim identical(state.notebook, old state.notebook) and identical(state.rooms, old state.rooms)
 
   ticket = state.add_student(request.name, request.exercise, request.error, code)
   place = state.line.place_of(ticket) else panic("the student has just joined")
