@@ -2,8 +2,8 @@
 import random
 import tasks
 import server/scenarios {
-  checkpoint, close, kill, move_clock, power_loss, send_sigterm, set_disk_fault, start, wait,
-  write_bytes, write_bytes_until,
+  checkpoint, close, count_writes_containing, kill, move_clock, power_loss, send_sigterm,
+  set_disk_fault, start, wait, write_bytes, write_bytes_until,
 }
 import ./help
 import ./model { Relay }
@@ -34,12 +34,16 @@ fn heard(connection: Str) -> Text {
   write_bytes(connection, "", 1s).bytes().utf8_lossy().trim_end()
 }
 
+fn code_in(reply: Str) -> Text {
+  (_, code) = reply.lines()[0].cut_text("RESUME ")
+  code else panic("there's no code in {reply}")
+}
+
 // Joins the line on a connection that's named after the student, and returns their code.
 fn ask(name: Str, exercise: Int, error: Str) -> Text {
   reply = send(name, "ASK {name} {exercise} {error}")
   expect reply.contains("OK you're number")
-  (_, code) = reply.lines()[0].cut_text("RESUME ")
-  code else panic("there's no code in {reply}")
+  code_in(reply)
 }
 
 fn teach(name: Str) {
@@ -507,6 +511,103 @@ test "an address that keeps asking is slowed down" {
     expect send("flood", "ASK amina 7 oops\n".repeat(10)).contains("ERR slow_down")
     wait(1s)
     _ = ask("bosco", 7, "oops")
+  })
+}
+
+// ## Secrets
+
+// Starts a new relay with its own tokens, on which Grace and Amina say `speech` in their room.
+// Everyone else then tries every command. Returns all that they're sent, apart from a newcomer's
+// own code.
+fn outsiders_view(world: Str, speech: [Str]) -> List<Text> {
+  tokens = Map.of(model.staff, name => (name, "{token(name)}-in-{world}"))
+  setting = tokens.map((name, secret) => "{name}:{secret}").join(",")
+  start(["--listen", "127.0.0.1:8090", "--data", world, "INSTRUCTORS={setting}"])
+  since = checkpoint()
+
+  var codes = Map<Text, Text>()
+  for name in ["amina", "bosco", "chantal", "david", "eliane", "fabrice"] {
+    codes[name] = ask(name, 7, if name == "bosco" { "IndexError" } else { "KeyError" })
+  }
+
+  // Bosco is in Eric's room, David was split off, Eliane declined, and two are still invited.
+  for name, secret in tokens { _ = send(name, "TEACH {secret}") }
+  for (who, command) in [
+    ("grace", "NEXT"),
+    ("eric", "NEXT"),
+    ("david", "ACCEPT"),
+    ("grace", "SPLIT david"),
+    ("eliane", "DECLINE"),
+  ] {
+    expect not send(who, command).contains("ERR")
+  }
+
+  for text in speech {
+    for who in ["grace", "amina"] { expect send(who, "SAY {text}").ends_with("OK") }
+    expect heard("grace") == "* SAID amina: {text}"
+  }
+
+  // Chantal joins the room after that, and the name Amina passes to someone else.
+  var view: List<Text> = [send("chantal", "ACCEPT")]
+  _ = send("amina", "LEAVE")
+  reply = send("namesake", "ASK amina 7 KeyError")
+  codes["namesake"] = code_in(reply)
+  view.push(reply.replace(codes["namesake"], ""))
+
+  commands = [
+    "STATUS",
+    "HELP",
+    "LINE",
+    "SHOW amina",
+    "SHOW chantal",
+    "NOTES 7",
+    "SAY hello",
+    "NEXT",
+    "ASK chantal 7 KeyError",
+    "SPLIT chantal",
+    "DECLINE",
+    "ACCEPT",
+    "SOLVE so",
+    "FORGET 2",
+    "CLOSE grace",
+    "DROP chantal",
+    "LEAVE",
+  ]
+  outsiders = [
+    "stranger", "namesake", "bosco", "chantal", "david", "eliane", "fabrice", "eric", "diane",
+  ]
+  for who in outsiders[1..] {
+    sign_in = if tokens.has(who) { "TEACH {tokens[who]}" } else { "RESUME {codes[who]}" }
+    view.push(send("{who}'s phone", sign_in))
+    close("{who}'s phone")
+  }
+
+  for command in commands {
+    for who in outsiders {
+      answer = send(who, command)
+      view.push("{who}> {command}\n{answer}")
+    }
+  }
+
+  view += outsiders.map(who => heard(who))
+  view.push(send("stranger", "RESUME {codes["amina"]}"))
+  view.push(send("stranger", "TEACH {tokens["grace"].first_bytes(20)}"))
+
+  for secret in codes.values() + tokens.values() {
+    expect count_writes_containing(secret) == 0 and not since.was_logged(secret)
+  }
+
+  for text in speech { expect not since.was_logged(text) }
+  for who in outsiders[1..] + ["grace", "amina"] { close(who) }
+  view
+}
+
+// The codes are random, so they differ between the two as well.
+test "nothing that an outsider is sent depends on what's said in a room, a code or a token" {
+  with_server(() => {
+    quiet = outsiders_view("one", [])
+    talkative = outsiders_view("another", List.filled(25, "the exam's answer is cost"))
+    for i, seen in quiet { expect talkative[i] == seen }
   })
 }
 
