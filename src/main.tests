@@ -455,6 +455,44 @@ test "whatever fails, a room is solved whole or not at all, and a confirmed note
   })
 }
 
+test "whatever fails, a student who is told their number has that place" {
+  with_server(() => {
+    _ = ask("amina", 7, "oops")
+    reply = simulate(() => send("bosco", "ASK bosco 7 oops"))
+    power_loss()
+    start([])
+
+    teach("grace")
+    listed = send("grace", "LINE")
+    has_place = listed == "- amina, exercise 7: oops\n- bosco, exercise 7: oops\nOK 2 in line"
+    expect has_place or listed == "- amina, exercise 7: oops\nOK 1 in line"
+    if reply.starts_with("ERR down") { expect not has_place }
+    if reply.contains("RESUME") {
+      expect send("phone", "RESUME {code_in(reply)}") == in_line(2)
+    }
+  })
+}
+
+test "a student who accepts just as the room is solved is either helped, or keeps their place" {
+  with_server(() => {
+    _ = open_first_room()
+    replies = simulate(only: [], () => {
+      tasks.map(
+        [("chantal", "ACCEPT"), ("grace", "SOLVE it's cost"), ("david", "DECLINE")],
+        ((who, command)) => send(who, command),
+      )
+    })
+
+    told = replies[0] + heard("chantal")
+    was_helped = told.contains("OK you're in room 1")
+    expect told.contains("* SOLVED by grace: it's cost") == was_helped
+    expect told.contains("* NOTE 1 from grace") == not was_helped
+    expect send("chantal", "STATUS")
+      .starts_with(if was_helped { "ERR no_ticket" } else { in_line(2) })
+    expect send("david", "STATUS").ends_with(in_line(if was_helped { 2 } else { 3 }))
+  })
+}
+
 // ## Pasting
 
 test "an error may be pasted over several lines, none of which runs as a command" {
