@@ -73,9 +73,6 @@ pub proof fn rounding_makes_no_ties(shared: Int, total: Int, other_shared: Int, 
   claim whole * shared / total > whole * other_shared / other_total
 
   spec other = whole * other_shared / other_total
-  prove total * other_total <= whole
   prove other * other_total <= whole * other_shared
   prove other * other_total * total <= whole * other_shared * total
-  prove (other + 1) * total * other_total <= whole * shared * other_total
-  prove (other + 1) * total <= whole * shared
 }
