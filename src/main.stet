@@ -18,7 +18,8 @@ import ./state { database, State }
 import ./students
 import ./talk
 
-// There's no way round the claims on Session.respond, which say who may do what.
+// Every change goes through Session.respond, whose claims say who may do what. Rooms are only run,
+// and students only taken out of the line, by the commands that it lets through.
 claim never uses saved_state.Database.change except [Session.respond]
 claim never uses instructors.look_up except [Session.respond]
 claim never uses rooms.open except [instructors.run]

@@ -195,6 +195,10 @@ pub fn solve(edit state: State, instructor: Str, advice: Str) -> Note {
       and identical(result.problem.words, asked.words)
   }
 
+  claim if succeeds {
+    any offer_to_those_waiting(_, offered) returned _ { identical(offered, result) }
+  }
+
   room = state.rooms.get(instructor) else fail Refusal.no_room
   helped = seated(state, room.number)
   problem = helped.first().map(place => state.problem(place))

@@ -19,6 +19,13 @@ pub fn ask(edit state: State, request: Ask, code: Str) -> (Ticket, Text) {
       and identical(saved.words, words.of(request.error))
   }
 
+  // Notes are looked up by that same exercise and error.
+  claim if succeeds {
+    any notes_for(_, sought) returned _ {
+      sought.exercise == request.exercise and identical(sought.words, words.of(request.error))
+    }
+  }
+
   // Only the instructors are told, and not the code.
   claim every reader: Role {
     if succeeds and reader is :instructor(_) {
