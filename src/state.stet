@@ -58,6 +58,9 @@ pub State is saved_state.Stored {
       after.line.places.filter_map(place => place.room()).all(room => open_rooms.has(room))
     tx.guard_rule("nobody is in a closed room, or invited to one", is_nobody_stranded)
 
+    // Speech goes by a room's number, so two rooms that shared one would hear each other.
+    tx.guard_rule("no two open rooms share a number", Set.of(open_rooms).size == open_rooms.size)
+
     kept_places = tx.keeps_rule(
       "nobody's place in line changes",
       fairness.keeps_places(before.line, after.line),

@@ -45,6 +45,14 @@ test "a student can't be in a room that isn't open" {
   expect not is_allowed(state => { _ = state.line.open_room(1, Moment.epoch(), Map(), Rarity()) })
 }
 
+test "two instructors can't have the same room" {
+  number = each(1, 2)
+  expect is_allowed(state => {
+    state.rooms.insert("grace", Room { number: 1 })
+    state.rooms.insert("eric", Room { number })
+  }) == (number == 2)
+}
+
 // ## Rules that compare the line before and after
 
 // Amina has ticket 1, Bosco 2, Chantal 3 and David 4. Only David is on another exercise.
