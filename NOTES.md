@@ -13,6 +13,8 @@ SPEC.md is a short brief. These are the places where it could be read two ways, 
   SPEC.md says "always". A lost connection doesn't cost a place, so an instructor has to drop them.
 - **How similar is "similar enough"?** The words that two errors share have to weigh at least half
   as much as all of their words together.
+- **Which notes does rule 5 offer when more than three are equally close?** The newer counts as the
+  closer.
 
 ## Rules that must always hold
 1. If I've waited longest, I'm in the next room that opens.
@@ -45,8 +47,9 @@ SPEC.md is a short brief. These are the places where it could be read two ways, 
 **Notes**
 - A note is filed under the error of the longest-waiting student in the room, or if it's empty, of
   the last one who left by themselves. With neither, the room can only be closed.
-- A student who asks is offered the three closest notes, the newer first in a tie. A new note is also
-  offered to those who are waiting. An offer doesn't cost a place.
+- A student who asks is offered the three closest notes, the newer first in an exact tie. A new note
+  is also offered to those who are waiting, and not to those in another room. An offer doesn't cost a
+  place.
 
 **Names and connections**
 - A name is one word of up to 32 letters, digits, `-` or `_`, and only one student in line may have
