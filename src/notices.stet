@@ -76,6 +76,9 @@ pub fn Notices.since(self, number: Int, reader: Role) -> List<Text> {
     if later > number and @text_for(reader, later) is some(text) { result.has(text) }
   }
 
+  // A connection can't hold all that may be kept, so it's never handed many at once.
+  claim result.size <= 20
+
   var texts = List<Text>()
   for row in @kept.all().after(number) {
     invariant every later: Int {
