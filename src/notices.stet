@@ -5,6 +5,9 @@ import ./line { Ticket }
 
 const max_kept = 10_000
 
+// All that's kept may be more than a connection can hold, so it's handed just this many at once.
+const max_at_once = 20
+
 pub type Role = student(Ticket) | instructor(Text)
 
 type Audience = instructors | people(List<Role>)
@@ -65,44 +68,80 @@ fn Notice.is_for(self, reader: Role) -> Bool {
   }
 }
 
-// The reader's notices after the one with this number, oldest first.
-pub fn Notices.since(self, number: Int, reader: Role) -> List<Text> {
-  // They're given all that's addressed to them, and nothing else.
-  claim every text in result {
+// The reader's notices, oldest first, from among those up to the number `through`.
+pub data Batch { texts: List<Text>, through: Int }
+
+// The reader's first few notices after the one with this number.
+pub fn Notices.next_after(self, number: Int, reader: Role) -> Batch {
+  // They're given all that's addressed to them, as far as the batch goes, and nothing else.
+  claim every text in result.texts {
     any later: Int { later > number and @text_for(reader, later) == text }
   }
 
   claim every later: Int {
-    if later > number and @text_for(reader, later) is some(text) { result.has(text) }
+    if number < later <= result.through and @text_for(reader, later) is some(text) {
+      result.texts.has(text)
+    }
   }
 
-  // A connection can't hold all that may be kept, so it's never handed many at once.
+  claim result.texts.size == 20 or result.through >= @latest
+  claim result.texts.size <= 20
+
+  var texts = List<Text>(), through = number
+  while through < @latest and texts.size < max_at_once {
+    invariant every later: Int {
+      if number < later <= through and @text_for(reader, later) is some(text) { texts.has(text) }
+    }
+
+    through += 1
+    if @kept.get(through) is some(notice) and notice.is_for(reader) { texts.push(notice.text) }
+  }
+
+  Batch { texts, through }
+}
+
+// The reader's last few notices after the one with this number, oldest first.
+pub fn Notices.last_after(self, number: Int, reader: Role) -> List<Text> {
+  claim every text in result {
+    any later: Int { later > number and @text_for(reader, later) == text }
+  }
+
   claim result.size <= 20
 
   var texts = List<Text>()
-  for row in @kept.all().after(number) {
-    invariant every later: Int {
-      if later > number and @text_for(reader, later) is some(text) {
-        _rest.rows_left().has(later) or texts.has(text)
-      }
-    }
-
+  for row in @kept.all().after(number).reversed() {
+    if texts.size == max_at_once { break }
     notice = row.value()
     if notice.is_for(reader) { texts.push(notice.text) }
   }
 
-  texts
+  prove every text in texts {
+    any later: Int { later > number and @text_for(reader, later) == text }
+  }
+
+  texts.reversed()
 }
 
 test "a notice reaches just its audience, and only the latest are kept" {
   var notices = Notices()
   notices.tell([:student(1), :instructor("grace")], "some")
   notices.tell_instructors("staff")
-  expect notices.since(0, :student(1)) == ["some"]
-  expect notices.since(0, :student(2)) == []
-  expect notices.since(0, :instructor("eric")) == ["staff"]
-  expect notices.since(0, :instructor("grace")) == ["some", "staff"]
+  expect notices.next_after(0, :student(1)).texts == ["some"]
+  expect notices.next_after(0, :student(2)).texts == []
+  expect notices.next_after(0, :instructor("eric")).texts == ["staff"]
+  expect notices.next_after(0, :instructor("grace")).texts == ["some", "staff"]
 
   for _ in 0..max_kept - 1 { notices.tell([:student(2)], "more") }
-  expect notices.since(0, :instructor("grace")) == ["staff"]
+  expect notices.next_after(0, :instructor("grace")).texts == ["staff"]
+}
+
+test "notices are read 20 at a time, from either end" {
+  var notices = Notices()
+  for i in 0..50 { notices.tell([:student(i % 2)], "{i}") }
+  even = List.filled_by(25, i => "{2 * i}")
+  first = notices.next_after(0, :student(0))
+  expect first.texts == even[..20]
+  expect notices.next_after(first.through, :student(0)).texts == even[20..]
+  expect notices.last_after(0, :student(0)) == even[5..]
+  expect notices.last_after(first.through, :student(0)) == even[20..]
 }

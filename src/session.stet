@@ -19,8 +19,6 @@ import ./state { database, State }
 import ./students
 import ./wording
 
-const max_replayed = 20
-
 // A whole class may be behind one address, so it can fill the line twice over without waiting.
 const questions_per_address = rate.Rate { name: "questions", n: 5, per: 1s, burst: 1_000 }
 const lines_per_speaker = rate.Rate { name: "speech", n: 1, per: 1s, burst: 60 }
@@ -41,14 +39,31 @@ pub fn Session.is_known(self, state: State) -> Bool {
   }
 }
 
-// Returns the notices that this connection has yet to be sent.
+// Returns the first few of the notices that this connection has yet to be sent.
 pub fn Session.take_notices(edit self, state: State) -> List<Text> {
   claim every text in result {
     @role is some(reader) and any number: Int { state.notices.text_for(reader, number) == text }
   }
 
-  sent = replace(edit @last_notice, state.notices.latest)
-  state.notices.since(sent, @role else return [])
+  // None is passed over.
+  claim every number: Int {
+    if old @last_notice < number <= @last_notice
+        and @role is some(reader)
+        and state.notices.text_for(reader, number) is some(text) {
+      result.has(text)
+    }
+  }
+
+  claim result.size == 20 or @last_notice >= state.notices.latest
+
+  reader = @role else {
+    @last_notice = state.notices.latest
+    return []
+  }
+
+  batch = state.notices.next_after(@last_notice, reader)
+  @last_notice = batch.through
+  batch.texts
 }
 
 pub fn Session.respond(
@@ -164,11 +179,11 @@ fn Session.sign_in(edit self, token: Str, socket: net.Conn, tokens: config.Token
 // Repeats the last notices to someone who may have missed them, and then says where they stand.
 fn Session.catch_up(edit self, state: State, reader: Role) -> Text {
   proved require @role == reader
-  claim before Notices.since(_, _, whose) { whose == reader }
+  claim before Notices.last_after(_, _, whose) { whose == reader }
 
   @last_notice = state.notices.latest
-  earlier = state.notices.since(0, reader)
-  wording.listing(earlier.last_items(max_replayed).map(text => "earlier: {text}"), @status(state))
+  earlier = state.notices.last_after(0, reader)
+  wording.listing(earlier.map(text => "earlier: {text}"), @status(state))
 }
 
 fn Session.say(self, text: Str) -> Text {

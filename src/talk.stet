@@ -47,8 +47,12 @@ pub fn handle_connection(edit connection: listener.Connection, tokens: config.To
   }
 }
 
+// Later notices can wait, so that a busy room doesn't keep a slow reader's commands from running.
 fn send_notices(edit connection: listener.Connection, edit session: Session) {
-  for notice in session.take_notices(database.state()) { connection.send("* {notice}\n") }
+  latest = database.state().notices.latest
+  while session.last_notice < latest {
+    for notice in session.take_notices(database.state()) { connection.send("* {notice}\n") }
+  }
 }
 
 // Returns none if there may be a notice to send before the next line has arrived.
