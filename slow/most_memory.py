@@ -1,0 +1,46 @@
+#!/usr/bin/env python3
+# The commands that take the most memory, when all that they read is at its limit: 500 of the longest
+# notes on one error, and 1,000 other errors that share no word. It takes a minute or two. Run it in
+# an empty folder, with the built program's path in PROGRAM and a free port in PORT.
+import os
+import sys
+
+sys.path.append(os.path.join(os.path.dirname(__file__), "../test"))
+from relay import TOKEN, Client, slowest, start_server
+
+
+# 300 words in 8 KB, which grow by half in lower case.
+def error(number):
+    return " ".join(f"w{number * 300 + i:06}" + "Ⱥ" * 9 + "x" for i in range(300))
+
+
+def connect():
+    grace = Client()
+    grace.send(f"TEACH {TOKEN}")
+    return grace, Client()
+
+
+server = start_server()
+grace, student = connect()
+for _ in range(500):
+    student.send(f"ASK early 7 {error(0)}")
+    grace.send("NEXT")
+    grace.send("SOLVE " + "\udcff" * 8000)  # Each of these bytes is saved as three.
+
+# A restart lets this address ask 1,000 times more.
+server.kill()
+server.wait()
+server = start_server()
+grace, student = connect()
+for i in range(1, 501):
+    student.send(f"ASK passer 8 {error(i)}")
+    student.send("LEAVE")
+for i in range(501, 1000):
+    Client().send(f"ASK s{i} 8 {error(i)}")
+
+reply = student.send(f"ASK late 7 {error(0)}")
+assert [line.split()[2] for line in reply if line.startswith("- note ")] == ["500", "499", "498"]
+assert len(grace.send("NOTES 7")) == 501
+grace.send("NEXT")
+grace.send("SOLVE so")
+print("slowest, in ms:", {verb: round(seconds * 1000) for verb, seconds in slowest.items()})
