@@ -18,7 +18,8 @@ pub const options: listener.Options = listener.Options {
   shutdown_timeout: 4s,
   files_per_connection: 0,
   memory_per_connection: 64 << 10,
-  limits: tasks.Limits { cpu: :per_slice(10s), memory: 64 << 20 },
+  // At the limits, ASK holds 300,000 words and an exercise's notes. slow/most_memory.py tries that.
+  limits: tasks.Limits { cpu: :per_slice(10s), memory: 128 << 20 },
 }
 
 pub fn handle_connection(edit connection: listener.Connection, tokens: config.Tokens) {

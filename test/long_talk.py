@@ -1,9 +1,9 @@
 #!/usr/bin/env python3
-# Runs the built relay with a room in which 72 MB is said, which is more than one connection may
+# Runs the built relay with a room in which 144 MB is said, which is more than one connection may
 # hold. Those who missed it all still have to be able to go on.
 from relay import TOKEN, Client, start_server
 
-SPEAKERS, LINES = 50, 60
+SPEAKERS, LINES = 100, 60
 LONGEST = "\udcff" * 8000  # These bytes aren't UTF-8, so each is saved as three.
 
 server = start_server()
