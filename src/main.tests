@@ -366,6 +366,20 @@ test "on its first morning, the relay looks past a traceback's boilerplate" {
   })
 }
 
+test "students with the same error are brought together, whatever their files are called" {
+  (first, second) = each(
+    ("/home/amina/my shopping list app.py", "/home/bosco/exercise seven final copy.py"),
+    (`C:\Users\amina\OneDrive (2)\My First Python App\ex7.py`, "week two home work.py"),
+  )
+  with_server(() => {
+    _ = ask("amina", 7, "File \"{first}\", line 3, in <module> KeyError: 'price'")
+    _ = ask("bosco", 7, "File \"{second}\", line 8, in <module> KeyError: 'price'")
+    teach("grace")
+    _ = send("grace", "NEXT")
+    expect heard("bosco").starts_with("* INVITED")
+  })
+}
+
 // ## Notes
 
 // Asks, and returns the notes that were offered.

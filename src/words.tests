@@ -12,6 +12,14 @@ test "file names and numbers are stripped" {
     == "object at took of in commit"
 }
 
+test "a file's name is stripped with the query that a browser shows after it" {
+  expect stripped("at Total (Cart.jsx?t=1699:12:5)") == "at total"
+}
+
+test "the words between two paths are kept" {
+  expect stripped("/api/users returns not found for /api/users/1") == "returns not found for"
+}
+
 test "names and error codes are kept" {
   expect stripped("TypeError: console.log is not a function")
     == "typeerror console log is not a function"
