@@ -36,6 +36,44 @@ test "the folder, the file and the line make no difference" (folder: u8, file: u
   expect of("File \"{path}\", line {line}\nKeyError: 'id'") == of("File line KeyError id")
 }
 
+table Root | path: Str   | slash: Str {
+  linux    | "/home/"    | "/"
+  mac      | "/Users/"   | "/"
+  wsl      | "/mnt/c/"   | "/"
+  home     | "~/"        | "/"
+  windows  | `C:\Users\` | `\`
+  git      | "d:/"       | "/"
+}
+
+// What people call their folders and files.
+table Name   | text: Str {
+  plain      | "shop"
+  spaced     | "My First App"
+  numbered   | "ex7 (1)"
+  remark     | "shop (old copy) final"
+  apostrophe | "Jeanne d'Arc Uwase"
+  accented   | "travail d'Émile à rendre"
+  dotted     | "week 2.1 - home work"
+}
+
+test "wherever an error names a file, all of its path goes, and none of the other words" (
+  root: Root,
+  folders: List<Name>,
+  name: Name,
+) {
+  folder = root.path + folders.map(it => "{it.text}{root.slash}").join("")
+  path = "{folder}{name.text}.py"
+  expect stripped("  File \"{path}\", line 3, in total") == "file line in total"
+  expect stripped("  File \"{path[root.path.size..]}\", line 3, in total") == "file line in total"
+  expect stripped("Cannot find module '{path}' or src/other") == "cannot find module or"
+  expect stripped("  at total ({path}:14:9)\n  at {path}:2:1\nfailed") == "at total failed"
+  expect stripped("{path}:3: undefined method a/b") == "undefined method"
+
+  // With nothing to mark its end, a file's own name is taken to be one word.
+  expect stripped("Undefined in {folder}index.php on line 3 of a/b") == "undefined in on line of"
+  expect stripped("{folder}data not copied to {folder}old by setup.py") == "not copied to by"
+}
+
 test "no word of any text is empty or begins with a digit" (error: Text) {
   for word in of(error) { expect not word.is_empty() and not word[0].is_digit() }
 }
