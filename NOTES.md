@@ -32,6 +32,9 @@ SPEC.md is a short brief. These are the places where it could be read two ways, 
 **Comparing errors**
 - A file name is anything with a slash in it, or with a well-known extension, so `res.json` is taken
   for one. A number is a word that begins with a digit, or seven or more hex digits. `TS2304` is kept.
+- A path may have spaces in it if it begins a line, follows a quote or a bracket, or runs from a home
+  folder or a drive to a file. The file's own name may too, if a quote, a bracket or a line number
+  ends it. A bare `'sales data.csv'` leaves the word "sales", except after a traceback's `File`.
 - Case, word order and repeats don't count. An error with no words left, such as `404`, is like no other.
 - Rarity goes by the last 1,000 different errors, on any exercise. An error counts once, however many
   students have it. A few words, such as "traceback" and "line", count as common from the start. A

@@ -14,22 +14,19 @@ const extensions: Set<Text> = Set.of(
     .map(extension => copy extension)
 )
 
-const enclosers = ascii_set("\"'`()\n")
-const separators = ascii_set(" \t[]<>\{},;=")
+const separators = ascii_set(" \t\n\"'`()[]<>\{},;=")
 
 // This many hex digits are an id or a hash. An error code such as E0382 is shorter.
 const min_hash_size = 7
 
 pub fn of(error: Str) -> Words {
   var found = Words()
-  for part in error.split_in(enclosers) {
-    for chunk in without_spaced_path(part).split_in(separators) {
-      if has_slash(chunk) { continue }
-      for piece in chunk.split(':') {
-        if is_file_name(piece) { continue }
-        for word in unicode.split_where(piece, char => not is_word_char(char)) {
-          if not word.is_empty() and not is_number(word) { found.add(unicode.lower(word)) }
-        }
+  for chunk in with_short_paths(error).split_in(separators) {
+    if has_slash(chunk) { continue }
+    for piece in chunk.split(':') {
+      if is_file_name(without_query(piece)) { continue }
+      for word in unicode.split_where(piece, char => not is_word_char(char)) {
+        if not word.is_empty() and not is_number(word) { found.add(unicode.lower(word)) }
       }
     }
   }
@@ -37,20 +34,87 @@ pub fn of(error: Str) -> Words {
   found
 }
 
-// A part that begins with a path, such as "/home/My First App/main.py", may have spaces in it. The
-// path is taken to run up to the part's first colon, or else its end, and its folders are removed.
-fn without_spaced_path(part: Str) -> Str {
-  has_drive = part.size >= 3 and part[0].is_letter() and part[1] == ':' and part[2] is '\\' | '/'
-  is_path = has_drive or ["/", "./", "../", "~/"].any(start => part.starts_with(start))
-  if not is_path { return part }
-  rest = if has_drive { part[2..] } else { part }
-  path = rest[..rest.find_or_end(':')]
-  last_slash = path.bytes.find_last_where(byte => byte is '/' | '\\')
-    else panic("a path has a slash before any colon")
-  rest[last_slash..]
+// A path may have spaces in it, as "/home/My First App/main.py" does, so paths are found before the
+// error is split up. Each is cut down to one chunk with a slash in it.
+fn with_short_paths(error: Str) -> Text {
+  var shortened = "", done = 0
+  for (at, _) in unicode.char_indices(error) {
+    if at < done or not begins_path(error[..at], error[at..]) { continue }
+    shortened.add("{error[done..at]}/")
+    done = at + path_size(error[at..])
+  }
+
+  shortened + error[done..]
+}
+
+// In the middle of a sentence, there's no telling a route or a folder from the words after it. So a
+// path there has to run from someone's home or a drive to a file.
+fn begins_path(before: Str, text: Str) -> Bool {
+  if before.ends_with("File \"") { return true }
+  match before.bytes.last() else '\n' {
+    '"' | '\'' | '`' | '(' | '\n' => has_root(text)
+    ' ' => has_home(text) and is_file_name(text[..path_reach(text)])
+    else => false
+  }
+}
+
+fn has_root(text: Str) -> Bool {
+  has_drive(text) or ["/", "./", "../", "~/"].any(root => text.starts_with(root))
+}
+
+fn has_home(text: Str) -> Bool {
+  has_drive(text) or ["/home/", "/Users/", "/mnt/", "~/"].any(home => text.starts_with(home))
+}
+
+fn has_drive(text: Str) -> Bool {
+  text.size >= 3 and text[0].is_letter() and text[1] == ':' and text[2] is '\\' | '/'
+}
+
+// How much of the text is surely the path that it begins with. That's all of a file's name if a
+// quote, a bracket or a line number follows it, and otherwise just the folders.
+fn path_size(text: Str) -> Int {
+  reach = text[..path_reach(text)]
+  after = text[reach.size..].bytes
+  is_end_marked = after is ['"' | '\'' | '`' | ')', ..] | [':', '0'..='9', ..]
+  if is_end_marked and is_file_name(reach) { return reach.size }
+  reach.bytes.find_last_where(byte => byte is '/' | '\\') else 0
+}
+
+// The furthest that the path at the start of the text could go.
+fn path_reach(text: Str) -> Int {
+  var open_brackets = 0, word_start = 0
+  for at, byte in text.bytes {
+    match byte {
+      '"' | '`' | '<' | '>' | '|' | '\n' => return at
+      ':' if not (at == 1 and has_drive(text)) => return at
+      '\'' if not is_inside_word(text, at) => return at
+      '(' => open_brackets += 1
+      ')' if open_brackets == 0 => return at
+      ')' => open_brackets -= 1
+      ' ' if is_file_name(text[word_start..at]) or has_root(text[at + 1..]) => return at
+      ' ' => word_start = at + 1
+      else => {}
+    }
+  }
+
+  text.size
+}
+
+// As the apostrophe is in Jeanne d'Arc.
+fn is_inside_word(text: Str, at: Int) -> Bool {
+  at > 0
+    and text[at - 1] != ' '
+    and text[at + 1..].chars.first() is some(next)
+    and unicode.is_letter(next)
 }
 
 fn has_slash(chunk: Str) -> Bool { chunk.has('/') or chunk.has('\\') }
+
+// A browser may show a query after a file's name, as in Cart.jsx?t=1699, but user.db?.name is code.
+fn without_query(piece: Str) -> Str {
+  (name, query) = piece.cut('?')
+  if query is some(text) and not text.has('.') { name } else { piece }
+}
 
 fn is_file_name(piece: Str) -> Bool {
   (_, extension) = unicode.trim_where(piece, char => not is_word_char(char)).cut_last('.')

@@ -14,9 +14,11 @@ test "file names and numbers are stripped" {
 
 test "a file's name is stripped with the query that a browser shows after it" {
   expect stripped("at Total (Cart.jsx?t=1699:12:5)") == "at total"
+  expect stripped("user.db?.name") == "user db name"
 }
 
 test "the words between two paths are kept" {
+  expect stripped("no /home/amina/shop for this I/O") == "no for this"
   expect stripped("/api/users returns not found for /api/users/1") == "returns not found for"
 }
 
