@@ -19,3 +19,8 @@ test "a sentence that begins with a command's name isn't that command" {
 }
 
 expect printable("\u{1b}[1;31merror\u{1b}[0m:\tmissing") == "error: missing"
+
+test "gcc's colors leave nothing behind" {
+  colored = "\u{1b}[01;31m\u{1b}[Kerror: \u{1b}[m\u{1b}[K‘\u{1b}[01m\u{1b}[Ktotal\u{1b}[m\u{1b}[K’"
+  expect printable(colored) == "error: ‘total’"
+}
