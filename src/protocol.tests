@@ -24,3 +24,27 @@ test "gcc's colors leave nothing behind" {
   colored = "\u{1b}[01;31m\u{1b}[Kerror: \u{1b}[m\u{1b}[K‘\u{1b}[01m\u{1b}[Ktotal\u{1b}[m\u{1b}[K’"
   expect printable(colored) == "error: ‘total’"
 }
+
+// The kinds of code that programs send to a terminal, from ECMA-48.
+type Code =
+  | control(parameters: List<u8>, command: u8)  // A color, or one that erases or moves the cursor.
+  | link(ends_with_bell: Bool)
+  | plain_letters
+
+fn Code.text(self) -> Text {
+  match self {
+    :control(parameters, command) => {
+      digits = parameters.map(byte => "{Char('0' + byte % 16)}").join("")
+      "\u{1b}[{digits}{Char('@' + command % 63)}"
+    }
+    :link(true) => "\u{1b}]8;;file:///home/amina/main.c\u{7}"
+    :link(false) => "\u{1b}]8;;file:///home/amina/main.c\u{1b}\\"
+    :plain_letters => "\u{1b}(B"
+  }
+}
+
+test "a line reads the same with any terminal codes in it" (pieces: List<(Code, Text)>) {
+  texts = pieces.map(((_, text)) => printable(text))
+  line = List.filled_by(pieces.size, i => pieces[i].0.text() + texts[i]).join("")
+  expect printable(line) == texts.join("")
+}
