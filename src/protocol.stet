@@ -4,7 +4,7 @@ import ./line { Exercise }
 import ./refusal { Refusal }
 
 const max_name_chars = 32
-const color_digits = ascii_set("0123456789;")
+const code_parameters = ascii_set("0123456789:;<=>?")
 
 pub data Ask { name: Text, exercise: Exercise, error: Text }
 
@@ -39,21 +39,36 @@ pub type Command =
 // Makes a client's line safe to show on someone else's terminal.
 pub fn printable(bytes: [u8]) -> Text {
   var text = ""
-  for char in without_colors(bytes.utf8_lossy()).chars {
+  for char in without_codes(bytes.utf8_lossy()).chars {
     text.push_char(if char.is_unsafe_to_print() { ' ' } else { char })
   }
 
   text
 }
 
-// A compiler's output has codes such as ESC[1;31m in it, which would stick to the word after them.
-fn without_colors(text: Str) -> Text {
+// A compiler's output has codes such as ESC[1;31m and ESC[K in it, which would stick to the word
+// after them.
+fn without_codes(text: Str) -> Text {
   var plain = ""
-  for index, part in text.split_text("\u{1b}[") {
-    plain.add(if index == 0 { part } else { part[part.skip(0, color_digits)..].trim_prefix("m") })
+  for index, part in text.split_text("\u{1b}") {
+    plain.add(if index == 0 { part } else { after_code(part) else " {part}" })
   }
 
   plain
+}
+
+// Takes what follows an ESC, up to the next one. Returns none if it doesn't begin a code.
+fn after_code(text: Str) -> Text? {
+  match text.bytes {
+    ['[', ..] => {
+      rest = text[text.skip(1, code_parameters)..]
+      if rest.bytes is ['@'..='~', ..] { rest[1..] } else { rest }
+    }
+    [']', ..] => text.cut('\u{7}').1 else ""  // A link or a title, which ends at BEL or ESC\.
+    ['\\', ..] => text[1..]
+    ['(', '0'..='~', ..] => text[2..]
+    else => none
+  }
 }
 
 pub fn parse(text: Str) -> Command {
