@@ -48,3 +48,9 @@ test "a line reads the same with any terminal codes in it" (pieces: List<(Code, 
   line = List.filled_by(pieces.size, i => pieces[i].0.text() + texts[i]).join("")
   expect printable(line) == texts.join("")
 }
+
+// Unicode counts these fillers as letters, though they look like a space or like nothing.
+test "a student's name can't pass for an instructor's speech" {
+  blank = each("\u{115f}", "\u{1160}", "\u{3164}", "\u{ffa0}")
+  expect parse("ASK instructor{blank}grace 7 oops") fails :name
+}
