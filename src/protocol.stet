@@ -124,12 +124,14 @@ fn parse_ask(text: Str) -> Command {
 
 fn parse_name(text: Str) -> Text {
   name = unicode.nfc(text)
-  is_one_word = name.chars.all(char => {
-    unicode.is_letter(char) or char.is_digit() or char is '-' | '_'
-  })
-
+  is_one_word =
+    name.chars.all(char => is_visible_letter(char) or char.is_digit() or char is '-' | '_')
   if not is_one_word or not (1 <= name.char_count() <= max_name_chars) { fail Refusal.name }
   name
+}
+
+fn is_visible_letter(char: Char) -> Bool {
+  unicode.is_letter(char) and not unicode.is_default_ignorable(char)
 }
 
 fn parse_exercise(text: Str) -> Exercise {
