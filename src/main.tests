@@ -531,6 +531,20 @@ test "a paste that's empty, unfinished or over 8 KB doesn't join the line" {
   })
 }
 
+test "a student who is pasting their next question still gets the solution to their last" {
+  with_server(() => {
+    _ = ask("amina", 7, "oops")
+    teach("grace")
+    _ = send("grace", "NEXT")
+    _ = heard("amina")
+    _ = send("amina", "ASK amina 8")
+    _ = send("grace", "SOLVE rename it")
+    reply = send("amina", "KeyError\n.")
+    expect reply.starts_with("- earlier: SOLVED by grace: rename it\n- if you're cut off")
+      and reply.ends_with(in_line(1))
+  })
+}
+
 // ## Help
 
 test "a caller is told how to begin, and HELP lists their own commands" {
