@@ -90,6 +90,13 @@ pub fn Session.respond(
     else => false
   }
 
+  // When it does change, what's still unsent to the person before is looked up.
+  claim if succeeds and old @role is some(earlier) and @role != old @role {
+    any Notices.last_after(_, sent, whose) returned _ {
+      sent == old @last_notice and whose == earlier
+    }
+  }
+
   :more(match command {
     :ask(request) => @ask(request, connection.source())
     :paste(name, exercise) => {
