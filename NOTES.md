@@ -61,6 +61,8 @@ SPEC.md is a short brief. These are the places where it could be read two ways, 
   to ask under another name, or be dropped first.
 - Coming back repeats the last 20 notices to a student, or to an instructor who has a room open. The
   relay keeps its last 10,000 notices on disk, including what was said in rooms.
+- Notices wait for a paste to end. If it gets a student a new ticket, its reply has the last 20 that
+  were waiting for their old one.
 - A wrong code or token ends the connection, and so does an unknown command from someone who hasn't
   yet asked or signed in. So do ten minutes' silence, except from an instructor or a student in line.
 - Colors and control characters are removed from all that clients send.

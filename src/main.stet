@@ -28,9 +28,9 @@ claim never uses rooms.solve except [instructors.run]
 claim never uses State.remove_student except [students.run, instructors.run]
 claim never uses State.remove_students_seated_in except [instructors.run]
 
-// What's said in a room is only in the notices, and just these two read those.
+// What's said in a room is only in the notices, and just these read those.
 claim never uses Notices.next_after except [Session.take_notices]
-claim never uses Notices.last_after except [Session.catch_up]
+claim never uses Notices.last_after except [Session.catch_up, Session.with_unsent]
 
 data Options is cli.Cli {
   listen: net.Address,  // where students and instructors connect

@@ -90,14 +90,16 @@ pub fn Session.respond(
     else => false
   }
 
-  // When it does change, what's still unsent to the person before is looked up.
+  // When it does change, what's still unsent to the person before is looked up, and nobody else's.
+  claim before Session.with_unsent(earlier) { earlier.role == old @role }
   claim if succeeds and old @role is some(earlier) and @role != old @role {
     any Notices.last_after(_, sent, whose) returned _ {
       sent == old @last_notice and whose == earlier
     }
   }
 
-  :more(match command {
+  previous = self
+  answer = match command {
     :ask(request) => @ask(request, connection.source())
     :paste(name, exercise) => {
       error = paste.read(edit connection)
@@ -124,7 +126,22 @@ pub fn Session.respond(
     }
     :help => help.text(@role)
     :quit => return :last("BYE")
-  })
+  }
+
+  :more(
+    if @role == previous.role { answer } else { previous.with_unsent(database.state(), answer) }
+  )
+}
+
+// A student's room may be solved while they paste their next question, which gets a new ticket.
+fn Session.with_unsent(self, state: State, answer: Str) -> Text {
+  claim before Notices.last_after(_, _, whose) { @role == some(whose) }
+
+  recap(state.notices.last_after(@last_notice, @role else return answer), answer)
+}
+
+fn recap(notices: [Text], answer: Str) -> Text {
+  wording.listing(notices.map(text => "earlier: {text}"), answer)
 }
 
 fn Session.ticket(self) -> Ticket {
@@ -189,8 +206,7 @@ fn Session.catch_up(edit self, state: State, reader: Role) -> Text {
   claim before Notices.last_after(_, _, whose) { whose == reader }
 
   @last_notice = state.notices.latest
-  earlier = state.notices.last_after(0, reader)
-  wording.listing(earlier.map(text => "earlier: {text}"), @status(state))
+  recap(state.notices.last_after(0, reader), @status(state))
 }
 
 fn Session.say(self, text: Str) -> Text {
