@@ -13,8 +13,22 @@ pub fn listing(details: [Text], last_line: Str) -> Text {
 // others.
 pub fn headline(error: Str) -> Text {
   lines = error.lines().map(line => line.trim()).filter(line => not line.is_empty())
-  line = lines.first_where(line => names_an_error(line)) else (lines.first() else "")
+  line = last_raised(error)
+    else (lines.first_where(line => names_an_error(line)) else (lines.first() else ""))
   unicode.truncate(line, headline_columns)
+}
+
+// Under a traceback's heading, Python indents the calls, and then names what was raised.
+fn last_raised(error: Str) -> Str? {
+  lines = error.lines()
+  heading = try lines.find_last_where(line => line.starts_with("Traceback (most recent call last)"))
+  raised = try lines[heading + 1..].first_where(line => is_dotted_name(line.trim_end().cut(':').0))
+  raised.trim_end()
+}
+
+fn is_dotted_name(text: Str) -> Bool {
+  not text.is_empty()
+    and text.bytes.all(byte => byte.is_letter() or byte.is_digit() or byte is '.' | '_')
 }
 
 fn names_an_error(line: Str) -> Bool {
