@@ -72,7 +72,17 @@ pub fn say(edit state: State, speaker: Role, text: Str) {
     }
   }
 
-  // And it's kept nowhere but in that notice.
+  // An instructor with a room can always speak, and every student who is seated there is told.
+  claim if speaker is :instructor(name) and old state.rooms.row(name) is some(own) {
+    succeeds and every place in state.line.places {
+      if place.spot == :seated(own.number) {
+        state.notices.text_for(:student(place.ticket), state.notices.latest)
+          == "SAID instructor {name}: {text}"
+      }
+    }
+  }
+
+  // What's said is kept nowhere but in that notice.
   claim state.differs_only_in_notices(old state)
 
   match speaker {
