@@ -14,7 +14,26 @@ SPEC.md is a short brief. These are the places where it could be read two ways, 
 - **How similar is "similar enough"?** The words that two errors share have to weigh at least half
   as much as all of their words together.
 - **Which notes does rule 5 offer when more than three are equally close?** The newer counts as the
-  closer.
+  closer, so a fourth note on the very same error hides the first.
+- **Should SOLVE finish with a seated student who is cut off?** It does, and the instructor isn't told
+  that they're away. Their code stops working, so they only see the note if they ask again, at the back
+  of the line. SOLVE could send them back to their place instead, or RESUME could repeat the solution.
+- **Should a student who is sent back to wait be offered the notes that were left while they were in
+  a room?** They aren't, so they may wait for a turn when a note would do. SPLIT and CLOSE could offer
+  them.
+- **Who may join the line?** Anyone who can connect, under any name. One caller can fill all 500 places
+  in a second, and each then has to be dropped by name. A class password would stop outsiders. A limit
+  for each address would also stop a class that shares one.
+- **Which languages are taught?** Only Python's boilerplate is known from the start. On a new relay,
+  two unrelated Node errors can match by their stack frames alone. Those words could be listed too.
+- **Should one room's talk shorten what's repeated to someone in another?** It can, since everyone
+  shares the last 10,000 notices. That shows how much was said, and none of it. Each person could have
+  their own 20 instead.
+- **What if a paste doesn't fit the protocol?** A lone `.`, which unittest prints, ends it early. A
+  traceback that's pasted on the ASK line is cut to its first line. The rest is taken for commands. A
+  rarer ending, or a way to amend a question, would help.
+- **Should a name allow apostrophes and combining marks?** It doesn't, so N'Dri, Ọ̀ṣun and अमित have to
+  be respelled.
 
 ## Rules that must always hold
 1. If I've waited longest, I'm in the next room that opens.
@@ -43,6 +62,8 @@ SPEC.md is a short brief. These are the places where it could be read two ways, 
 **Rooms**
 - Invitations go out when a room opens, and not to later arrivals. A student has one at a time. It
   lasts until they answer, they're split off, the room closes or their own turn comes.
+- An invitation, a note and LINE show one line of an error. Of a Python traceback, that's the last
+  thing that was raised.
 - Declining or being split off isn't remembered, so a student may be invited to a similar room later.
 - A student's number in line doesn't count those who are in rooms.
 - An instructor has one room at a time, and it stays open when they disconnect or everyone leaves.
@@ -55,8 +76,8 @@ SPEC.md is a short brief. These are the places where it could be read two ways, 
   place.
 
 **Names and connections**
-- A name is one word of up to 32 letters, digits, `-` or `_`, and only one student in line may have
-  it, in any case. Nobody checks that it's theirs. An exercise is any whole number from 0.
+- A name is one word of up to 32 visible letters, digits, `-` or `_`, and only one student in line may
+  have it, in any case. Nobody checks that it's theirs. An exercise is any whole number from 0.
 - A code works until its student is out of the line. A student who never got theirs, or lost it, has
   to ask under another name, or be dropped first.
 - Coming back repeats the last 20 notices to a student, or to an instructor who has a room open. The
@@ -65,7 +86,8 @@ SPEC.md is a short brief. These are the places where it could be read two ways, 
   were waiting for their old one.
 - A wrong code or token ends the connection, and so does an unknown command from someone who hasn't
   yet asked or signed in. So do ten minutes' silence, except from an instructor or a student in line.
-- Colors and control characters are removed from all that clients send.
+- Colors, links and other terminal codes are removed from all that clients send, and any other control
+  character becomes a space.
 
 **Limits**
 - The line holds 500 students, and an exercise 500 notes.
