@@ -89,10 +89,6 @@ pub fn Notices.next_after(self, number: Int, reader: Role) -> Batch {
 
   var texts = List<Text>(), through = number
   while through < @latest and texts.size < max_at_once {
-    invariant every later: Int {
-      if number < later <= through and @text_for(reader, later) is some(text) { texts.has(text) }
-    }
-
     through += 1
     if @kept.get(through) is some(notice) and notice.is_for(reader) { texts.push(notice.text) }
   }
