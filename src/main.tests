@@ -451,6 +451,9 @@ test "whatever fails, a room is solved whole or not at all, and a confirmed note
     _ = send("grace", "NEXT")
     reply = simulate(() => send("grace", "SOLVE rename it"))
 
+    // If Grace was cut off, a slow disk may still be saving, and could finish between the two
+    // looks.
+    wait(10s)
     teach("eric")
     seen = "{send("eric", "LINE")}\n{send("eric", "NOTES 7")}"
     was_saved = seen == """
