@@ -3,37 +3,17 @@
 ## Open questions
 SPEC.md is a short brief. These are the places where it could be read two ways, and what was chosen.
 
-- **Is a student who hasn't answered an invitation still waiting?** Yes. Otherwise a later student
-  could get the next room while they decide, and declining would have cost them a turn. If they are
-  the longest-waiting student, no room opens until they answer or the invitation is 30 seconds old.
-  Then the next room is their own.
-- **Can the longest-waiting student decline?** No. It's their turn, so they're seated and not
-  invited. They can leave, and the instructor can split them off.
-- **What if the longest-waiting student has gone home?** They're in the next room all the same, as
-  SPEC.md says "always". A lost connection doesn't cost a place, so an instructor has to drop them.
-- **How similar is "similar enough"?** The words that two errors share have to weigh at least half
-  as much as all of their words together.
-- **Which notes does rule 5 offer when more than three are equally close?** The newer counts as the
-  closer, so a fourth note on the very same error hides the first.
 - **Should SOLVE finish with a seated student who is cut off?** It does, and the instructor isn't told
   that they're away. Their code stops working, so they only see the note if they ask again, at the back
   of the line. SOLVE could send them back to their place instead, or RESUME could repeat the solution.
 - **Should a student who is sent back to wait be offered the notes that were left while they were in
   a room?** They aren't, so they may wait for a turn when a note would do. SPLIT and CLOSE could offer
   them.
-- **Who may join the line?** Anyone who can connect, under any name. One caller can fill all 500 places
-  in a second, and each then has to be dropped by name. A class password would stop outsiders. A limit
-  for each address would also stop a class that shares one.
 - **Which languages are taught?** Only Python's boilerplate is known from the start. On a new relay,
   two unrelated Node errors can match by their stack frames alone. Those words could be listed too.
-- **Should one room's talk shorten what's repeated to someone in another?** It can, since everyone
-  shares the last 10,000 notices. That shows how much was said, and none of it. Each person could have
-  their own 20 instead.
 - **What if a paste doesn't fit the protocol?** A lone `.`, which unittest prints, ends it early. A
   traceback that's pasted on the ASK line is cut to its first line. The rest is taken for commands. A
   rarer ending, or a way to amend a question, would help.
-- **Should a name allow apostrophes and combining marks?** It doesn't, so N'Dri, Ọ̀ṣun and अमित have to
-  be respelled.
 
 ## Rules that must always hold
 1. If I've waited longest, I'm in the next room that opens.
@@ -49,6 +29,8 @@ SPEC.md is a short brief. These are the places where it could be read two ways, 
 
 ## Other rules that a user would notice
 **Comparing errors**
+- Two errors are similar enough if the words that they share weigh at least half as much as all of
+  their words together.
 - A file name is anything with a slash in it, or with a well-known extension, so `res.json` is taken
   for one. A number is a word that begins with a digit, or seven or more hex digits. `TS2304` is kept.
 - A path may have spaces in it if it begins a line, follows a quote or a bracket, or runs from a home
@@ -60,6 +42,12 @@ SPEC.md is a short brief. These are the places where it could be read two ways, 
   framework's own stack frames have to be learned, so expect more mismatches in the first days.
 
 **Rooms**
+- A student who hasn't answered an invitation is still waiting. If they are the longest-waiting
+  student, no room opens until they answer or the invitation is 30 seconds old. Then the next room is
+  their own.
+- The longest-waiting student is seated and not invited, so they can't decline. They can leave, and the
+  instructor can split them off.
+- A student who has gone home keeps their turn until an instructor drops them.
 - Invitations go out when a room opens, and not to later arrivals. A student has one at a time. It
   lasts until they answer, they're split off, the room closes or their own turn comes.
 - An invitation, a note and LINE show one line of an error. Of a Python traceback, that's the last
@@ -71,17 +59,20 @@ SPEC.md is a short brief. These are the places where it could be read two ways, 
 **Notes**
 - A note is filed under the error of the longest-waiting student in the room, or if it's empty, of
   the last one who left by themselves. With neither, the room can only be closed.
-- A student who asks is offered the three closest notes, the newer first in an exact tie. A new note
-  is also offered to those who are waiting, and not to those in another room. An offer doesn't cost a
-  place.
+- A student who asks is offered the three closest notes. Of equally close ones the newer counts as the
+  closer, so a fourth note on the very same error hides the first.
+- A new note is also offered to those who are waiting, and not to those in another room. An offer
+  doesn't cost a place.
 
 **Names and connections**
-- A name is one word of up to 32 visible letters, digits, `-` or `_`, and only one student in line may
-  have it, in any case. Nobody checks that it's theirs. An exercise is any whole number from 0.
+- Anyone who can connect may ask, under any name, so one caller can fill the line.
+- A name is one word of up to 32 visible letters, digits, `-` or `_`, with no apostrophes or combining
+  marks. Only one student in line may have it, in any case. An exercise is any whole number from 0.
 - A code works until its student is out of the line. A student who never got theirs, or lost it, has
   to ask under another name, or be dropped first.
 - Coming back repeats the last 20 notices to a student, or to an instructor who has a room open. The
-  relay keeps its last 10,000 notices on disk, including what was said in rooms.
+  relay keeps its last 10,000 notices on disk, including what was said in rooms. Everyone shares those,
+  so one room's talk can shorten what's repeated to someone in another.
 - Notices wait for a paste to end. If it gets a student a new ticket, its reply has the last 20 that
   were waiting for their old one.
 - A wrong code or token ends the connection, and so does an unknown command from someone who hasn't
