@@ -13,10 +13,17 @@ with scenarios
 
 fn token(instructor: Str) -> Text { "the-secret-token-of-{instructor}" }
 
-fn with_server(scenario: fn()) {
+fn with_files(files: [(Str, [u8])], scenario: fn()) {
   tokens = ["grace", "eric", "diane"].map(name => "{name}:{token(name)}").join(",")
-  scenarios.run(main, settings: ["--listen", "127.0.0.1:8090", "INSTRUCTORS={tokens}"], scenario)
+  scenarios.run(
+    main,
+    settings: ["--listen", "127.0.0.1:8090", "INSTRUCTORS={tokens}"],
+    files: files,
+    scenario,
+  )
 }
+
+fn with_server(scenario: fn()) { with_files([], scenario) }
 
 fn after_welcome(bytes: [u8]) -> Text {
   bytes.utf8_lossy().trim_prefix("* {help.welcome}\n").trim_end()
@@ -545,6 +552,130 @@ test "a student who is pasting their next question still gets the solution to th
     reply = send("amina", "KeyError\n.")
     expect reply.starts_with("- earlier: SOLVED by grace: rename it\n- if you're cut off")
       and reply.ends_with(in_line(1))
+  })
+}
+
+// ## An error's line
+
+const paste_a = """
+  Traceback (most recent call last):
+    File "shop.py", line 9, in <module>
+      print(checkout(basket))
+    File "shop.py", line 4, in checkout
+      bill += product['price']
+  KeyError: 'price'
+  """
+
+const paste_b = """
+  Traceback (most recent call last):
+    File "ex7.py", line 12, in <module>
+      get_total(rows)
+    File "ex7.py", line 3, in get_total
+      t = row['price']
+  KeyError: 'price'
+  """
+
+// Joins the line with a paste, and returns the notes that were offered.
+fn paste(name: Str, error: Str, exercise: Int = 7) -> List<Text> {
+  offered(name, exercise, "\n{error}\n.")
+}
+
+// Opens Grace's room, and returns the name of the student who is seated and then those of the
+// guests.
+fn next_room() -> List<Text> {
+  send("grace", "NEXT")
+    .lines()
+    .filter_map(text => text.strip_prefix("- ").map(row => copy row.cut(',').0))
+}
+
+fn expect_shown(name: Str, error: Str) {
+  listed = error.lines().map(text => "- {text}\n").join("")
+  expect send("grace", "SHOW {name}") == "{listed}OK {name} is on exercise 7"
+}
+
+test "tracebacks are matched by what they raised, and shown whole" {
+  with_server(() => {
+    _ = paste("amina", paste_a)
+    _ = paste("bosco", paste_b)
+    _ = ask("chantal", 7, "KeyError: 'price'")
+    _ = paste("didier", paste_a.replace("KeyError: 'price'", "KeyError: 'name'"))
+    teach("grace")
+    expect next_room() == ["amina", "bosco", "chantal"]
+    expect_shown("amina", paste_a)
+  })
+}
+
+test "other errors are matched by the first line that names one, and not by their frames" {
+  with_server(() => {
+    type_error = "TypeError: Assignment to constant variable."
+    frame = "    at checkout (/home/amina/shop.js:3:9)"
+    _ = paste("amina", "my error:\n{type_error}\n{frame}")
+    _ = ask("bosco", 7, type_error)
+    _ = paste("chantal", "my error:\nReferenceError: i is not defined\n{frame}")
+    teach("grace")
+    expect send("grace", "LINE").starts_with("- amina, exercise 7: {type_error}\n")
+    expect next_room() == ["amina", "bosco"]
+  })
+}
+
+test "with no error's line, the first line is shown and everything is compared" {
+  with_server(() => {
+    _ = paste("amina", "my page is blank\nthe button does nothing")
+    _ = paste("bosco", "the button does nothing\nmy page is blank")
+    teach("grace")
+    expect send("grace", "LINE") == """
+      - amina, exercise 7: my page is blank
+      - bosco, exercise 7: the button does nothing
+      OK 2 in line
+      """
+    expect next_room() == ["amina", "bosco"]
+  })
+}
+
+// ## Old data
+
+// This was saved by the relay when it still compared whole pastes. On exercise 7, note 1 is on
+// paste A, and Bosco is waiting with paste B. Notes 2 to 4 are on exercise 8. On exercise 9, Didier
+// is in Eric's room, and note 5 was left on his very error while he sat there.
+const old_header: [u8] = embed "../test/old_data/state.0"
+const old_journal: [u8] = embed "../test/old_data/state.1"
+
+fn with_old_data(scenario: fn()) {
+  with_files([("data/state.0", old_header), ("data/state.1", old_journal)], scenario)
+}
+
+test "a student and a note that were saved with a whole paste's words match its error's line" {
+  with_old_data(() => {
+    expect paste("chantal", paste_a) == [`1 from grace, on "KeyError: 'price'": use cost`]
+    power_loss()
+    start([])
+    expect paste("david", paste_a.replace("KeyError: 'price'", "KeyError: 'product'")) == []
+    teach("grace")
+    expect next_room() == ["bosco", "chantal"]
+  })
+}
+
+test "an old note matches the paste that it came from, whichever line is its title" {
+  with_old_data(() => {
+    in_node = """
+      my error:
+      TypeError: Assignment to constant variable.
+          at checkout (/home/amina/shop.js:3:9)
+          at Object.onceWrapper (node:events:628:26)
+          at process.processTicksAndRejections (node:internal/process/task_queues:95:5)
+      """
+    expect paste("amina", in_node, 8) == [`2 from grace, on "my error:": use let`]
+    expect paste("chantal", paste_a.replace("KeyError: 'price'", "AssertionError"), 8)
+      == [`3 from grace, on "AssertionError": round it`]
+    expect paste("david", "my page is blank\nthe button does nothing", 8)
+      == [`4 from grace, on "my page is blank": load the script`]
+    for name, error in Map.of_pairs([
+      ("eliane", "TypeError: x is null"),
+      ("fabrice", "basket"),
+      ("gisele", "blank"),
+    ]) {
+      expect offered(name, 8, error) == []
+    }
   })
 }
 
