@@ -836,6 +836,19 @@ fn Morning.pick(edit self, choices: [Text]) -> Text {
   @rng.choice(choices) else panic("there's something to choose")
 }
 
+// Returns what follows the exercise in an ASK. The lines around an error have other errors' words.
+fn Morning.choose_error(edit self) -> Text {
+  (error, other) = (@pick(errors), @pick(errors))
+  heading = "Traceback (most recent call last):"
+  @pick([
+    " {error}",
+    " OSError: {error}",
+    "\n{error[..3]}\n{error[4..]}\n.",
+    "\nmy error: \n{other}\n  OSERROR: {error}\nException: {other}\n.",
+    "\n{other}\n{heading}\n  print('error: {other}')\nOSError: {error}\n.",
+  ])
+}
+
 // Most commands suit whoever is on the connection, but anyone may send any of them.
 fn Morning.choose_command(edit self, connection: Str) -> Text {
   for_instructors = "NEXT SPLIT SOLVE CLOSE DROP LINE SHOW NOTES FORGET SAY STATUS"
@@ -850,7 +863,7 @@ fn Morning.choose_command(edit self, connection: Str) -> Text {
   verb = @pick(verbs.words().map(word => copy word))
   exercise = if @rng.chance(0.85) { 7 } else { 8 }
   match verb {
-    "ASK" => "ASK {@pick(student_names)} {exercise} {@pick(errors)}"
+    "ASK" => "ASK {@pick(student_names)} {exercise}{@choose_error()}"
     "SAY" | "SOLVE" => "{verb} words{@rng.below(1000)}"
     "SPLIT" | "DROP" | "SHOW" => "{verb} {@pick(student_names)}"
     "CLOSE" if @rng.chance(0.5) => "CLOSE {@pick(model.staff)}"
@@ -875,7 +888,7 @@ fn Morning.choose_step(edit self) -> (Text, Text) {
     connection = @pick(connections)
     command = @choose_command(connection)
     var trial = copy @model
-    reply = trial.reply(connection, command)
+    reply = trial.reply(connection, command).trim_prefix(model.prompt)
     steps.push(
       (connection, command, if reply.starts_with("ERR") { reply } else { copy command.cut(' ').0 })
     )
@@ -946,7 +959,9 @@ fn Morning.with_secret(self, command: Str) -> Text {
 
 fn Morning.in_models_words(edit self, reply: Str) -> Text {
   for reason in Refusal.all {
-    if reply == "ERR {reason.name} {reason.explanation}" { return "ERR {reason.name}" }
+    if reply.trim_prefix(model.prompt) == "ERR {reason.name} {reason.explanation}" {
+      return reply.trim_suffix(" {reason.explanation}")
+    }
   }
 
   code = reply.cut_text("again and send RESUME ").1?.first_bytes(32) else return reply

@@ -3,19 +3,21 @@
 
 pub type Person = stranger | student(ticket: Int) | instructor(Text)
 
-// A room of 0 is none.
+// `error` is the one line that's shown. A room of 0 is none.
 pub data Pupil {
   ticket: Int,
   name: Text,
   exercise: Int,
+  sent: List<Text>,
   error: Text,
+  words: Set<Text>,
   room: Int = 0,
   is_inside: Bool = false,
   invited_ms: Int = 0,
 }
 
 data Office { room: Int, instructor: Text, last_to_leave: Pupil? = none }
-data Tip { number: Int, exercise: Int, error: Text, text: Text }
+data Tip { number: Int, exercise: Int, words: Set<Text>, text: Text }
 data Refused { word: Text }
 
 pub type Relay {
@@ -28,7 +30,7 @@ pub type Relay {
   last_room: Int = 0,
   offices: List<Office> = [],
   tips: List<Tip> = [],
-  errors_seen: List<Text> = [],
+  errors_seen: List<Set<Text>> = [],
 }
 
 pub fn Relay.new() -> Relay { Relay {} }
@@ -37,8 +39,16 @@ pub const staff: List<Text> = ["grace", "eric", "diane"]
 
 pub fn Relay.person_on(self, connection: Str) -> Person { @callers.get(connection) else :stranger }
 
-// Returns the reply to a command. Of a refusal, that's just ERR and its word.
+pub const prompt = "- paste your error, and then send a line with just a dot\n"
+
+// Returns the reply to a command. Of a refusal, that's just ERR and its word. A paste and its dot
+// are part of the command.
 pub fn Relay.reply(edit self, connection: Str, command: Str) -> Text {
+  answer = @answer(connection, command)
+  if command.ends_with("\n.") { prompt + answer } else { answer }
+}
+
+fn Relay.answer(edit self, connection: Str, command: Str) -> Text {
   (verb, after_verb) = command.cut(' ')
   rest = after_verb else ""
   who = @person_on(connection)
@@ -92,15 +102,19 @@ fn Relay.welcome_back(edit self, connection: Str, who: Person) -> Text {
 pub fn Relay.hang_up(edit self, connection: Str) { @callers[connection] = :stranger }
 
 fn Relay.ask(edit self, connection: Str, request: Str) -> Text {
-  parts = request.words().list()
-  (name, error) = (parts[0], parts[2..].join(" "))
+  lines = request.trim_suffix("\n.").lines().map(text => copy text)
+  parts = lines[0].words().list()
+  name = parts[0]
+  sent = if parts.size > 2 { [parts[2..].join(" ")] + lines[1..] } else { copy lines[1..] }
+  error = line_of(sent) else sent[0]
+  words = words_in(line_of(sent) else sent.join(" "))
   exercise = parts[1].to_int() else panic("the test gives a number")
   if @pupils.any(pupil => pupil.name == name) { fail Refused { word: "taken" } }
 
   @last_ticket += 1
-  pupil = Pupil { ticket: @last_ticket, name, exercise, error }
+  pupil = Pupil { ticket: @last_ticket, name, exercise, sent, error, words }
   @pupils.push(pupil)
-  @errors_seen.push_unique(error)
+  @errors_seen.push_unique(words)
   @callers[connection] = :student(pupil.ticket)
   for instructor in staff {
     @tell(:instructor(instructor), "ASKED {name}, exercise {exercise}: {error}")
@@ -108,7 +122,7 @@ fn Relay.ask(edit self, connection: Str, request: Str) -> Text {
 
   var reply = "- if you're cut off, connect again and send RESUME code{pupil.ticket}\n"
   suited = @tips.filter(tip => @suits(tip, pupil))
-  ranked = suited.sorted_by(tip => (-@closeness(tip.error, error), -tip.number))
+  ranked = suited.sorted_by(tip => (-@closeness(tip.words, words), -tip.number))
   for tip in ranked.first_items(3) { reply.add("- note {tip.text}\n") }
   if not suited.is_empty() { reply.add("- if that solves it, please LEAVE\n") }
   reply + @status(:student(pupil.ticket))
@@ -176,7 +190,7 @@ fn Relay.run_as_instructor(edit self, name: Str, verb: Str, rest: Str) -> Text {
     "LINE" => "{@listing(@pupils)}OK {@pupils.size} in line"
     "SHOW" => {
       pupil = @pupil_named(rest)
-      "- {pupil.error}\nOK {pupil.name} is on exercise {pupil.exercise}"
+      "- {pupil.sent.join("\n- ")}\nOK {pupil.name} is on exercise {pupil.exercise}"
     }
     "NOTES" => {
       lines = @tips.filter(tip => "{tip.exercise}" == rest).map(tip => "- note {tip.text}\n")
@@ -235,7 +249,7 @@ fn Relay.open(edit self, name: Str) -> Text {
   @move(first, room, is_inside: true)
   @tell(:student(first.ticket), "TURN it's your turn: you're in {@room_name(room)}")
   for guest in @pupils.filter(pupil => pupil.room == 0 and pupil.exercise == first.exercise) {
-    if @closeness(first.error, guest.error) < 0.5 { continue }
+    if @closeness(first.words, guest.words) < 0.5 { continue }
     @move(guest, room)
     @tell(
       :student(guest.ticket),
@@ -252,7 +266,7 @@ fn Relay.solve(edit self, name: Str, advice: Str) -> Text {
   about = helped.first() else (office.last_to_leave else fail Refused { word: "empty" })
   @last_tip += 1
   text = "{@last_tip} from {name}, on \"{about.error}\": {advice}"
-  tip = Tip { number: @last_tip, exercise: about.exercise, error: about.error, text }
+  tip = Tip { number: @last_tip, exercise: about.exercise, words: about.words, text }
   @tips.push(tip)
 
   @pupils.retain(pupil => not helped.has(pupil))
@@ -292,17 +306,33 @@ fn Relay.tell_room(edit self, room: Int, from: Person, text: Str) {
 
 // ## Comparing errors
 
-// The errors here are plain words that differ, with no file names, numbers or boilerplate.
-fn Relay.closeness(self, a: Str, b: Str) -> F64 {
-  (these, those) =
-    (Set.of(a.words().map(word => copy word)), Set.of(b.words().map(word => copy word)))
+// The error's line. A traceback here always ends with what it raised.
+fn line_of(sent: [Text]) -> Text? {
+  if sent.has("Traceback (most recent call last):") { return sent.last() }
+  for text in sent {
+    for label in ["error:", "exception:"] {
+      if text.lower_ascii().cut_text(label).1 is some(rest) and rest.trim() != "" {
+        return text.trim()
+      }
+    }
+  }
+
+  none
+}
+
+// What's compared here is plain words, with no file names, numbers or boilerplate.
+fn words_in(text: Str) -> Set<Text> {
+  Set.of(text.lower_ascii().replace(":", " ").words().map(word => copy word))
+}
+
+fn Relay.closeness(self, these: Set<Text>, those: Set<Text>) -> F64 {
   F64(@weight(these.intersection(those))) / F64(@weight(these.union(those)))
 }
 
 fn Relay.weight(self, words: Set<Text>) -> Int {
   var total = 0
   for word in words {
-    var count = @errors_seen.count(error => error.words().list().has(word))
+    var count = @errors_seen.count(error => error.has(word))
     while count <= 64 + @errors_seen.size {
       count *= 2
       total += 1
@@ -313,7 +343,7 @@ fn Relay.weight(self, words: Set<Text>) -> Int {
 }
 
 fn Relay.suits(self, tip: Tip, pupil: Pupil) -> Bool {
-  tip.exercise == pupil.exercise and @closeness(tip.error, pupil.error) >= 0.5
+  tip.exercise == pupil.exercise and @closeness(tip.words, pupil.words) >= 0.5
 }
 
 // ## Looking things up
