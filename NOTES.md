@@ -9,8 +9,6 @@ SPEC.md is a short brief. These are the places where it could be read two ways, 
 - **Should a student who is sent back to wait be offered the notes that were left while they were in
   a room?** They aren't, so they may wait for a turn when a note would do. SPLIT and CLOSE could offer
   them.
-- **Which languages are taught?** Only Python's boilerplate is known from the start. On a new relay,
-  two unrelated Node errors can match by their stack frames alone. Those words could be listed too.
 - **What if a paste doesn't fit the protocol?** A lone `.`, which unittest prints, ends it early. A
   traceback that's pasted on the ASK line is cut to its first line. The rest is taken for commands. A
   rarer ending, or a way to amend a question, would help.
@@ -26,6 +24,7 @@ SPEC.md is a short brief. These are the places where it could be read two ways, 
    unless three other notes are closer.
 6. Only instructors run rooms, only I can act on my ticket, and what's said in a room stays among
    those who are in it.
+7. If my error has an error's line, nothing else that I pasted changes who I'm matched with.
 
 ## Other rules that a user would notice
 **Comparing errors**
@@ -38,8 +37,10 @@ SPEC.md is a short brief. These are the places where it could be read two ways, 
   ends it. A bare `'sales data.csv'` leaves the word "sales", except after a traceback's `File`.
 - Case, word order and repeats don't count. An error with no words left, such as `404`, is like no other.
 - Rarity goes by the last 1,000 different errors, on any exercise. An error counts once, however many
-  students have it. A few words, such as "traceback" and "line", count as common from the start. A
-  framework's own stack frames have to be learned, so expect more mismatches in the first days.
+  students have it. A few words, such as "traceback" and "line", count as common from the start. In a
+  paste with no error's line, a framework's own stack frames have to be learned.
+- Errors that were saved when whole pastes were compared count toward rarity with all their words,
+  until newer ones push them out.
 
 **Rooms**
 - A student who hasn't answered an invitation is still waiting. If they are the longest-waiting
@@ -50,8 +51,7 @@ SPEC.md is a short brief. These are the places where it could be read two ways, 
 - A student who has gone home keeps their turn until an instructor drops them.
 - Invitations go out when a room opens, and not to later arrivals. A student has one at a time. It
   lasts until they answer, they're split off, the room closes or their own turn comes.
-- An invitation, a note and LINE show one line of an error. Of a Python traceback, that's the last
-  thing that was raised.
+- The line of an error that's shown is cut to 120 columns, though all of it is compared.
 - Declining or being split off isn't remembered, so a student may be invited to a similar room later.
 - A student's number in line doesn't count those who are in rooms.
 - An instructor has one room at a time, and it stays open when they disconnect or everyone leaves.
@@ -63,6 +63,9 @@ SPEC.md is a short brief. These are the places where it could be read two ways, 
   closer, so a fourth note on the very same error hides the first.
 - A new note is also offered to those who are waiting, and not to those in another room. An offer
   doesn't cost a place.
+- A note that was saved when whole pastes were compared goes by its title, if that's surely the error's
+  line. Otherwise it keeps the paste's words. If the paste may have had such a line, as when the title
+  is "my error:" or was cut short, the note also suits an error whose words were all in the paste.
 
 **Names and connections**
 - Anyone who can connect may ask, under any name, so one caller can fill the line.
@@ -82,6 +85,7 @@ SPEC.md is a short brief. These are the places where it could be read two ways, 
 
 **Limits**
 - The line holds 500 students, and an exercise 500 notes.
-- An error may have 300 different words. A line or a paste over 8 KB ends the connection.
+- What's compared of an error may have 300 different words. A line or a paste over 8 KB ends the
+  connection.
 - An address may ask 1,000 times in a burst, and then five times a second. A person may say 60 lines
   in a burst, and then one a second.

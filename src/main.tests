@@ -632,6 +632,19 @@ test "with no error's line, the first line is shown and everything is compared" 
   })
 }
 
+test "a long error's line is compared to its end, though it's cut where it's shown" {
+  with_server(() => {
+    start = "Error: {"9".repeat(120)}"
+    for (name, end) in [("amina", "no price"), ("bosco", "bad name"), ("chantal", "no price")] {
+      _ = paste(name, "{name} here\n{start} {end}")
+    }
+
+    teach("grace")
+    expect send("grace", "LINE").starts_with("- amina, exercise 7: {start[..119]}…\n")
+    expect next_room() == ["amina", "chantal"]
+  })
+}
+
 // ## Old data
 
 // This was saved by the relay when it still compared whole pastes. On exercise 7, note 1 is on

@@ -1,5 +1,6 @@
 // The notes that solved rooms leave, and which of them to offer a student.
 import server/store
+import ./error_line
 import ./line { Exercise }
 import ./refusal { Refusal }
 import ./similarity { Rarity }
@@ -8,7 +9,40 @@ import ./words { Words }
 const max_per_exercise = 500
 const max_offers = 3
 
-pub data Problem { exercise: Exercise, headline: Text, words: Words }
+// `may_hide_line` is only true of old data. The words are then those of a whole paste, and it isn't
+// known which of them were its error's line.
+pub data Problem { exercise: Exercise, headline: Text, words: Words, may_hide_line: Bool = false }
+
+pub Problem is store.Row {
+  version = 2
+
+  fn upgrade(take old: ProblemV1) -> Problem {
+    from_whole_paste(old.exercise, old.headline, old.words)
+  }
+}
+
+// This had the words of the whole paste. Its headline was the last thing raised, or else the first
+// line with a label, even "my error:", or else the first line.
+data ProblemV1 { exercise: Exercise, headline: Text, words: Words }
+pub ProblemV1 is store.Row
+
+// The paste itself wasn't kept, so its error's line is only known if that's the headline.
+fn from_whole_paste(exercise: Exercise, headline: Str, pasted: Words) -> Problem {
+  own = words.of(headline)
+  is_cut = headline.ends_with("…")
+  is_traceback = pasted.has_all(words.of(error_line.heading))
+  may_be_first = own.all(word => own.position(word) == pasted.position(word))
+  is_line = if is_traceback {
+    error_line.could_be_raised(headline) and not may_be_first
+  } else {
+    error_line.names_an_error(headline)
+  }
+
+  if is_line and not is_cut { return Problem { exercise, headline, words: own } }
+  may_hide_line = is_cut or is_traceback or error_line.has_label(headline)
+  Problem { exercise, headline, words: pasted, may_hide_line }
+}
+
 pub data Note { number: Int, problem: Problem, instructor: Text, advice: Text }
 
 pub fn Note.text(self) -> Text {
@@ -16,7 +50,19 @@ pub fn Note.text(self) -> Text {
 }
 
 pub fn Note.suits(self, problem: Problem, rarity: Rarity) -> Bool {
-  @problem.exercise == problem.exercise and rarity.is_similar(@problem.words, problem.words)
+  @problem.exercise == problem.exercise
+    and (rarity.is_similar(@problem.words, problem.words) or @may_hide(problem.words))
+}
+
+fn Note.may_hide(self, line: Words) -> Bool {
+  @problem.may_hide_line and not line.is_empty() and @problem.words.has_all(line)
+}
+
+// The note is on this exercise, and on a similar error or an old paste that had all of these words.
+pub spec fn is_about(note: Note, exercise: Exercise, error: Words, rarity: Rarity) -> Bool {
+  note.problem.exercise == exercise
+    and (rarity.is_similar(note.problem.words, error)
+      or (note.problem.may_hide_line and error.size > 0 and note.problem.words.has_all(error)))
 }
 
 pub spec fn ranks_no_lower(a: Note, b: Note, problem: Problem, rarity: Rarity) -> Bool {
@@ -30,20 +76,15 @@ pub fn offers(notes: [Note], problem: Problem, rarity: Rarity) -> List<Note> {
   // A student is only offered notes on a similar error in their own exercise, and is offered all of
   // those, up to three.
   claim every note in result {
-    notes.has(note)
-      and note.problem.exercise == problem.exercise
-      and rarity.is_similar(note.problem.words, problem.words)
+    notes.has(note) and is_about(note, problem.exercise, problem.words, rarity)
   }
 
-  claim result.size == min(3, notes.count(note => {
-    note.problem.exercise == problem.exercise
-      and rarity.is_similar(note.problem.words, problem.words)
-  }))
+  claim result.size
+    == min(3, notes.count(note => is_about(note, problem.exercise, problem.words, rarity)))
 
   // **The closest.** A suitable note is only left out if three are offered that rank above it.
   claim every note in notes {
-    if note.problem.exercise == problem.exercise
-        and rarity.is_similar(note.problem.words, problem.words) {
+    if is_about(note, problem.exercise, problem.words, rarity) {
       (any offer in result { identical(offer, note) })
         or (result.size == 3
           and every offer in result { ranks_no_lower(offer, note, problem, rarity) })

@@ -226,9 +226,8 @@ fn offer_to_those_waiting(edit state: State, note: Note) {
   // It's offered to just those outside a room whose own saved error is like the note's.
   claim every place in state.line.places {
     if place.spot is not :seated(_)
-        and place.exercise == note.problem.exercise
         and (old state).saved_question(place.ticket) is some(asked)
-        and (old state).rarity().is_similar(note.problem.words, asked.words) {
+        and notes.is_about(note, place.exercise, asked.words, (old state).rarity()) {
       state.notices.text_for(:student(place.ticket), state.notices.latest) == "NOTE {note.text()}"
     } else {
       state.notices.tells_nothing_new(old state.notices, :student(place.ticket))

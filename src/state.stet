@@ -12,7 +12,7 @@ import ./similarity { Rarity }
 import ./wording
 import ./words { Words }
 
-const max_words = 300  // Different words in one error.
+const max_words = 300  // Different words that one error is compared by.
 const max_recent_errors = 1_000
 
 // The hash of the secret code with which a student gets back to their place.
@@ -20,6 +20,20 @@ pub type CodeHash = [u8; 32]
 
 // What a student in line asked. It's kept apart from the Line, which is rewritten whole.
 pub data Question { error: Text, words: Words, code_hash: CodeHash }
+
+pub Question is store.Row {
+  version = 2
+
+  fn upgrade(take old: QuestionV1) -> Question {
+    _ = old.words
+    Question { error: old.error, words: words.to_compare(old.error), code_hash: old.code_hash }
+  }
+}
+
+// This had the words of the whole paste.
+data QuestionV1 { error: Text, words: Words, code_hash: CodeHash }
+pub QuestionV1 is store.Row
+
 data QuestionIndexes { code_hash: store.Index<CodeHash> }
 
 QuestionIndexes is store.Indexes<Ticket, Question> {
@@ -170,13 +184,13 @@ pub fn State.add_student(
       and @saved_question(result) is some(saved)
       and saved.error == error
       and saved.code_hash == sha256.sha256(code)
-      and identical(saved.words, words.of(error))
+      and identical(saved.words, words.to_compare(error))
   }
 
   claim if fails { @line.places == old @line.places }
 
   if @place_named(name) is not none { fail Refusal.taken }
-  question = Question { error, words: words.of(error), code_hash: sha256.sha256(code) }
+  question = Question { error, words: words.to_compare(error), code_hash: sha256.sha256(code) }
   if question.words.size > max_words { fail Refusal.too_long }
   ticket = @line.join(name, exercise)
   @remember_error(ticket, question.words)

@@ -16,13 +16,14 @@ pub fn ask(edit state: State, request: Ask, code: Str) -> (Ticket, Text) {
         == old state.line.places
           + [Place { ticket: result.0, name: request.name, exercise: request.exercise }]
       and state.saved_question(result.0) is some(saved)
-      and identical(saved.words, words.of(request.error))
+      and identical(saved.words, words.to_compare(request.error))
   }
 
   // Notes are looked up by that same exercise and error.
   claim if succeeds {
     any notes_for(_, sought) returned _ {
-      sought.exercise == request.exercise and identical(sought.words, words.of(request.error))
+      sought.exercise == request.exercise
+        and identical(sought.words, words.to_compare(request.error))
     }
   }
 
@@ -59,8 +60,7 @@ fn notes_for(state: State, problem: Problem) -> List<Note> {
   // rank above it.
   claim every number: Int {
     if state.notebook.note(number) is some(note)
-        and note.problem.exercise == problem.exercise
-        and state.rarity().is_similar(note.problem.words, problem.words) {
+        and notes.is_about(note, problem.exercise, problem.words, state.rarity()) {
       (any offer in result { identical(offer, note) })
         or (result.size == 3
           and every offer in result { notes.ranks_no_lower(offer, note, problem, state.rarity()) })

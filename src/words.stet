@@ -1,6 +1,7 @@
 // Boils an error message down to its words, without the file names and numbers that differ from
 // one student's machine to the next.
 import unicode
+import ./error_line
 
 pub type Words = Set<Text>
 
@@ -18,6 +19,14 @@ const separators = ascii_set(" \t\n\"'`()[]<>\{},;=")
 
 // This many hex digits are an id or a hash. An error code such as E0382 is shorter.
 const min_hash_size = 7
+
+// The words that an error is compared by.
+pub fn to_compare(error: Str) -> Words {
+  // If it has an error's line, nothing else that was pasted counts.
+  claim if error_line.of(error) is some(line) { identical(result, of(line)) }
+
+  of(error_line.of(error) else error)
+}
 
 pub fn of(error: Str) -> Words {
   var found = Words()
