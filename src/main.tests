@@ -517,6 +517,75 @@ test "a student who accepts just as the room is solved is either helped, or keep
   })
 }
 
+// ## Coming back after the end
+
+const out_of_line = "OK you're no longer in line"
+
+test "a student who is cut off still gets their solution, and their old code can do nothing else" {
+  with_server(() => {
+    code = ask("amina", 7, "oops")
+    teach("grace")
+    _ = send("grace", "NEXT")
+    close("amina")
+    for command in ["SAY print the keys", "SOLVE use cost"] { _ = send("grace", command) }
+    power_loss()
+    start([])
+
+    ending = """
+      - earlier: TURN it's your turn: you're in room 1 with grace
+      - earlier: SAID instructor grace: print the keys
+      - earlier: SOLVED by grace: use cost
+      {out_of_line}
+      """
+    expect send("amina", "RESUME {code}") == ending
+    expect ask("amina", 7, "oops") != code
+    expect send("phone", "RESUME {code}") == ending
+    expect send("phone", "LEAVE").starts_with("ERR no_ticket")
+    expect send("amina", "STATUS") == in_line(1)
+
+    teach("eric")
+    for command in ["NEXT", "SAY hello again"] { _ = send("eric", command) }
+    expect heard("phone") == ""
+    for command in ["SAY hi", "ACCEPT", "DECLINE", "STATUS"] {
+      expect send("phone", command).starts_with("ERR no_ticket")
+    }
+
+    expect send("phone", "RESUME {code}") == ending
+  })
+}
+
+test "a dropped student's code says so, and the code of one who left stops working" {
+  with_server(() => {
+    (amina, bosco) = (ask("amina", 7, "oops"), ask("bosco", 7, "oops"))
+    close("amina")
+    teach("grace")
+    _ = send("grace", "DROP amina")
+    _ = send("bosco", "LEAVE")
+    expect send("phone", "RESUME {amina}")
+      == "- earlier: DROPPED grace took you out of the line\n{out_of_line}"
+    expect send("laptop", "RESUME {bosco}").starts_with("ERR code")
+  })
+}
+
+test "a student who comes back just as their room is solved gets the solution once" {
+  with_server(() => {
+    code = ask("amina", 7, "oops")
+    close("amina")
+    teach("grace")
+    _ = send("grace", "NEXT")
+    replies = simulate(only: [], () => {
+      tasks.map(
+        [("phone", "RESUME {code}"), ("grace", "SOLVE use cost"), ("laptop", "RESUME {code}")],
+        ((who, command)) => send(who, command),
+      )
+    })
+
+    for told in [replies[0] + heard("phone"), replies[2] + heard("laptop")] {
+      expect told.count("SOLVED by grace: use cost") == 1
+    }
+  })
+}
+
 // ## Pasting
 
 test "an error may be pasted over several lines, none of which runs as a command" {
