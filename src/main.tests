@@ -951,8 +951,10 @@ fn Morning.choose_command(edit self, connection: Str) -> Text {
     "CLOSE" if @rng.chance(0.5) => "CLOSE {@pick(model.staff)}"
     "TEACH" => "TEACH {@pick(model.staff + ["nobody"])}"
     "RESUME" => {
-      // The code may be in use on another connection, or its student may have left.
-      tickets = @model.pupils.map(pupil => pupil.ticket) + [@rng.below(@model.last_ticket + 1)]
+      // The code may be in use on another connection, or its student may be out of the line.
+      tickets = @model.pupils.map(pupil => pupil.ticket)
+        + @model.finished.last_items(2)
+        + [@rng.below(@model.last_ticket + 1)]
       "RESUME {@pick(tickets.map(ticket => "code{ticket}"))}"
     }
     "NOTES" => "NOTES {exercise}"
@@ -1089,6 +1091,7 @@ test "a long morning with the model has every notice and every refusal that it k
     notices = "ASKED TURN INVITED JOINED DECLINED SAID LEFT SPLIT SOLVED CLOSED DROPPED NOTE"
     for word in notices.words() { expect history.contains("* {word} ") }
     expect history.contains("- earlier: SAID ") and history.contains("please LEAVE")
+    for word in ["SOLVED", "DROPPED"] { expect history.contains("- earlier: {word} ") }
 
     refusals = """
       forbidden teaching asked taken no_ticket no_room uninvited no_note no_student elsewhere busy

@@ -23,6 +23,7 @@ data Refused { word: Text }
 pub type Relay {
   pub callers: Map<Text, Person> = Map(),  // By the names of their connections.
   pub pupils: List<Pupil> = [],
+  pub finished: List<Int> = [],         // The tickets of those who were solved or dropped.
   pub told: List<(Person, Text)> = [],  // Every notice so far.
   pub now_ms: Int = 0,
   pub last_ticket: Int = 0,
@@ -78,9 +79,9 @@ fn Relay.admit(edit self, connection: Str, verb: Str, rest: Str) -> Text {
 
   if verb == "ASK" { return @ask(connection, rest) }
   if verb == "RESUME" {
-    owner = @pupils.first_where(pupil => "code{pupil.ticket}" == rest)
-      else fail Refused { word: "code" }
-    return @welcome_back(connection, :student(owner.ticket))
+    tickets = @pupils.map(pupil => pupil.ticket) + @finished.last_items(1_000)
+    owner = tickets.first_where(ticket => "code{ticket}" == rest) else fail Refused { word: "code" }
+    return @welcome_back(connection, :student(owner))
   }
 
   if not staff.has(rest) { fail Refused { word: "token" } }
@@ -95,7 +96,9 @@ fn Relay.admit(edit self, connection: Str, verb: Str, rest: Str) -> Text {
 fn Relay.welcome_back(edit self, connection: Str, who: Person) -> Text {
   @callers[connection] = who
   earlier = @told.filter(((reader, _)) => reader == who).map(((_, text)) => "- earlier: {text}\n")
-  earlier.last_items(20).join("") + @status(who)
+  is_finished = who is :student(ticket) and @finished.has(ticket)
+  standing = if is_finished { "OK you're no longer in line" } else { @status(who) }
+  earlier.last_items(20).join("") + standing
 }
 
 // Losing a connection changes nothing else, and nor does a restart, which loses them all.
@@ -229,6 +232,7 @@ fn Relay.run_as_instructor(edit self, name: Str, verb: Str, rest: Str) -> Text {
     "DROP" => {
       dropped = @pupil_named(rest)
       @pupils.retain(pupil => pupil != dropped)
+      @finished.push(dropped.ticket)
       @tell(:student(dropped.ticket), "DROPPED {name} took you out of the line")
       @tell_room(dropped.room, :instructor(name), "LEFT {rest}")
       "OK {rest} is out of the line"
@@ -270,6 +274,7 @@ fn Relay.solve(edit self, name: Str, advice: Str) -> Text {
   @tips.push(tip)
 
   @pupils.retain(pupil => not helped.has(pupil))
+  @finished += helped.map(pupil => pupil.ticket)
   for pupil in helped { @tell(:student(pupil.ticket), "SOLVED by {name}: {advice}") }
   @close(office.room)
   for pupil in @pupils.filter(pupil => not pupil.is_inside and @suits(tip, pupil)) {
