@@ -3,9 +3,6 @@
 ## Open questions
 SPEC.md is a short brief. These are the places where it could be read two ways, and what was chosen.
 
-- **Should SOLVE finish with a seated student who is cut off?** It does, and the instructor isn't told
-  that they're away. Their code stops working, so they only see the note if they ask again, at the back
-  of the line. SOLVE could send them back to their place instead, or RESUME could repeat the solution.
 - **Should a student who is sent back to wait be offered the notes that were left while they were in
   a room?** They aren't, so they may wait for a turn when a note would do. SPLIT and CLOSE could offer
   them.
@@ -25,6 +22,8 @@ SPEC.md is a short brief. These are the places where it could be read two ways, 
 6. Only instructors run rooms, only I can act on my ticket, and what's said in a room stays among
    those who are in it.
 7. If my error has an error's line, nothing else that I pasted changes who I'm matched with.
+8. Being cut off doesn't cost me my solution, and my old code can't act on anyone in line, or hear
+   anything new.
 
 ## Other rules that a user would notice
 **Comparing errors**
@@ -71,8 +70,9 @@ SPEC.md is a short brief. These are the places where it could be read two ways, 
 - Anyone who can connect may ask, under any name, so one caller can fill the line.
 - A name is one word of up to 32 visible letters, digits, `-` or `_`, with no apostrophes or combining
   marks. Only one student in line may have it, in any case. An exercise is any whole number from 0.
-- A code works until its student is out of the line. A student who never got theirs, or lost it, has
-  to ask under another name, or be dropped first.
+- A student who never got their code, or lost it, has to ask under another name, or be dropped first.
+- Of students who are solved together, the longest-waiting counts as the first to go, so their code is
+  the first to run out.
 - Coming back repeats the last 20 notices to a student, or to an instructor who has a room open. The
   relay keeps its last 10,000 notices on disk, including what was said in rooms. Everyone shares those,
   so one room's talk can shorten what's repeated to someone in another.

@@ -66,6 +66,7 @@ pub fn run(edit state: State, instructor: Str, command: InstructorCommand, now: 
   }
 
   claim state.has_only_questions_of(old state)
+  claim state.tells_no_former_student(old state)
 
   // A note only goes when an instructor forgets it by its number.
   claim every number: Int {
@@ -92,6 +93,7 @@ pub fn run(edit state: State, instructor: Str, command: InstructorCommand, now: 
 
 fn split_off(edit state: State, instructor: Str, name: Str) -> Text {
   claim line.keeps_every_place(old state.line.places, state.line.places)
+  claim state.tells_no_former_student(old state)
 
   // The student who is named waits again, if they're in this instructor's room or invited to it.
   claim if (old state).place_named(name) is some(named)
@@ -133,9 +135,21 @@ fn close(edit state: State, instructor: Str, owner: Str) -> Text {
 }
 
 fn drop_student(edit state: State, instructor: Str, name: Str) -> Text {
+  claim if succeeds {
+    (old state).place_named(name) is some(named)
+      and state.line.places == (old state.line.places).filter(was => was.ticket != named.ticket)
+      and state.has_farewell(
+        old state,
+        named.ticket,
+        "DROPPED {instructor} took you out of the line",
+      )
+  }
+
+  claim state.tells_no_former_student(old state)
+
   place = find_student(state, name)
+  state.say_farewell([place], "DROPPED {instructor} took you out of the line")
   state.remove_student(place.ticket)
-  state.notices.tell([:student(place.ticket)], "DROPPED {instructor} took you out of the line")
   rooms.tell_of_exit(edit state, place, :instructor(instructor))
   "OK {place.name} is out of the line"
 }

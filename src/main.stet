@@ -9,6 +9,7 @@ import tasks
 import server/config
 import server/listener
 import server/saved_state
+import ./farewells { Farewells }
 import ./instructors
 import ./notices { Notices }
 import ./privacy
@@ -31,6 +32,7 @@ claim never uses State.remove_students_seated_in except [instructors.run]
 // What's said in a room is only in the notices, and just these read those.
 claim never uses Notices.next_after except [Session.take_notices]
 claim never uses Notices.last_after except [Session.catch_up, Session.with_unsent]
+claim never uses Farewells.notice_to except [Session.catch_up]
 
 data Options is cli.Cli {
   listen: net.Address,  // where students and instructors connect

@@ -138,6 +138,7 @@ pub fn open(edit state: State, instructor: Str, now: Moment) {
       and not (before[first].spot is :invited(_, at) and at <= now < at + 30s))
 
   claim line.keeps_every_place(before, state.line.places)
+  claim state.tells_no_former_student(old state)
 
   if state.rooms.has(instructor) { fail Refusal.busy }
   errors = state.errors_in_line()
@@ -151,9 +152,19 @@ pub fn open(edit state: State, instructor: Str, now: Moment) {
     [:student(ticket)],
     "TURN it's your turn: you're in room {room} with {instructor}",
   )
+  prove state.tells_no_former_student(old state)
+  prove every place in state.line.places {
+    any was in old state.line.places { was.ticket == place.ticket }
+  }
+
   headline = wording.headline(state.question(ticket).error)
+  guests = members(state, room).filter(place => not place.is_seated())
+  prove every guest in guests {
+    any was in before { was.ticket == guest.ticket }
+  }
+
   state.notices.tell(
-    as_readers(members(state, room).filter(place => not place.is_seated())),
+    as_readers(guests),
     "INVITED to room {room} with {instructor}, so ACCEPT or DECLINE. It's about: {headline}",
   )
 }
@@ -161,6 +172,7 @@ pub fn open(edit state: State, instructor: Str, now: Moment) {
 // Whoever is still in the room or invited to it goes back to waiting.
 pub fn close(edit state: State, instructor: Str) {
   claim line.keeps_every_place(old state.line.places, state.line.places)
+  claim state.tells_no_former_student(old state)
   claim if old state.rooms.row(instructor) is some(closed) {
     succeeds
       and state.rooms.row(instructor) is none
@@ -205,18 +217,41 @@ pub fn solve(edit state: State, instructor: Str, advice: Str) -> Note {
       and identical(result.problem.words, asked.words)
   }
 
+  // **Being cut off doesn't cost the solution.** It's kept under the code of each who was helped.
+  claim if succeeds
+      and old state.line.places.size <= line.max_students
+      and old state.rooms.row(instructor) is some(solved) {
+    every was in old state.line.places {
+      if was.spot == :seated(solved.number) {
+        state.has_farewell(old state, was.ticket, "SOLVED by {instructor}: {advice}")
+      }
+    }
+  }
+
   claim if succeeds {
     any offer_to_those_waiting(_, offered) returned _ { identical(offered, result) }
   }
+
+  claim state.tells_no_former_student(old state)
 
   room = state.rooms.get(instructor) else fail Refusal.no_room
   helped = seated(state, room.number)
   problem = helped.first().map(place => state.problem(place))
     else (room.last_to_leave else fail Refusal.empty)
   note = state.notebook.add(problem, instructor, advice)
+  state.say_farewell(helped, "SOLVED by {instructor}: {advice}")
   state.remove_students_seated_in(room.number)
-  state.notices.tell(as_readers(helped), "SOLVED by {instructor}: {advice}")
+  prove state.tells_no_former_student(old state)
+  prove every place in state.line.places {
+    any was in old state.line.places { was.ticket == place.ticket }
+  }
+
   close(edit state, instructor)
+  prove state.tells_no_former_student(old state)
+  prove every place in state.line.places {
+    any was in old state.line.places { was.ticket == place.ticket }
+  }
+
   offer_to_those_waiting(edit state, note)
   note
 }
@@ -233,6 +268,8 @@ fn offer_to_those_waiting(edit state: State, note: Note) {
       state.notices.tells_nothing_new(old state.notices, :student(place.ticket))
     }
   }
+
+  claim state.tells_no_former_student(old state)
 
   rarity = state.rarity()
   suited = state.line.places.filter(place => {

@@ -7,6 +7,7 @@ import server/config
 import server/listener
 import server/rate
 import server/rules
+import ./farewells { Farewells }
 import ./help
 import ./instructors
 import ./line { Ticket }
@@ -204,9 +205,16 @@ fn Session.sign_in(edit self, token: Str, socket: net.Conn, tokens: config.Token
 fn Session.catch_up(edit self, state: State, reader: Role) -> Text {
   proved require @role == reader
   claim before Notices.last_after(_, _, whose) { whose == reader }
+  claim before Farewells.notice_to(_, ticket) { reader == :student(ticket) }
 
   @last_notice = state.notices.latest
-  recap(state.notices.last_after(0, reader), @status(state))
+  earlier = state.notices.last_after(0, reader)
+  if reader is :student(ticket) and state.farewells.notice_to(ticket) is some(last) {
+    // They've been told nothing since, so if any of their notices is left, that one is.
+    return recap(if earlier.is_empty() { [last] } else { earlier }, "OK you're no longer in line")
+  }
+
+  recap(earlier, @status(state))
 }
 
 fn Session.say(self, text: Str) -> Text {

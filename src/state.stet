@@ -4,9 +4,10 @@ import unicode
 import server/saved_state
 import server/store
 import ./fairness
+import ./farewells { Farewells }
 import ./line { Exercise, Line, Place, RoomNumber, Ticket }
 import ./notes { Notebook, Problem }
-import ./notices { Notices }
+import ./notices { Notices, Role }
 import ./refusal { Refusal }
 import ./similarity { Rarity }
 import ./wording
@@ -54,6 +55,7 @@ pub type State {
   pub last_room: RoomNumber = 0,
   pub notebook: Notebook = Notebook(),
   pub notices: Notices = Notices(),
+  pub farewells: Farewells = Farewells(),
   questions: store.Table<Ticket, Question, store.InMemory, QuestionIndexes> = store.Table(),
   recent_errors: store.Table<Ticket, RecentError> = store.Table(),
 }
@@ -113,6 +115,14 @@ pub spec fn State.differs_only_in_notices(self, before: State) -> Bool {
   identical(self, State { ..before, notices: @notices })
 }
 
+// Whoever wasn't in line before has been told nothing since.
+pub spec fn State.tells_no_former_student(self, before: State) -> Bool {
+  every ticket: Ticket {
+    (any was in before.line.places { was.ticket == ticket })
+      or @notices.tells_nothing_new(before.notices, :student(ticket))
+  }
+}
+
 // ## Students
 
 pub fn State.place_named(self, name: Str) -> Place? {
@@ -163,10 +173,19 @@ pub fn State.problem(self, place: Place) -> Problem {
   }
 }
 
+// The student may be in line, or have been solved or dropped.
 pub fn State.ticket_with_code(self, code: Str) -> Ticket? {
-  claim if result is some(ticket) { @saved_question(ticket)?.code_hash == sha256.sha256(code) }
+  claim if result is some(ticket) {
+    @saved_question(ticket)?.code_hash == sha256.sha256(code)
+      or @farewells.saved(ticket)?.code_hash == sha256.sha256(code)
+  }
 
-  (ticket, _) = try @questions.find(it => it.code_hash, sha256.sha256(code))
+  claim if result is none {
+    every ticket: Ticket { @farewells.saved(ticket)?.code_hash != sha256.sha256(code) }
+  }
+
+  hash = sha256.sha256(code)
+  (ticket, _) = @questions.find(it => it.code_hash, hash) else return @farewells.ticket_with(hash)
   ticket
 }
 
@@ -196,6 +215,43 @@ pub fn State.add_student(
   @remember_error(ticket, question.words)
   @questions.insert(ticket, question)
   ticket
+}
+
+// The student's code, as it was in `before`, leads to this notice.
+pub spec fn State.has_farewell(self, before: State, ticket: Ticket, notice: Str) -> Bool {
+  before.saved_question(ticket) is some(asked)
+    and @farewells.saved(ticket) is some(kept)
+    and kept.code_hash == asked.code_hash
+    and kept.notice == notice
+}
+
+// Gives their last notice to students who are about to be taken out of the line.
+pub fn State.say_farewell(edit self, places: [Place], notice: Str) {
+  claim if places.size <= 1_000 {
+    every place in places { @has_farewell(old self, place.ticket, notice) }
+  }
+
+  claim every reader: Role {
+    if any place in places { reader == :student(place.ticket) } {
+      @notices.text_for(reader, @notices.latest) == notice
+    } else {
+      @notices.tells_nothing_new(old @notices, reader)
+    }
+  }
+
+  for at, place in places {
+    invariant if places.size <= 1_000 {
+      every done in places[..at] {
+        @has_farewell(old self, done.ticket, notice)
+          and @farewells.saved(done.ticket) is some(kept)
+          and kept.number > @farewells.latest - at
+      }
+    }
+
+    @farewells.add(place.ticket, @question(place.ticket).code_hash, notice)
+  }
+
+  @notices.tell(places.map(place => Role.student(place.ticket)), notice)
 }
 
 pub fn State.remove_student(edit self, ticket: Ticket) {

@@ -108,6 +108,10 @@ pub fn run(edit state: State, ticket: Ticket, command: StudentCommand) -> Text {
   claim every other in before { other.ticket == ticket or state.line.places.has(other) }
   claim identical(state.notebook, old state.notebook)
 
+  // **An old code can't act on anyone, or hear anything new.**
+  claim if every was in before { was.ticket != ticket } { fails and identical(state, old state) }
+  claim state.tells_no_former_student(old state)
+
   place = state.line.place_of(ticket) else fail Refusal.no_ticket
   match command {
     :accept => accept(edit state, place)
