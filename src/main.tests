@@ -714,6 +714,26 @@ test "a long error's line is compared to its end, though it's cut where it's sho
   })
 }
 
+test "a traceback that begins on the ASK line is read up to the dot" {
+  with_server(() => {
+    reply = send("amina", "ASK amina 7 {paste_a}\n.")
+    expect reply.starts_with("{model.prompt}- if you're cut off, connect again and send RESUME ")
+    expect reply.lines()[2..] == [in_line(1)[..]]
+    teach("grace")
+    expect send("grace", "LINE") == "- amina, exercise 7: KeyError: 'price'\nOK 1 in line"
+    expect_shown("amina", paste_a)
+  })
+}
+
+test "a heading on the ASK line counts toward a paste's 8 KB" {
+  with_server(() => {
+    heading = paste_a.lines()[0]
+    rest = "x".repeat(8192 - heading.size - 2)
+    expect send("amina", "ASK amina 7 {heading}\n{rest}x\n.").contains("BYE that's over 8 KB")
+    expect send("bosco", "ASK bosco 7  {heading} \r\n{rest}\n.").ends_with(in_line(1))
+  })
+}
+
 // ## Old data
 
 // This was saved by the relay when it still compared whole pastes. On exercise 7, note 1 is on
