@@ -6,9 +6,6 @@ SPEC.md is a short brief. These are the places where it could be read two ways, 
 - **Should a student who is sent back to wait be offered the notes that were left while they were in
   a room?** They aren't, so they may wait for a turn when a note would do. SPLIT and CLOSE could offer
   them.
-- **What if a paste doesn't fit the protocol?** A lone `.`, which unittest prints, ends it early. A
-  traceback that's pasted on the ASK line is cut to its first line. The rest is taken for commands. A
-  rarer ending, or a way to amend a question, would help.
 
 ## Rules that must always hold
 1. If I've waited longest, I'm in the next room that opens.

@@ -5,10 +5,12 @@ import ./refusal { Refusal }
 
 const max_size = 8 << 10
 
-// A paste that's too long ends the connection, or the rest of it would be taken for commands.
-pub fn read(edit connection: listener.Connection) -> Text {
+// `first_line` is empty unless the paste began on the ASK line. A paste that's too long ends the
+// connection, or the rest of it would be taken for commands.
+pub fn read(edit connection: listener.Connection, first_line: Str) -> Text {
   connection.send("- paste your error, and then send a line with just a dot\n")
-  var error = "", size = 0
+  var error = if first_line.is_empty() { "" } else { "{first_line}\n" }
+  var size = error.size
   loop {
     connection.mark_idle()
     bytes = connection.read_line(max_size)

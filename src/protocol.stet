@@ -1,5 +1,6 @@
 // Parses what clients send. A command is one line, and its first word may be in any case.
 import unicode
+import ./error_line
 import ./line { Exercise }
 import ./refusal { Refusal }
 
@@ -25,7 +26,7 @@ pub type InstructorQuery = line | show(name: Text) | notes(Exercise)
 
 pub type Command =
   | ask(Ask)
-  | paste(name: Text, exercise: Exercise)  // An ASK whose error is on the lines that follow.
+  | paste(Ask)  // An ASK whose error goes on in the lines that follow. It may be empty so far.
   | resume(code: Text)
   | teach(token: Text)
   | query(InstructorQuery)
@@ -118,8 +119,8 @@ fn parse_ask(text: Str) -> Command {
   (name, after_name) = cut_word(text)
   (exercise, error) = cut_word(after_name)
   if exercise.is_empty() { fail Refusal.usage }
-  if error.is_empty() { return :paste(parse_name(name), parse_exercise(exercise)) }
-  :ask(Ask { name: parse_name(name), exercise: parse_exercise(exercise), error })
+  request = Ask { name: parse_name(name), exercise: parse_exercise(exercise), error }
+  if error.is_empty() or error == error_line.heading { :paste(request) } else { :ask(request) }
 }
 
 fn parse_name(text: Str) -> Text {

@@ -1,12 +1,20 @@
 test "a question has a name, an exercise and an error" {
   expect parse("  ask  Aimée 07   KeyError:  'id' ")
     == :ask(Ask { name: "Aimée", exercise: 7, error: "KeyError:  'id'" })
-  expect parse("ASK amina 7") == :paste("amina", 7)
+  expect parse("ASK amina 7") == :paste(Ask { name: "amina", exercise: 7, error: "" })
   expect parse("ASK amina") fails :usage
   expect parse("ASK amina: 7 oops") fails :name
   expect parse("ASK {"a".repeat(33)} 7 oops") fails :name
   expect parse("ASK amina {each("seven", "-1", "7.5", "9".repeat(30))} oops") fails :exercise
   expect parse("HELLO") fails :unknown
+}
+
+test "only a traceback's heading begins a paste on the ASK line" {
+  heading = "Traceback (most recent call last):"
+  expect parse("ASK amina 7  {heading} ")
+    == :paste(Ask { name: "amina", exercise: 7, error: heading })
+  error = each("{heading} KeyError: 'id'", "see {heading}", "Traceback", "my error:")
+  expect parse("ASK amina 7 {error}") == :ask(Ask { name: "amina", exercise: 7, error })
 }
 
 test "nothing that a client sends can move another's cursor or start a line" (bytes: List<u8>) {

@@ -81,7 +81,7 @@ pub fn Session.respond(
 
   // And that only changes with a new ticket, a student's code or an instructor's token.
   claim @role == old @role or match command {
-    :ask(_) | :paste(_, _) => any students.ask returned asked { @role == some(:student(asked.0)) }
+    :ask(_) | :paste(_) => any students.ask returned asked { @role == some(:student(asked.0)) }
     :resume(code) => any State.ticket_with_code(_, given) returned found {
       given == code and found is some(ticket) and @role == some(:student(ticket))
     }
@@ -102,9 +102,9 @@ pub fn Session.respond(
   previous = self
   answer = match command {
     :ask(request) => @ask(request, connection.source())
-    :paste(name, exercise) => {
-      error = paste.read(edit connection)
-      @ask(Ask { name, exercise, error }, connection.source())
+    :paste(request) => {
+      error = paste.read(edit connection, request.error)
+      @ask(Ask { ..request, error }, connection.source())
     }
     :resume(code) => @resume(code)
     :teach(token) => @sign_in(token, connection.socket, tokens)
