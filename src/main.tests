@@ -434,6 +434,89 @@ test "a note is about a student who was helped, even one who has left, and not o
   })
 }
 
+// Eric helps a newcomer with this error, when nobody else is waiting. Returns the note's notice.
+fn leave_note(error: Str) -> Text {
+  _ = ask("passer", 7, error)
+  expect send("eric", "NEXT").contains("- passer, exercise 7, in room")
+  (_, number) = send("eric", "SOLVE use cost").cut_text("OK that's note ")
+  close("passer")
+  "* NOTE {number else panic("it wasn't solved")} from eric, on \"{error}\": use cost"
+}
+
+const split_off =
+  "* SPLIT grace thinks that your problem is different. You keep your place, number 1 in line"
+
+fn closed(room: Int) -> Text { "* CLOSED room {room} has closed, and you keep your place" }
+
+test "a student who is split off is offered the note that was left while they sat, once" {
+  with_server(() => {
+    for name in ["grace", "eric"] { teach(name) }
+    _ = ask("amina", 7, "KeyError: 'price'")
+    _ = send("grace", "NEXT")
+    _ = leave_note("KeyError: 'price'")
+    expect heard("amina") == "* TURN it's your turn: you're in room 1 with grace"
+
+    _ = send("grace", "SPLIT amina")
+    expect heard("amina") == "{split_off}\n* NOTE 1 from eric, on \"KeyError: 'price'\": use cost"
+    expect send("amina", "STATUS") == in_line(1)
+
+    for command in ["CLOSE", "NEXT", "CLOSE"] { _ = send("grace", command) }
+    expect heard("amina") == "* TURN it's your turn: you're in room 3 with grace\n{closed(3)}"
+  })
+}
+
+test "a closed room's students get those of their three closest notes that came after they sat down" {
+  with_server(() => {
+    error = "a b c d e f"
+    for name in ["grace", "eric"] { teach(name) }
+    _ = leave_note(error)
+    for name in ["amina", "bosco"] { _ = ask(name, 7, error) }
+    _ = send("grace", "NEXT")
+    _ = send("bosco", "ACCEPT")
+    closest = leave_note("a b c d e f g")
+    closer = leave_note("a b c d e f h i")
+    _ = leave_note("a b c d e f j k l")
+    _ = leave_note(error)
+    _ = send("eric", "FORGET 5")
+    for name in ["amina", "bosco"] { expect not heard(name).contains("NOTE") }
+
+    _ = send("eric", "CLOSE grace")
+    for name in ["amina", "bosco"] { expect heard(name) == "{closed(2)}\n{closest}\n{closer}" }
+  })
+}
+
+test "a guest isn't offered again the note that they got while they were deciding" {
+  with_server(() => {
+    for name in ["grace", "eric"] { teach(name) }
+    _ = ask("amina", 7, "oops")
+    _ = send("eric", "NEXT")
+    for name in ["bosco", "chantal", "david"] { _ = ask(name, 7, "oops") }
+    _ = send("grace", "NEXT")
+    _ = send("eric", "SOLVE use cost")
+    _ = send("chantal", "ACCEPT")
+    _ = send("grace", "CLOSE")
+    expect heard("bosco").ends_with("{closed(2)}\n* NOTE 1 from eric, on \"oops\": use cost")
+    expect heard("chantal") == closed(2)
+    expect heard("david").ends_with(closed(2))
+  })
+}
+
+test "a student who is split off just as a note is left is offered it once" {
+  with_server(() => {
+    for name, instructor in Map.of_pairs([("amina", "grace"), ("bosco", "eric")]) {
+      _ = ask(name, 7, "oops")
+      teach(instructor)
+      _ = send(instructor, "NEXT")
+    }
+
+    _ = simulate(
+      only: [],
+      () => tasks.all(() => send("grace", "SPLIT amina"), () => send("eric", "SOLVE use cost")),
+    )
+    expect heard("amina").lines()[1..] == [split_off, `* NOTE 1 from eric, on "oops": use cost`]
+  })
+}
+
 test "a student who has been silent for an hour still hears the solution before the relay hangs up" {
   with_server(() => {
     _ = ask("amina", 7, "oops")
@@ -778,6 +861,15 @@ test "an old note matches the paste that it came from, whichever line is its tit
     ]) {
       expect offered(name, 8, error) == []
     }
+  })
+}
+
+test "a student who sat down before seats were timed still gets the note that they missed" {
+  with_old_data(() => {
+    teach("eric")
+    _ = send("eric", "CLOSE")
+    expect send("didier", "RESUME 7c2a6e90cfe726d8669b1a8c7027a43a")
+      .ends_with("- earlier: NOTE 5 from grace, on \"KeyError: 'price'\": use cost\n{in_line(1)}")
   })
 }
 
