@@ -14,6 +14,7 @@ pub data Pupil {
   room: Int = 0,
   is_inside: Bool = false,
   invited_ms: Int = 0,
+  missed_tips: List<Int> = [],  // Those that have been left since they sat down.
 }
 
 data Office { room: Int, instructor: Text, last_to_leave: Pupil? = none }
@@ -124,10 +125,9 @@ fn Relay.ask(edit self, connection: Str, request: Str) -> Text {
   }
 
   var reply = "- if you're cut off, connect again and send RESUME code{pupil.ticket}\n"
-  suited = @tips.filter(tip => @suits(tip, pupil))
-  ranked = suited.sorted_by(tip => (-@closeness(tip.words, words), -tip.number))
-  for tip in ranked.first_items(3) { reply.add("- note {tip.text}\n") }
-  if not suited.is_empty() { reply.add("- if that solves it, please LEAVE\n") }
+  closest = @closest_tips(pupil)
+  for tip in closest { reply.add("- note {tip.text}\n") }
+  if not closest.is_empty() { reply.add("- if that solves it, please LEAVE\n") }
   reply + @status(:student(pupil.ticket))
 }
 
@@ -216,6 +216,7 @@ fn Relay.run_as_instructor(edit self, name: Str, verb: Str, rest: Str) -> Text {
         :student(pupil.ticket),
         "SPLIT {name} thinks that your problem is different. You keep your place, {place}",
       )
+      @offer_missed_tips(pupil)
       @tell_room(room, :instructor(name), "LEFT {rest}")
       "OK {rest} is {place}"
     }
@@ -281,6 +282,10 @@ fn Relay.solve(edit self, name: Str, advice: Str) -> Text {
     @tell(:student(pupil.ticket), "NOTE {text}")
   }
 
+  for edit pupil in @pupils {
+    if pupil.is_inside { pupil.missed_tips.push(tip.number) }
+  }
+
   "OK that's note {tip.number}"
 }
 
@@ -288,14 +293,25 @@ fn Relay.close(edit self, room: Int) {
   for pupil in @pupils.filter(pupil => pupil.room == room) {
     @move(pupil, 0)
     @tell(:student(pupil.ticket), "CLOSED room {room} has closed, and you keep your place")
+    @offer_missed_tips(pupil)
   }
 
   @offices.retain(office => office.room != room)
 }
 
+fn Relay.offer_missed_tips(edit self, pupil: Pupil) {
+  for tip in @closest_tips(pupil) {
+    if pupil.missed_tips.has(tip.number) { @tell(:student(pupil.ticket), "NOTE {tip.text}") }
+  }
+}
+
 fn Relay.move(edit self, moved: Pupil, room: Int, is_inside: Bool = false) {
   @pupils = @pupils.map(pupil => {
-    if pupil == moved { Pupil { ..pupil, room, is_inside, invited_ms: @now_ms } } else { pupil }
+    if pupil == moved {
+      Pupil { ..pupil, room, is_inside, invited_ms: @now_ms, missed_tips: [] }
+    } else {
+      pupil
+    }
   })
 }
 
@@ -349,6 +365,11 @@ fn Relay.weight(self, words: Set<Text>) -> Int {
 
 fn Relay.suits(self, tip: Tip, pupil: Pupil) -> Bool {
   tip.exercise == pupil.exercise and @closeness(tip.words, pupil.words) >= 0.5
+}
+
+fn Relay.closest_tips(self, pupil: Pupil) -> List<Tip> {
+  suited = @tips.filter(tip => @suits(tip, pupil))
+  copy suited.sorted_by(tip => (-@closeness(tip.words, pupil.words), -tip.number)).first_items(3)
 }
 
 // ## Looking things up
