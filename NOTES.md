@@ -1,11 +1,7 @@
 # Notes
 
 ## Open questions
-SPEC.md is a short brief. These are the places where it could be read two ways, and what was chosen.
-
-- **Should a student who is sent back to wait be offered the notes that were left while they were in
-  a room?** They aren't, so they may wait for a turn when a note would do. SPLIT and CLOSE could offer
-  them.
+None.
 
 ## Rules that must always hold
 1. If I've waited longest, I'm in the next room that opens.
@@ -59,6 +55,9 @@ SPEC.md is a short brief. These are the places where it could be read two ways, 
   closer, so a fourth note on the very same error hides the first.
 - A new note is also offered to those who are waiting, and not to those in another room. An offer
   doesn't cost a place.
+- When SPLIT or CLOSE sends a seated student back, their three closest notes are picked as for an ASK.
+  Each that was left since they took this seat follows the SPLIT or CLOSED as a NOTE, closest first. If
+  they sat down before the relay recorded seats, all three count as new.
 - A note that was saved when whole pastes were compared goes by its title, if that's surely the error's
   line. Otherwise it keeps the paste's words. If the paste may have had such a line, as when the title
   is "my error:" or was cut short, the note also suits an error whose words were all in the paste.

@@ -109,9 +109,9 @@ fn split_off(edit state: State, instructor: Str, name: Str) -> Text {
     fails
   }
 
-  room = rooms.room_of(state, instructor)
+  room = state.rooms.get(instructor) else fail Refusal.no_room
   place = find_student(state, name)
-  if place.room() != room { fail Refusal.elsewhere }
+  if place.room() != room.number { fail Refusal.elsewhere }
   state.line.send_back(place.ticket)
 
   number = state.line.number_in_line(place.ticket)
@@ -119,6 +119,7 @@ fn split_off(edit state: State, instructor: Str, name: Str) -> Text {
     [:student(place.ticket)],
     "SPLIT {instructor} thinks that your problem is different. You keep your place, number {number} in line",
   )
+  rooms.offer_missed_notes(edit state, room, [place])
   rooms.tell_of_exit(edit state, place, :instructor(instructor))
   "OK {place.name} is number {number} in line"
 }

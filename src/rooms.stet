@@ -146,7 +146,10 @@ pub fn open(edit state: State, instructor: Str, now: Moment) {
   state.last_room += 1
   room = state.last_room
   ticket = state.line.open_room(room, now, errors, rarity)
-  state.rooms.insert(instructor, Room { number: room })
+  state.rooms.insert(instructor, Room {
+    number: room,
+    last_notes: Map.of_pairs([(ticket, state.notebook.last_number)]),
+  })
 
   state.notices.tell(
     [:student(ticket)],
@@ -185,14 +188,40 @@ pub fn close(edit state: State, instructor: Str) {
     fails
   }
 
-  room = room_of(state, instructor)
-  remaining = members(state, room)
-  state.line.send_back_from(room)
+  room = state.rooms.get(instructor) else fail Refusal.no_room
+  remaining = members(state, room.number)
+  state.line.send_back_from(room.number)
   state.notices.tell(
     as_readers(remaining),
-    "CLOSED room {room} has closed, and you keep your place",
+    "CLOSED room {room.number} has closed, and you keep your place",
   )
+  offer_missed_notes(edit state, room, remaining)
   state.rooms.remove(instructor)
+}
+
+// A student isn't told of new notes while they're seated. So if they're sent back, they get those
+// of their closest that were left meanwhile. `sent_back` has their places as they were in the room.
+pub fn offer_missed_notes(edit state: State, room: Room, sent_back: [Place]) {
+  claim state.differs_only_in_notices(old state)
+  claim every reader: Role {
+    state.notices.tells_nothing_new(old state.notices, reader)
+      or any was in sent_back { was.is_seated() and reader == :student(was.ticket) }
+  }
+
+  away = sent_back.filter(was => {
+    was.is_seated() and room.was_seated_before(was.ticket, state.notebook.last_number)
+  })
+
+  // Everyone in a room is on the same exercise.
+  saved = state.notebook.on(away.first()?.exercise else return)
+  rarity = state.rarity()
+  for place in away {
+    for note in notes.offers(saved, state.problem(place), rarity) {
+      if room.was_seated_before(place.ticket, note.number) {
+        state.notices.tell([:student(place.ticket)], "NOTE {note.text()}")
+      }
+    }
+  }
 }
 
 // Ends the wait of those who are seated, leaves a note and closes the room. The note is filed under

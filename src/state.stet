@@ -46,8 +46,17 @@ QuestionIndexes is store.Indexes<Ticket, Question> {
 data RecentError { words: Words }
 
 // A student may leave as soon as they're helped, so a room remembers the last one's problem for its
-// note.
-pub data Room { number: RoomNumber, last_to_leave: Problem? = none }
+// note. `last_notes` has the number of the newest note there was when each student sat down.
+pub data Room {
+  number: RoomNumber,
+  last_to_leave: Problem? = none,
+  last_notes: Map<Ticket, Int> = Map(),
+}
+
+// Old data doesn't say when a student sat down, and a note is better repeated than missed.
+pub fn Room.was_seated_before(self, ticket: Ticket, note: Int) -> Bool {
+  (@last_notes.get(ticket) else 0) < note
+}
 
 pub type State {
   pub line: Line = Line(),

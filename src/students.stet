@@ -6,7 +6,7 @@ import ./notices { Role }
 import ./protocol { Ask, StudentCommand }
 import ./refusal { Refusal }
 import ./rooms
-import ./state { Room, State }
+import ./state { State }
 import ./wording
 import ./words
 
@@ -122,6 +122,11 @@ pub fn run(edit state: State, ticket: Ticket, command: StudentCommand) -> Text {
 
 fn accept(edit state: State, place: Place) -> Text {
   room = state.line.accept(place.ticket)
+  last_note = state.notebook.last_number
+  _ = state.rooms.update(rooms.instructor_in(state, room), open => {
+    open.last_notes[place.ticket] = last_note
+  })
+
   headline = wording.headline(state.question(place.ticket).error)
   rooms.tell(edit state, room, :student(place.ticket), "JOINED {place.name}: {headline}")
   status(state, place.ticket)
@@ -146,9 +151,9 @@ fn decline(edit state: State, place: Place) -> Text {
 
 fn leave(edit state: State, place: Place) -> Text {
   if place.spot is :seated(number) {
-    state.rooms.put(rooms.instructor_in(state, number), Room {
-      number,
-      last_to_leave: state.problem(place),
+    problem = state.problem(place)
+    _ = state.rooms.update(rooms.instructor_in(state, number), open => {
+      open.last_to_leave = problem
     })
   }
 
