@@ -3,7 +3,7 @@ import server/store
 import ./error_line
 import ./line { Exercise }
 import ./refusal { Refusal }
-import ./similarity { Rarity }
+import ./similarity { Catalog, Rarity }
 import ./words { Words }
 
 const max_per_exercise = 500
@@ -120,6 +120,29 @@ pub fn offers(notes: [Note], problem: Problem, rarity: Rarity) -> List<Note> {
 
   suitable.truncate(max_offers)
   suitable
+}
+
+// Notes that are ready to be offered to a whole room. `offers` alone would take half a minute over
+// 500 students and 500 long notes, and nobody else could do anything meanwhile.
+pub type Shelf { notes: List<Note>, catalog: Catalog, rarity: Rarity }
+
+pub fn Shelf.new(take notes: List<Note>, take rarity: Rarity) -> Shelf {
+  var catalog = Catalog()
+  for note in notes { catalog.add(note.problem.words, rarity) }
+  Shelf { notes, catalog, rarity }
+}
+
+// The same as `offers` gives for all of the shelf's notes.
+pub fn Shelf.offers(self, problem: Problem) -> List<Note> {
+  likenesses = @catalog.likenesses(problem.words, @rarity)
+  var close = List<Int>()
+  for at, note in @notes {
+    is_close = likenesses[at] >= similarity.similar_enough or note.may_hide(problem.words)
+    if is_close and note.problem.exercise == problem.exercise { close.push(at) }
+  }
+
+  close.sort_by(at => (likenesses[at], @notes[at].number))
+  offers(close.last_items(max_offers).map(at => @notes[at]), problem, @rarity)
 }
 
 data NoteIndexes { exercise: store.Index<Int> }

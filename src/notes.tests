@@ -38,6 +38,34 @@ test "an old note that's closer by less than one percent beats three newer ones"
   expect found.map(note => note.number) == [1, 4, 3]
 }
 
+type Word = a | b | c | d | e
+
+fn spelled(error: [Word]) -> Text { error.map(word => copy word.name).join(" ") }
+
+test "a shelf offers the notes that ASK would" (
+  saved: List<(List<Word>, Bool, u8)>,
+  error: List<Word>,
+) {
+  var rarity = Rarity(), notes = List<Note>()
+  for at, (its_error, may_hide_line, luck) in saved {
+    about = Problem {
+      ..problem(if luck % 8 == 7 { 8 } else { 7 }, spelled(its_error)),
+      may_hide_line,
+    }
+
+    rarity.count(about.words)
+    notes.push(Note {
+      number: Int(luck) * saved.size + at,
+      problem: about,
+      instructor: "grace",
+      advice: "so",
+    })
+  }
+
+  asked = problem(7, spelled(error))
+  expect Shelf(notes, rarity).offers(asked) == offers(notes, asked, rarity)
+}
+
 // ## Notes that were saved with a whole paste's words
 
 table Pasted | text: Str {

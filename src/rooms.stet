@@ -1,7 +1,7 @@
 // Opens and closes rooms, and tells the people in them what happens. Each instructor has one room
 // at most, which stays open until an instructor ends it, even if it's empty.
 import ./line { Place, RoomNumber }
-import ./notes { Note }
+import ./notes { Note, Shelf }
 import ./notices { Role }
 import ./refusal { Refusal }
 import ./state { Room, State }
@@ -213,10 +213,10 @@ pub fn offer_missed_notes(edit state: State, room: Room, sent_back: [Place]) {
   })
 
   // Everyone in a room is on the same exercise.
-  saved = state.notebook.on(away.first()?.exercise else return)
-  rarity = state.rarity()
+  exercise = away.first()?.exercise else return
+  shelf = Shelf(state.notebook.on(exercise), state.rarity())
   for place in away {
-    for note in notes.offers(saved, state.problem(place), rarity) {
+    for note in shelf.offers(state.problem(place)) {
       if room.was_seated_before(place.ticket, note.number) {
         state.notices.tell([:student(place.ticket)], "NOTE {note.text()}")
       }

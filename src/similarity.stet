@@ -30,6 +30,7 @@ pub fn Rarity.weight(self, word: Str) -> Weight {
 // The likeness of two errors with the very same words. It's this large so that rounding never makes
 // a closer note tie with another.
 const whole = 1 << 32
+pub const similar_enough = whole / 2
 
 // The weight of the words that two errors share, as a part of the weight of all their words.
 pub fn Rarity.likeness(self, a: Words, b: Words) -> Int {
@@ -62,7 +63,41 @@ pub fn Rarity.is_similar(self, a: Words, b: Words) -> Bool {
     any word in a { b.has(word) }
   }
 
-  @likeness(a, b) >= whole / 2
+  @likeness(a, b) >= similar_enough
+}
+
+// Many errors, filed by word. Comparing another with all of them looks up each of its words once.
+pub type Catalog {
+  total_weights: List<Int> = [],
+  errors_with: Map<Text, List<Int>> = Map(),  // Positions in total_weights.
+}
+
+pub fn Catalog.new() -> Catalog { Catalog {} }
+
+pub fn Catalog.add(edit self, error: Words, rarity: Rarity) {
+  for word in error {
+    @errors_with.get_or_insert(word, []).push(@total_weights.size)
+  }
+
+  @total_weights.push(error.keys().sum(word => rarity.weight(word)))
+}
+
+// The error's likeness to each of those that were added, in order.
+pub fn Catalog.likenesses(self, error: Words, rarity: Rarity) -> List<Int> {
+  var shared = List.filled(@total_weights.size, 0), total = 0
+  for word in error {
+    weight = rarity.weight(word)
+    total += weight
+    for at in @errors_with.get(word) else continue { shared[at] += weight }
+  }
+
+  List.filled_by(shared.size, at => {
+    if shared[at] == 0 {
+      0
+    } else {
+      whole * shared[at] / (total + @total_weights[at] - shared[at])
+    }
+  })
 }
 
 // Two errors have up to 600 words between them, and each weighs up to 64. Of two such fractions,

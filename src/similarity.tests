@@ -82,3 +82,15 @@ test "likeness is the same both ways, whole for the same words and nil for none 
   expect (rarity.likeness(a, b) == whole) == (a == b and not a.is_empty())
   expect (rarity.likeness(a, b) == 0) == not a.has_any(b)
 }
+
+test "a catalog gives the same likenesses as comparing two at a time" (
+  seen: List<List<Word>>,
+  filed: List<List<Word>>,
+  error: List<Word>,
+) {
+  var rarity = Rarity(), catalog = Catalog()
+  for other in seen { rarity.count(Word.set(other)) }
+  for other in filed { catalog.add(Word.set(other), rarity) }
+  expect catalog.likenesses(Word.set(error), rarity)
+    == filed.map(other => rarity.likeness(Word.set(other), Word.set(error)))
+}

@@ -14,7 +14,7 @@ slowest = {}
 def start_server():
     server = subprocess.Popen(
         [os.environ["PROGRAM"], "--listen", f"127.0.0.1:{PORT}"],
-        env={**os.environ, "INSTRUCTORS": f"grace:{TOKEN}"},
+        env={**os.environ, "INSTRUCTORS": f"grace:{TOKEN},eric:{TOKEN}-too"},
         stdout=subprocess.PIPE,
     )
     atexit.register(server.kill)
