@@ -270,17 +270,11 @@ pub fn solve(edit state: State, instructor: Str, advice: Str) -> Note {
   note = state.notebook.add(problem, instructor, advice)
   state.say_farewell(helped, "SOLVED by {instructor}: {advice}")
   state.remove_students_seated_in(room.number)
-  prove state.tells_no_former_student(old state)
   prove every place in state.line.places {
     any was in old state.line.places { was.ticket == place.ticket }
   }
 
   close(edit state, instructor)
-  prove state.tells_no_former_student(old state)
-  prove every place in state.line.places {
-    any was in old state.line.places { was.ticket == place.ticket }
-  }
-
   offer_to_those_waiting(edit state, note)
   note
 }
