@@ -1,7 +1,11 @@
 # Notes
 
 ## Open questions
-None.
+- **Is an error's line also shown uncut?** No. All of it is compared, but LINE, notices and a note's
+  title cut it to 120 columns, since it may be 8 KB long. SHOW gives the rest.
+- **Should rarity forget the errors that were saved when whole pastes were compared?** It doesn't, and
+  their lines can't be recovered. So their frames still weigh on rarity, despite rule 7, until 1,000
+  newer errors push them out. Forgetting them would lose all that the relay has learned.
 
 ## Rules that must always hold
 1. If I've waited longest, I'm in the next room that opens.
@@ -31,8 +35,6 @@ None.
 - Rarity goes by the last 1,000 different errors, on any exercise. An error counts once, however many
   students have it. A few words, such as "traceback" and "line", count as common from the start. In a
   paste with no error's line, a framework's own stack frames have to be learned.
-- Errors that were saved when whole pastes were compared count toward rarity with all their words,
-  until newer ones push them out.
 
 **Rooms**
 - A student who hasn't answered an invitation is still waiting. If they are the longest-waiting
@@ -43,7 +45,6 @@ None.
 - A student who has gone home keeps their turn until an instructor drops them.
 - Invitations go out when a room opens, and not to later arrivals. A student has one at a time. It
   lasts until they answer, they're split off, the room closes or their own turn comes.
-- The line of an error that's shown is cut to 120 columns, though all of it is compared.
 - Declining or being split off isn't remembered, so a student may be invited to a similar room later.
 - A student's number in line doesn't count those who are in rooms.
 - An instructor has one room at a time, and it stays open when they disconnect or everyone leaves.
