@@ -1,26 +1,25 @@
 # Notes
 
 ## Open questions
-- **Is an error's line also shown uncut?** No. All of it is compared, but LINE, notices and a note's
-  title cut it to 120 columns, since it may be 8 KB long. SHOW gives the rest.
-- **Should rarity forget the errors that were saved when whole pastes were compared?** It doesn't, and
-  their lines can't be recovered. So their frames still weigh on rarity, despite rule 7, until 1,000
-  newer errors push them out. Forgetting them would lose all that the relay has learned.
+None.
 
 ## Rules that must always hold
 1. If I've waited longest, I'm in the next room that opens.
-2. I'm only invited to a room on my own exercise, and only if my error is like that of the student
-   whose turn it is. Being like another guest's isn't enough.
+2. However late I'm invited, it's on my own exercise, and my error is like that of the room's first
+   student, who is seated there. Being like another guest's isn't enough.
 3. Declining an invitation or being split off never costs me my place.
 4. I stay in line until my problem is solved, I leave, or an instructor drops me. A lost connection
    or a power cut doesn't take my place, or a note that was saved.
 5. The note from a solved room is offered to me if I come later with a like error on that exercise,
    unless three other notes are closer.
 6. Only instructors run rooms, only I can act on my ticket, and what's said in a room stays among
-   those who are in it.
+   those who are in it, except that a student who joins is shown its instructor's last 20 lines.
 7. If my error has an error's line, nothing else that I pasted changes who I'm matched with.
 8. Being cut off doesn't cost me my solution, and my old code can't act on anyone in line, or hear
    anything new.
+9. While I'm in line, I'm never invited to the same room twice.
+10. Joining a room shows me what its instructor said there, and never what a student said before I sat
+    down, or anything from another room.
 
 ## Other rules that a user would notice
 **Comparing errors**
@@ -35,6 +34,9 @@
 - Rarity goes by the last 1,000 different errors, on any exercise. An error counts once, however many
   students have it. A few words, such as "traceback" and "line", count as common from the start. In a
   paste with no error's line, a framework's own stack frames have to be learned.
+- Rarity keeps the errors that were saved when whole pastes were compared, with all of their words,
+  until 1,000 newer ones push them out. That's the one exception to rule 7.
+- All of an error's line is compared, but LINE, notices and a note's title cut it to 120 columns.
 
 **Rooms**
 - A student who hasn't answered an invitation is still waiting. If they are the longest-waiting
@@ -43,9 +45,17 @@
 - The longest-waiting student is seated and not invited, so they can't decline. They can leave, and the
   instructor can split them off.
 - A student who has gone home keeps their turn until an instructor drops them.
-- Invitations go out when a room opens, and not to later arrivals. A student has one at a time. It
-  lasts until they answer, they're split off, the room closes or their own turn comes.
-- Declining or being split off isn't remembered, so a student may be invited to a similar room later.
+- A room's *first student* is the one whose turn opened it. It *takes guests* while they're seated in
+  it and it isn't locked. It *suits* a student who is on their exercise, has a similar error by rarity
+  as it now stands, and hasn't been invited to it on this ticket.
+- A student who asks, declines, is split off, or is sent back by CLOSE or SOLVE is invited to a room
+  that takes guests and suits them: the closest, and then the newest. That follows their other notices.
+- Unlocking a locked room invites everyone whom it suits and who has no room or invitation, if it then
+  takes guests. Nothing else brings a late invitation, not even a change in rarity.
+- A student has one invitation at a time. It lasts until they answer, they're split off, the room
+  closes or their own turn comes, even if the room is locked or its first student goes.
+- A room that was saved before there were late invitations takes no guests, and only repeats what its
+  instructor has said since the upgrade.
 - A student's number in line doesn't count those who are in rooms.
 - An instructor has one room at a time, and it stays open when they disconnect or everyone leaves.
 
@@ -73,6 +83,8 @@
 - Coming back repeats the last 20 notices to a student, or to an instructor who has a room open. The
   relay keeps its last 10,000 notices on disk, including what was said in rooms. Everyone shares those,
   so one room's talk can shorten what's repeated to someone in another.
+- What an instructor said before a student joined is only in the reply to ACCEPT. RESUME doesn't
+  repeat it.
 - Notices wait for a paste to end. If it gets a student a new ticket, its reply has the last 20 that
   were waiting for their old one.
 - A wrong code or token ends the connection, and so does an unknown command from someone who hasn't
