@@ -31,7 +31,10 @@ const for_everyone = """
   - QUIT                     hang up, and keep your place or your room
   """
 
+const warning =
+  "- a student who joins your room later is shown the last 20 things that you said there"
+
 pub fn text(role: Role?) -> Text {
-  own = if role is some(:instructor(_)) { for_instructors } else { for_students }
-  "{own}\n{for_everyone}\nOK"
+  if role is some(:instructor(_)) { return "{for_instructors}\n{for_everyone}\n{warning}\nOK" }
+  "{for_students}\n{for_everyone}\nOK"
 }

@@ -18,6 +18,7 @@ import ./session { Session }
 import ./state { database, State }
 import ./students
 import ./talk
+import ./transcripts { Transcripts }
 
 // Every change goes through Session.respond, whose claims say who may do what. Rooms are only run,
 // and students only taken out of the line, by the commands that it lets through.
@@ -29,10 +30,12 @@ claim never uses rooms.solve except [instructors.run]
 claim never uses State.remove_student except [students.run, instructors.run]
 claim never uses State.remove_students_seated_in except [instructors.run]
 
-// What's said in a room is only in the notices, and just these read those.
+// What's said in a room is only in the notices and the transcripts, and just these read those.
 claim never uses Notices.next_after except [Session.take_notices]
 claim never uses Notices.last_after except [Session.catch_up, Session.with_unsent]
 claim never uses Farewells.notice_to except [Session.catch_up]
+claim never uses Transcripts.said_in except [students.run, Transcripts.add]
+claim never uses Transcripts.add except [rooms.say]
 
 data Options is cli.Cli {
   listen: net.Address,  // where students and instructors connect

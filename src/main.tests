@@ -387,6 +387,52 @@ test "students with the same error are brought together, whatever their files ar
   })
 }
 
+// ## Catching up
+
+fn said_by_grace(texts: [Text]) -> Text {
+  texts.map(text => "- earlier: SAID instructor grace: {text}\n").join("")
+}
+
+test "a guest who accepts is shown the instructor's last 20 lines, and no student's" {
+  with_server(() => {
+    _ = open_first_room()
+    steps = List.filled_by(21, i => "step {i + 1}")
+    for step in steps {
+      _ = send("grace", "SAY {step}")
+      _ = send("amina", "SAY done")
+    }
+
+    expect heard("chantal") == ""
+    expect send("david", "DECLINE") == in_line(3)
+    expect send("chantal", "ACCEPT")
+      == "{said_by_grace(steps[1..])}OK you're in room 1 with grace, amina"
+  })
+}
+
+test "a guest is shown nothing from a colleague's room, or from the instructor's last" {
+  with_server(() => {
+    _ = open_first_room()
+    for command in ["SAY in the first room", "CLOSE", "NEXT"] { _ = send("grace", command) }
+    for command in ["NEXT", "SAY next door"] { _ = send("eric", command) }
+    _ = heard("chantal")
+    expect send("chantal", "ACCEPT") == "OK you're in room 2 with grace, amina"
+  })
+}
+
+test "a guest who accepts just as the instructor speaks gets the line once" {
+  with_server(() => {
+    _ = open_first_room()
+    replies = simulate(only: [], () => {
+      tasks.map(
+        [("chantal", "ACCEPT"), ("grace", "SAY print the keys")],
+        ((who, command)) => send(who, command),
+      )
+    })
+
+    expect (replies[0] + heard("chantal")).count("SAID instructor grace: print the keys") == 1
+  })
+}
+
 // ## Notes
 
 // Asks, and returns the notes that were offered.
@@ -882,6 +928,7 @@ test "a caller is told how to begin, and HELP lists their own commands" {
     (student, instructor) = (send("amina", "help"), send("grace", "help"))
     expect student.contains("- DECLINE") and not student.contains("- NEXT")
     expect instructor.contains("- NEXT") and not instructor.contains("- DECLINE")
+    expect instructor.contains("is shown the last 20 things that you said")
   })
 }
 
@@ -941,12 +988,17 @@ fn outsiders_view(world: Str, speech: [Str]) -> List<Text> {
     expect heard("grace") == "* SAID amina: {text}"
   }
 
-  // Chantal joins the room after that, and the name Amina passes to someone else.
-  var view: List<Text> = [send("chantal", "ACCEPT")]
+  // Chantal joins the room after that, and is shown just Grace's side of it.
+  caught_up = said_by_grace(speech.last_items(20).map(text => copy text))
+  expect send("chantal", "ACCEPT")
+    == "* INVITED to room 1 with grace, so ACCEPT or DECLINE. It's about: KeyError\n"
+      + "{caught_up}OK you're in room 1 with grace, amina"
+
+  // The name Amina passes to someone else.
   _ = send("amina", "LEAVE")
   reply = send("namesake", "ASK amina 7 KeyError")
   codes["namesake"] = code_in(reply)
-  view.push(reply.replace(codes["namesake"], ""))
+  var view: List<Text> = [reply.replace(codes["namesake"], "")]
 
   commands = [
     "STATUS",

@@ -31,6 +31,7 @@ pub type Relay {
   pub last_tip: Int = 0,
   last_room: Int = 0,
   offices: List<Office> = [],
+  explained: List<(Int, Text)> = [],  // All that instructors have said, and in which room.
   tips: List<Tip> = [],
   errors_seen: List<Set<Text>> = [],
 }
@@ -155,6 +156,7 @@ fn Relay.status(self, who: Person) -> Text {
 fn Relay.say(edit self, who: Person, text: Str) -> Text {
   if who is :instructor(name) {
     @tell_room(@office_of(name).room, who, "SAID instructor {name}: {text}")
+    @explained.push((@office_of(name).room, text))
   } else {
     me = @pupil_who_is(who)
     if not me.is_inside { fail Refused { word: "no_room" } }
@@ -180,11 +182,14 @@ fn Relay.run_as_student(edit self, me: Pupil, verb: Str) -> Text {
   if verb == "ACCEPT" {
     @move(me, me.room, is_inside: true)
     @tell_room(me.room, who, "JOINED {me.name}: {me.error}")
-  } else {
-    @move(me, 0)
-    @tell(:instructor(@instructor_of(me.room)), "DECLINED {me.name}")
+    earlier = @explained
+      .filter(((room, _)) => room == me.room)
+      .map(((room, text)) => "- earlier: SAID instructor {@instructor_of(room)}: {text}\n")
+    return earlier.last_items(20).join("") + @status(who)
   }
 
+  @move(me, 0)
+  @tell(:instructor(@instructor_of(me.room)), "DECLINED {me.name}")
   @status(who)
 }
 

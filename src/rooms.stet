@@ -82,12 +82,16 @@ pub fn say(edit state: State, speaker: Role, text: Str) {
     }
   }
 
-  // What's said is kept nowhere but in that notice.
-  claim state.differs_only_in_notices(old state)
+  // What's said is kept nowhere but in that notice, and in a transcript if an instructor said it.
+  claim state.differs_only_in_talk(old state)
+  claim if speaker is :student(_) { state.differs_only_in_notices(old state) }
 
   match speaker {
     :instructor(name) => {
-      tell(edit state, room_of(state, name), speaker, "SAID instructor {name}: {text}")
+      room = room_of(state, name)
+      notice = "SAID instructor {name}: {text}"
+      tell(edit state, room, speaker, notice)
+      state.transcripts.add(room, notice)
     }
     :student(ticket) => {
       place = state.line.place_of(ticket) else fail Refusal.no_ticket
@@ -197,6 +201,7 @@ pub fn close(edit state: State, instructor: Str) {
   )
   offer_missed_notes(edit state, room, remaining)
   state.rooms.remove(instructor)
+  state.transcripts.forget(room.number)
 }
 
 // A student isn't told of new notes while they're seated. So if they're sent back, they get those

@@ -138,11 +138,7 @@ pub fn Session.respond(
 fn Session.with_unsent(self, state: State, answer: Str) -> Text {
   claim before Notices.last_after(_, _, whose) { @role == some(whose) }
 
-  recap(state.notices.last_after(@last_notice, @role else return answer), answer)
-}
-
-fn recap(notices: [Text], answer: Str) -> Text {
-  wording.listing(notices.map(text => "earlier: {text}"), answer)
+  wording.recap(state.notices.last_after(@last_notice, @role else return answer), answer)
 }
 
 fn Session.ticket(self) -> Ticket {
@@ -211,10 +207,13 @@ fn Session.catch_up(edit self, state: State, reader: Role) -> Text {
   earlier = state.notices.last_after(0, reader)
   if reader is :student(ticket) and state.farewells.notice_to(ticket) is some(last) {
     // They've been told nothing since, so if any of their notices is left, that one is.
-    return recap(if earlier.is_empty() { [last] } else { earlier }, "OK you're no longer in line")
+    return wording.recap(
+      if earlier.is_empty() { [last] } else { earlier },
+      "OK you're no longer in line",
+    )
   }
 
-  recap(earlier, @status(state))
+  wording.recap(earlier, @status(state))
 }
 
 fn Session.say(self, text: Str) -> Text {

@@ -10,6 +10,7 @@ import ./notes { Notebook, Problem }
 import ./notices { Notices, Role }
 import ./refusal { Refusal }
 import ./similarity { Rarity }
+import ./transcripts { Transcripts }
 import ./wording
 import ./words { Words }
 
@@ -65,6 +66,7 @@ pub type State {
   pub notebook: Notebook = Notebook(),
   pub notices: Notices = Notices(),
   pub farewells: Farewells = Farewells(),
+  pub transcripts: Transcripts = Transcripts(),
   questions: store.Table<Ticket, Question, store.InMemory, QuestionIndexes> = store.Table(),
   recent_errors: store.Table<Ticket, RecentError> = store.Table(),
 }
@@ -122,6 +124,10 @@ pub State is saved_state.Stored {
 
 pub spec fn State.differs_only_in_notices(self, before: State) -> Bool {
   identical(self, State { ..before, notices: @notices })
+}
+
+pub spec fn State.differs_only_in_talk(self, before: State) -> Bool {
+  identical(self, State { ..before, notices: @notices, transcripts: @transcripts })
 }
 
 // Whoever wasn't in line before has been told nothing since.

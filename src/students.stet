@@ -129,7 +129,7 @@ fn accept(edit state: State, place: Place) -> Text {
 
   headline = wording.headline(state.question(place.ticket).error)
   rooms.tell(edit state, room, :student(place.ticket), "JOINED {place.name}: {headline}")
-  status(state, place.ticket)
+  wording.recap(state.transcripts.said_in(room), status(state, place.ticket))
 }
 
 // A DECLINE that arrives just as the student's own turn comes is refused, so it can't cost them

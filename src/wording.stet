@@ -10,6 +10,10 @@ pub fn listing(details: [Text], last_line: Str) -> Text {
   details.map(detail => "- {detail}\n").join("") + last_line
 }
 
+pub fn recap(notices: [Text], answer: Str) -> Text {
+  listing(notices.map(text => "earlier: {text}"), answer)
+}
+
 // An error's line, or its first if it has none, cut to fit on a screen.
 pub fn headline(error: Str) -> Text {
   line = error_line.of(error) else (error.lines().first_where(line => not line.is_blank()) else "")
