@@ -27,12 +27,17 @@ pub fn seats_longest_waiting(before: Line, after: Line, new_room: RoomNumber) ->
 }
 
 // Apart from the student whose turn it is, a room is only entered by an invitation to it, and
-// only those on that student's exercise get one.
+// only those on that student's exercise get one. A late one is on the exercise of someone in the
+// room.
 pub fn lets_in_only_guests(before: Line, after: Line, has_opened_room: Bool) -> Bool {
   first = before.places.first_where(was => was.spot is not :seated(_))
   after.places.all(place => match place.spot {
     :waiting => true
-    :invited(_, _) => (has_opened_room and first?.exercise == place.exercise)
+    :invited(room, _) => (has_opened_room and first?.exercise == place.exercise)
+      or (not has_opened_room
+        and after.places.any(
+          host => host.spot == :seated(room) and host.exercise == place.exercise
+        ))
       or before.places.any(was => was.ticket == place.ticket and was.spot == place.spot)
     :seated(room) => (has_opened_room and first?.ticket == place.ticket)
       or before.places.any(

@@ -175,6 +175,19 @@ pub fn Line.open_room(
   first.ticket
 }
 
+// Invites a student to a room that's already open, unless they have a room or an invitation.
+pub fn Line.invite(edit self, ticket: Ticket, room: RoomNumber, now: Moment) {
+  claim keeps_every_place(old @places, @places)
+  claim every i, was in old @places {
+    @places[i].spot
+      == if was.ticket == ticket and was.spot is :waiting { :invited(room, now) } else { was.spot }
+  }
+
+  for edit place in @places {
+    if place.ticket == ticket and place.spot is :waiting { place.spot = :invited(room, now) }
+  }
+}
+
 // Seats a student in the room that they were invited to.
 pub fn Line.accept(edit self, ticket: Ticket) -> RoomNumber {
   // Nobody gets into a room without an invitation to it.

@@ -482,7 +482,7 @@ test "a note is about a student who was helped, even one who has left, and not o
 
 // Eric helps a newcomer with this error, when nobody else is waiting. Returns the note's notice.
 fn leave_note(error: Str) -> Text {
-  _ = ask("passer", 7, error)
+  if arrive("passer", error).contains("* INVITED") { run("passer", ["DECLINE"]) }
   expect send("eric", "NEXT").contains("- passer, exercise 7, in room")
   (_, number) = send("eric", "SOLVE use cost").cut_text("OK that's note ")
   close("passer")
@@ -536,7 +536,11 @@ test "a guest isn't offered again the note that they got while they were decidin
     for name in ["grace", "eric"] { teach(name) }
     _ = ask("amina", 7, "oops")
     _ = send("eric", "NEXT")
-    for name in ["bosco", "chantal", "david"] { _ = ask(name, 7, "oops") }
+    for name in ["bosco", "chantal", "david"] {
+      _ = ask(name, 7, "oops")
+      _ = send(name, "DECLINE")
+    }
+
     _ = send("grace", "NEXT")
     _ = send("eric", "SOLVE use cost")
     _ = send("chantal", "ACCEPT")
@@ -551,6 +555,7 @@ test "a student who is split off just as a note is left is offered it once" {
   with_server(() => {
     for name, instructor in Map.of_pairs([("amina", "grace"), ("bosco", "eric")]) {
       _ = ask(name, 7, "oops")
+      if name == "bosco" { _ = send(name, "DECLINE") }
       teach(instructor)
       _ = send(instructor, "NEXT")
     }
@@ -643,6 +648,126 @@ test "a student who accepts just as the room is solved is either helped, or keep
     expect send("chantal", "STATUS")
       .starts_with(if was_helped { "ERR no_ticket" } else { in_line(2) })
     expect send("david", "STATUS").ends_with(in_line(if was_helped { 2 } else { 3 }))
+  })
+}
+
+// ## Late invitations
+
+const price = "KeyError: 'price'"
+
+fn with_staff(scenario: fn()) {
+  with_server(() => {
+    for name in model.staff { teach(name) }
+    scenario()
+  })
+}
+
+// Sends commands that have to succeed.
+fn run(who: Str, commands: [Str]) {
+  for command in commands {
+    expect send(who, command).lines().any(text => text.starts_with("OK"))
+  }
+}
+
+// Asks, and returns all that follows the line with the code.
+fn arrive(name: Str, error: Str = price, exercise: Int = 7) -> Text {
+  send(name, "ASK {name} {exercise} {error}").lines()[1..].join("\n")
+}
+
+fn invitation(room: Int, instructor: Str, error: Str = price) -> Text {
+  "* INVITED to room {room} with {instructor}, so ACCEPT or DECLINE. It's about: {error}"
+}
+
+// The end of a reply that brings an invitation, and then its notice.
+fn invited(number: Int, room: Int, instructor: Str, error: Str = price) -> Text {
+  "{in_line(number)}, and invited to room {room} with {instructor}\n"
+    + invitation(room, instructor, error)
+}
+
+test "a student who asks is invited to an open room on their problem" {
+  with_staff(() => {
+    _ = arrive("amina")
+    run("grace", ["NEXT"])
+    _ = heard("eric")
+    expect arrive("bosco") == invited(1, 1, "grace")
+    expect heard("grace") == "* ASKED bosco, exercise 7: {price}\n* GUEST bosco is invited"
+    expect heard("eric") == "* ASKED bosco, exercise 7: {price}"
+    expect send("eric", "NEXT").starts_with("ERR deciding")
+
+    expect arrive("chantal", exercise: 8) == in_line(2)
+    expect arrive("didier", "KeyError: 'name'") == in_line(3)
+    run("bosco", ["ACCEPT"])
+    run("grace", ["SOLVE use cost"])
+    expect send("grace", "LINE")
+      == "- chantal, exercise 8: {price}\n- didier, exercise 7: KeyError: 'name'\nOK 2 in line"
+  })
+}
+
+test "a late invitation has its own half minute" {
+  with_staff(() => {
+    _ = arrive("amina")
+    run("grace", ["NEXT"])
+    wait(1m)
+    _ = arrive("bosco")
+    wait(25s)
+    expect send("eric", "NEXT").contains("ERR deciding")
+    wait(5s)
+    expect send("eric", "NEXT").starts_with("- bosco, exercise 7, in room 2 with eric")
+  })
+}
+
+test "a late guest catches up once they accept, even after a restart" {
+  with_staff(() => {
+    _ = arrive("amina")
+    run("grace", ["NEXT", "SAY print the keys"])
+    run("amina", ["SAY I see only cost"])
+    run("grace", ["SAY so use that"])
+    code = ask("bosco", 7, price)
+    power_loss()
+    start([])
+    expect not send("phone", "RESUME {code}").contains("SAID")
+    expect send("phone", "ACCEPT") == """
+      - earlier: SAID instructor grace: print the keys
+      - earlier: SAID instructor grace: so use that
+      OK you're in room 1 with grace, amina
+      """
+
+    close("grace")
+    teach("grace")
+    steps = List.filled_by(21, i => "step {i + 1}")
+    for step in steps { run("grace", ["SAY {step}"]) }
+    expect arrive("chantal") == invited(1, 1, "grace")
+    expect send("chantal", "ACCEPT")
+      == "{said_by_grace(steps[1..])}OK you're in room 1 with grace, amina, bosco"
+  })
+}
+
+test "a late guest has to be like the first student, who has to be in the room" {
+  (who, command) = each(("amina", "LEAVE"), ("grace", "SPLIT amina"), ("eric", "DROP amina"))
+  with_staff(() => {
+    error = "cart total missing"
+    _ = arrive("amina", error)
+    run("grace", ["NEXT"])
+    expect arrive("bosco", "cart total missing after login") == invited(1, 1, "grace", error)
+    run("bosco", ["ACCEPT"])
+    expect arrive("chantal", "missing after login") == in_line(1)
+    expect arrive("didier", error) == invited(2, 1, "grace", error)
+
+    run(who, [command])
+    expect arrive("esther", error) == in_line(if command == "SPLIT amina" { 4 } else { 3 })
+    expect send("didier", "ACCEPT") == "OK you're in room 1 with grace, bosco"
+  })
+}
+
+test "a student who declined is invited afresh if they leave and ask again" {
+  with_staff(() => {
+    _ = arrive("amina")
+    run("grace", ["NEXT"])
+    for _ in 0..2 {
+      expect arrive("bosco") == invited(1, 1, "grace")
+      expect send("bosco", "DECLINE") == in_line(1)
+      run("bosco", ["LEAVE"])
+    }
   })
 }
 
@@ -919,6 +1044,25 @@ test "a student who sat down before seats were timed still gets the note that th
   })
 }
 
+// This was saved before there were late invitations. Amina is in Grace's room, Bosco is invited to
+// it, and Grace has said "print the keys".
+const old_room_header: [u8] = embed "../test/old_room/state.0"
+const old_room_journal: [u8] = embed "../test/old_room/state.1"
+
+test "a room from before late invitations takes no guests, and only repeats what's said since" {
+  said_since = List<Text>.filled(each(0, 1), "so use that")
+  with_files([("data/state.0", old_room_header), ("data/state.1", old_room_journal)], () => {
+    teach("grace")
+    expect arrive("chantal") == in_line(2)
+    for text in said_since { run("grace", ["SAY {text}"]) }
+    run("bosco", ["RESUME 7777c4932831172862a15a6d6564e9b0"])
+    expect send("bosco", "ACCEPT")
+      == "{said_by_grace(said_since)}OK you're in room 1 with grace, amina"
+    run("grace", ["CLOSE"])
+    expect next_room() == ["amina", "bosco", "chantal"]
+  })
+}
+
 // ## Help
 
 test "a caller is told how to begin, and HELP lists their own commands" {
@@ -1175,14 +1319,17 @@ fn Morning.run(edit self, connection: Str, command: Str) {
   already_told = @model.told.size
   expected = @model.reply(connection, command)
   reply = exchange(connection, @with_secret(command))
-  @expect_sent(connection, @in_models_words(after_welcome(reply.bytes())), expected)
+  sent = after_welcome(reply.bytes())
+  (answer, own_notices) = sent.cut_text("\n* ")
+  @expect_sent(connection, @in_models_words(answer), expected)
   expect reply.is_closed() == (expected is "BYE" | "ERR code" | "ERR token")
   if reply.is_closed() { @model.hang_up(connection) }
 
   for other in connections {
     reader = @model.person_on(other)
     notices = @model.told[already_told..].filter(((who, _)) => who == reader)
-    arrived = after_welcome(write_bytes(other, "", 1ms).bytes())
+    var arrived = after_welcome(write_bytes(other, "", 1ms).bytes())
+    if other == connection and own_notices is some(first) { arrived = "* {first}{arrived}" }
     @expect_sent(other, arrived, notices.map(((_, text)) => "* {text}").join("\n"))
   }
 }
@@ -1253,7 +1400,7 @@ test "whatever anyone sends, in any order, the relay agrees with a plain model" 
 test "a long morning with the model has every notice and every refusal that it knows" {
   with_server(() => {
     history = play_morning(1, 1_000)
-    notices = "ASKED TURN INVITED JOINED DECLINED SAID LEFT SPLIT SOLVED CLOSED DROPPED NOTE"
+    notices = "ASKED TURN INVITED GUEST JOINED DECLINED SAID LEFT SPLIT SOLVED CLOSED DROPPED NOTE"
     for word in notices.words() { expect history.contains("* {word} ") }
     expect history.contains("- earlier: SAID ") and history.contains("please LEAVE")
     for word in ["SOLVED", "DROPPED"] { expect history.contains("- earlier: {word} ") }

@@ -15,9 +15,10 @@ pub data Pupil {
   is_inside: Bool = false,
   invited_ms: Int = 0,
   missed_tips: List<Int> = [],  // Those that have been left since they sat down.
+  invitations: List<Int> = [],  // Every room that they've been invited to.
 }
 
-data Office { room: Int, instructor: Text, last_to_leave: Pupil? = none }
+data Office { room: Int, instructor: Text, first: Pupil, last_to_leave: Pupil? = none }
 data Tip { number: Int, exercise: Int, words: Set<Text>, text: Text }
 data Refused { word: Text }
 
@@ -125,6 +126,7 @@ fn Relay.ask(edit self, connection: Str, request: Str) -> Text {
     @tell(:instructor(instructor), "ASKED {name}, exercise {exercise}: {error}")
   }
 
+  @find_room_for(pupil.ticket)
   var reply = "- if you're cut off, connect again and send RESUME code{pupil.ticket}\n"
   closest = @closest_tips(pupil)
   for tip in closest { reply.add("- note {tip.text}\n") }
@@ -255,19 +257,49 @@ fn Relay.open(edit self, name: Str) -> Text {
 
   @last_room += 1
   room = @last_room
-  @offices.push(Office { room, instructor: name })
+  @offices.push(Office { room, instructor: name, first })
   @move(first, room, is_inside: true)
   @tell(:student(first.ticket), "TURN it's your turn: you're in {@room_name(room)}")
   for guest in @pupils.filter(pupil => pupil.room == 0 and pupil.exercise == first.exercise) {
-    if @closeness(first.words, guest.words) < 0.5 { continue }
-    @move(guest, room)
-    @tell(
-      :student(guest.ticket),
-      "INVITED to {@room_name(room)}, so ACCEPT or DECLINE. It's about: {first.error}",
-    )
+    if @closeness(first.words, guest.words) >= 0.5 { @invite(guest, room, first) }
   }
 
   @status(:instructor(name))
+}
+
+fn Relay.invite(edit self, guest: Pupil, room: Int, first: Pupil) {
+  @move(guest, room)
+  for edit pupil in @pupils {
+    if pupil.ticket == guest.ticket { pupil.invitations.push(room) }
+  }
+
+  @tell(
+    :student(guest.ticket),
+    "INVITED to {@room_name(room)}, so ACCEPT or DECLINE. It's about: {first.error}",
+  )
+}
+
+// The room takes guests, and suits the pupil.
+fn Relay.would_have(self, office: Office, pupil: Pupil) -> Bool {
+  @inside(office.room).any(other => other.ticket == office.first.ticket)
+    and pupil.exercise == office.first.exercise
+    and @closeness(office.first.words, pupil.words) >= 0.5
+    and not pupil.invitations.has(office.room)
+}
+
+fn Relay.find_room_for(edit self, ticket: Int) {
+  guest = @pupil_who_is(:student(ticket))
+  best = @offices
+      .filter(office => @would_have(office, guest))
+      .sorted_by(office => (-@closeness(office.first.words, guest.words), -office.room))
+      .first()
+    else return
+  @invite_late(guest, best)
+}
+
+fn Relay.invite_late(edit self, guest: Pupil, office: Office) {
+  @invite(guest, office.room, office.first)
+  @tell(:instructor(office.instructor), "GUEST {guest.name} is invited")
 }
 
 fn Relay.solve(edit self, name: Str, advice: Str) -> Text {

@@ -150,9 +150,12 @@ pub fn open(edit state: State, instructor: Str, now: Moment) {
   state.last_room += 1
   room = state.last_room
   ticket = state.line.open_room(room, now, errors, rarity)
+  guests = members(state, room).filter(place => not place.is_seated())
   state.rooms.insert(instructor, Room {
     number: room,
     last_notes: Map.of_pairs([(ticket, state.notebook.last_number)]),
+    first_student: ticket,
+    invited: Set.of(guests.map(guest => guest.ticket)),
   })
 
   state.notices.tell(
@@ -165,15 +168,11 @@ pub fn open(edit state: State, instructor: Str, now: Moment) {
   }
 
   headline = wording.headline(state.question(ticket).error)
-  guests = members(state, room).filter(place => not place.is_seated())
   prove every guest in guests {
     any was in before { was.ticket == guest.ticket }
   }
 
-  state.notices.tell(
-    as_readers(guests),
-    "INVITED to room {room} with {instructor}, so ACCEPT or DECLINE. It's about: {headline}",
-  )
+  state.notices.tell(as_readers(guests), wording.invitation(room, instructor, headline))
 }
 
 // Whoever is still in the room or invited to it goes back to waiting.

@@ -170,8 +170,10 @@ fn Session.ask(edit self, request: Ask, address: u64) -> Text {
   @check_unknown()
   if not rate.spend(questions_per_address, "{address}", 1) { fail Refusal.slow_down }
   code = codec.hex(Random.bytes(16))
-  (ticket, reply) =
-    database.change(rules.no_caller(), (state, _) => students.ask(edit state, request, code))
+  (ticket, reply) = database.change(
+    rules.no_caller(),
+    (state, tx) => students.ask(edit state, request, code, tx.now),
+  )
   @role = :student(ticket)
   reply
 }

@@ -52,6 +52,16 @@ pub data Room {
   number: RoomNumber,
   last_to_leave: Problem? = none,
   last_notes: Map<Ticket, Int> = Map(),
+  first_student: Ticket? = none,  // Old data doesn't say, so such a room takes no guests.
+  invited: Set<Ticket> = Set(),   // Whatever they answered.
+}
+
+// Any number of students may pass through an open room, so it forgets those who have gone.
+pub fn Room.add_invited(edit self, ticket: Ticket, line: Line) {
+  in_line = Set.of(line.places.map(place => place.ticket))
+  @invited.retain(other => in_line.has(other))
+  @last_notes.retain((other, _) => in_line.has(other))
+  @invited.add(ticket)
 }
 
 // Old data doesn't say when a student sat down, and a note is better repeated than missed.

@@ -50,6 +50,14 @@ test "nothing around an error's line is compared, counts toward rarity or meets 
   expect state.see("{heading}{before}{error} more{after}") fails :too_long
 }
 
+test "a room forgets the guests who are out of the line, and no others" {
+  var state = class_of_four()
+  var room = Room { number: 1, invited: Set.of([1, 2]), last_notes: Map.of_pairs([(1, 5), (2, 6)]) }
+  state.remove_student(2)
+  room.add_invited(3, state.line)
+  expect room == Room { number: 1, invited: Set.of([1, 3]), last_notes: Map.of_pairs([(1, 5)]) }
+}
+
 // Returns whether the rules allow this edit, starting from a State in which Amina has ticket 1.
 fn is_allowed(make_edit: fn(edit State) fails Refusal) -> Bool {
   var before = State {}

@@ -1,5 +1,6 @@
 // The students' commands. Each edits a draft of the State, which is discarded if it's refused, and
 // returns its reply.
+import ./guests
 import ./line { Place, Ticket }
 import ./notes { Note, Problem }
 import ./notices { Role }
@@ -10,7 +11,7 @@ import ./state { State }
 import ./wording
 import ./words
 
-pub fn ask(edit state: State, request: Ask, code: Str) -> (Ticket, Text) {
+pub fn ask(edit state: State, request: Ask, code: Str, now: Moment) -> (Ticket, Text) {
   claim if succeeds {
     state.line.places
         == old state.line.places
@@ -46,6 +47,7 @@ pub fn ask(edit state: State, request: Ask, code: Str) -> (Ticket, Text) {
   state.notices.tell_instructors(
     "ASKED {place.name}, exercise {place.exercise}: {problem.headline}"
   )
+  guests.invite(edit state, [ticket], now)
 
   var details: List<Text> = ["if you're cut off, connect again and send RESUME {code}"]
   offers = notes_for(state, problem)

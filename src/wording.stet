@@ -14,6 +14,10 @@ pub fn recap(notices: [Text], answer: Str) -> Text {
   listing(notices.map(text => "earlier: {text}"), answer)
 }
 
+pub fn invitation(room: Int, instructor: Str, about: Str) -> Text {
+  "INVITED to room {room} with {instructor}, so ACCEPT or DECLINE. It's about: {about}"
+}
+
 // An error's line, or its first if it has none, cut to fit on a screen.
 pub fn headline(error: Str) -> Text {
   line = error_line.of(error) else (error.lines().first_where(line => not line.is_blank()) else "")
