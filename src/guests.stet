@@ -1,6 +1,7 @@
 // Invites students to rooms that are already open.
-import ./line { Place, Ticket }
+import ./line { Place, RoomNumber, Ticket }
 import ./notes { Problem }
+import ./refusal { Refusal }
 import ./similarity { Rarity }
 import ./state { Room, State }
 import ./wording
@@ -12,7 +13,7 @@ data Opening { instructor: Text, room: Room, problem: Problem }
 fn opening_with(state: State, instructor: Str) -> Opening? {
   room = try state.rooms.get(instructor)
   first = try state.line.place_of(try room.first_student)
-  if first.spot != :seated(room.number) { return none }
+  if room.is_locked or first.spot != :seated(room.number) { return none }
   Opening { instructor, room, problem: state.problem(first) }
 }
 
@@ -33,6 +34,28 @@ fn closest(openings: [Opening], place: Place, error: Words, rarity: Rarity) -> O
 pub fn invite(edit state: State, tickets: [Ticket], now: Moment) {
   openings = state.rooms.all().keys().filter_map(instructor => opening_with(state, instructor))
   invite_to_closest(edit state, tickets, openings, now)
+}
+
+// Invitations that are already out still stand.
+pub fn lock(edit state: State, instructor: Str) -> RoomNumber {
+  room = state.rooms.get(instructor) else fail Refusal.no_room
+  if not room.is_locked {
+    state.rooms.put(instructor, Room { ..room, is_locked: true })
+  }
+
+  room.number
+}
+
+pub fn unlock(edit state: State, instructor: Str, now: Moment) -> RoomNumber {
+  room = state.rooms.get(instructor) else fail Refusal.no_room
+  if not room.is_locked { return room.number }
+  state.rooms.put(instructor, Room { ..room, is_locked: false })
+  if opening_with(state, instructor) is some(opening) {
+    everyone = state.line.places.map(place => place.ticket)
+    invite_to_closest(edit state, everyone, [opening], now)
+  }
+
+  room.number
 }
 
 fn invite_to_closest(edit state: State, tickets: [Ticket], openings: [Opening], now: Moment) {

@@ -17,6 +17,8 @@ const for_instructors = """
   - LINE                     list everyone, longest-waiting first
   - SHOW name                read a student's whole error
   - NEXT                     open a room for the longest-waiting student
+  - LOCK                     stop inviting students to your room
+  - UNLOCK                   invite them again, starting with those who are waiting
   - SPLIT name               send a mismatch back to their place
   - SOLVE note               finish with those in your room, and leave a note
   - CLOSE [instructor]       close your room or a colleague's, and send everyone back to their place

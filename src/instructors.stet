@@ -1,4 +1,5 @@
 // The instructors' commands. Each returns its reply.
+import ./guests
 import ./line { Place }
 import ./protocol { InstructorCommand, InstructorQuery }
 import ./refusal { Refusal }
@@ -12,9 +13,10 @@ pub fn status(state: State, instructor: Str) -> Text {
     return "OK {instructor}, you have no room open, and {waiting} waiting"
   }
 
+  lock = if room.is_locked { ", which is locked" } else { "" }
   wording.listing(
     rooms.members(state, room.number).map(place => summary(state, place)),
-    "OK {instructor}, you're in room {room.number}",
+    "OK {instructor}, you're in room {room.number}{lock}",
   )
 }
 
@@ -48,7 +50,7 @@ pub fn run(edit state: State, instructor: Str, command: InstructorCommand, now: 
   // What each command does to the line. A new one has to say so too.
   claim if succeeds {
     match command {
-      :next => line.keeps_every_place(before, state.line.places)
+      :next | :unlock => line.keeps_every_place(before, state.line.places)
       :split(name) => (old state).place_named(name) is some(named)
         and line.sends_back(before, state.line.places, was => was.ticket == named.ticket)
       :close(whose) => old state.rooms.row(whose else instructor) is some(room)
@@ -59,7 +61,7 @@ pub fn run(edit state: State, instructor: Str, command: InstructorCommand, now: 
         )
       :solve(_) => old state.rooms.row(instructor) is some(room)
         and line.solves(before, state.line.places, room.number)
-      :forget(_) => state.line.places == before
+      :lock | :forget(_) => state.line.places == before
       :drop(name) => (old state).place_named(name) is some(named)
         and state.line.places == before.filter(was => was.ticket != named.ticket)
     }
@@ -80,6 +82,8 @@ pub fn run(edit state: State, instructor: Str, command: InstructorCommand, now: 
       rooms.open(edit state, instructor, now)
       status(state, instructor)
     }
+    :lock => "OK room {guests.lock(edit state, instructor)} is locked"
+    :unlock => "OK room {guests.unlock(edit state, instructor, now)} is unlocked"
     :split(name) => split_off(edit state, instructor, name)
     :close(whose) => close(edit state, instructor, whose else instructor)
     :solve(advice) => "OK that's note {rooms.solve(edit state, instructor, advice).number}"

@@ -170,7 +170,7 @@ test "only an instructor can run an instructor's commands" {
     _ = ask("amina", 7, "KeyError")
     for command in [
       "LINE", "SHOW amina", "DROP amina", "NEXT", "SPLIT amina", "CLOSE grace", "SOLVE so",
-      "NOTES 7", "FORGET 1",
+      "NOTES 7", "FORGET 1", "LOCK", "UNLOCK",
     ] {
       for who in ["amina", "stranger"] { expect send(who, command).starts_with("ERR forbidden") }
     }
@@ -771,6 +771,77 @@ test "a student who declined is invited afresh if they leave and ask again" {
   })
 }
 
+// ## Locking
+
+test "a lock, a first student and who was invited outlast a restart, and unlocking invites the rest" {
+  with_staff(() => {
+    var codes = Map<Text, Text>()
+    for name in ["amina", "bosco"] { codes[name] = ask(name, 7, price) }
+    run("grace", ["NEXT"])
+    for _ in 0..2 { expect send("grace", "LOCK") == "OK room 1 is locked" }
+    for number, name in ["chantal", "didier"] {
+      codes[name] = ask(name, 7, price)
+      expect send(name, "STATUS") == in_line(number + 2)
+    }
+
+    run("bosco", ["ACCEPT"])
+    run("grace", ["SPLIT bosco"])
+    power_loss()
+    for name in model.staff + codes.keys() { close(name) }
+    start([])
+    for name in model.staff { teach(name) }
+    for name, code in codes { run(name, ["RESUME {code}"]) }
+
+    expect send("grace", "STATUS").ends_with("\nOK grace, you're in room 1, which is locked")
+    expect send("grace", "UNLOCK")
+      == "OK room 1 is unlocked\n* GUEST chantal is invited\n* GUEST didier is invited"
+    for name in ["chantal", "didier"] { expect heard(name) == invitation(1, "grace") }
+    expect send("grace", "STATUS").ends_with("\nOK grace, you're in room 1")
+    expect send("bosco", "STATUS") == in_line(1)
+    for command in ["LOCK", "UNLOCK"] {
+      expect send("eric", command).starts_with("ERR no_room")
+      expect send("eric", "{command} grace").starts_with("ERR usage")
+      expect send("bosco", command).starts_with("ERR forbidden")
+    }
+  })
+}
+
+test "a room suits by rarity as it now stands, but unlocking an unlocked one invites nobody" {
+  with_staff(() => {
+    _ = arrive("amina", "cart")
+    run("grace", ["NEXT"])
+    expect arrive("bosco", "cart is broken") == in_line(1)
+    for i in 0..20 {
+      _ = arrive("passer", "thing{i} is broken", 8)
+      run("passer", ["LEAVE"])
+    }
+
+    _ = heard("grace")
+    expect send("grace", "UNLOCK") == "OK room 1 is unlocked"
+    run("grace", ["LOCK"])
+    expect send("grace", "UNLOCK") == "OK room 1 is unlocked\n* GUEST bosco is invited"
+  })
+}
+
+test "students who ask just as a room is unlocked are each invited once" {
+  with_staff(() => {
+    _ = arrive("amina")
+    run("grace", ["NEXT", "LOCK"])
+    names = ["bosco", "chantal", "grace"]
+    replies = simulate(only: [], () => {
+      tasks.map(
+        names,
+        name => send(name, if name == "grace" { "UNLOCK" } else { "ASK {name} 7 {price}" }),
+      )
+    })
+
+    told = List.filled_by(3, i => replies[i] + heard(names[i]))
+    for i in 0..2 {
+      expect told[i].count("* INVITED") == 1 and told[2].count("* GUEST {names[i]} ") == 1
+    }
+  })
+}
+
 // ## Coming back after the end
 
 const out_of_line = "OK you're no longer in line"
@@ -1054,6 +1125,8 @@ test "a room from before late invitations takes no guests, and only repeats what
   with_files([("data/state.0", old_room_header), ("data/state.1", old_room_journal)], () => {
     teach("grace")
     expect arrive("chantal") == in_line(2)
+    run("grace", ["LOCK", "UNLOCK"])
+    expect send("chantal", "STATUS") == in_line(2)
     for text in said_since { run("grace", ["SAY {text}"]) }
     run("bosco", ["RESUME 7777c4932831172862a15a6d6564e9b0"])
     expect send("bosco", "ACCEPT")
@@ -1153,6 +1226,8 @@ fn outsiders_view(world: Str, speech: [Str]) -> List<Text> {
     "NOTES 7",
     "SAY hello",
     "NEXT",
+    "LOCK",
+    "UNLOCK",
     "ASK chantal 7 KeyError",
     "SPLIT chantal",
     "DECLINE",
@@ -1242,7 +1317,7 @@ fn Morning.choose_error(edit self) -> Text {
 
 // Most commands suit whoever is on the connection, but anyone may send any of them.
 fn Morning.choose_command(edit self, connection: Str) -> Text {
-  for_instructors = "NEXT SPLIT SOLVE CLOSE DROP LINE SHOW NOTES FORGET SAY STATUS"
+  for_instructors = "NEXT LOCK UNLOCK SPLIT SOLVE CLOSE DROP LINE SHOW NOTES FORGET SAY STATUS"
   for_students = "ASK ACCEPT DECLINE LEAVE SAY STATUS"
   verbs = match @model.person_on(connection) {
     _ if @rng.chance(0.05) => "{for_instructors} {for_students} RESUME TEACH QUIT"

@@ -18,7 +18,14 @@ pub data Pupil {
   invitations: List<Int> = [],  // Every room that they've been invited to.
 }
 
-data Office { room: Int, instructor: Text, first: Pupil, last_to_leave: Pupil? = none }
+data Office {
+  room: Int,
+  instructor: Text,
+  first: Pupil,
+  last_to_leave: Pupil? = none,
+  is_locked: Bool = false,
+}
+
 data Tip { number: Int, exercise: Int, words: Set<Text>, text: Text }
 data Refused { word: Text }
 
@@ -142,7 +149,8 @@ fn Relay.status(self, who: Person) -> Text {
     }
 
     members = @pupils.filter(pupil => pupil.room == office.room)
-    return "{@listing(members)}OK {name}, you're in room {office.room}"
+    ending = if office.is_locked { ", which is locked" } else { "" }
+    return "{@listing(members)}OK {name}, you're in room {office.room}{ending}"
   }
 
   me = @pupil_who_is(who)
@@ -212,6 +220,8 @@ fn Relay.run_as_instructor(edit self, name: Str, verb: Str, rest: Str) -> Text {
       "OK note {rest} is gone"
     }
     "NEXT" => @open(name)
+    "LOCK" => "OK room {@set_lock(name, true)} is locked"
+    "UNLOCK" => "OK room {@set_lock(name, false)} is unlocked"
     "SOLVE" => @solve(name, rest)
     "SPLIT" => {
       room = @office_of(name).room
@@ -282,6 +292,7 @@ fn Relay.invite(edit self, guest: Pupil, room: Int, first: Pupil) {
 // The room takes guests, and suits the pupil.
 fn Relay.would_have(self, office: Office, pupil: Pupil) -> Bool {
   @inside(office.room).any(other => other.ticket == office.first.ticket)
+    and not office.is_locked
     and pupil.exercise == office.first.exercise
     and @closeness(office.first.words, pupil.words) >= 0.5
     and not pupil.invitations.has(office.room)
@@ -300,6 +311,22 @@ fn Relay.find_room_for(edit self, ticket: Int) {
 fn Relay.invite_late(edit self, guest: Pupil, office: Office) {
   @invite(guest, office.room, office.first)
   @tell(:instructor(office.instructor), "GUEST {guest.name} is invited")
+}
+
+fn Relay.set_lock(edit self, name: Str, is_locked: Bool) -> Int {
+  was_locked = @office_of(name).is_locked
+  for edit open in @offices {
+    if open.instructor == name { open.is_locked = is_locked }
+  }
+
+  office = @office_of(name)
+  if was_locked {
+    for guest in @pupils.filter(pupil => pupil.room == 0 and @would_have(office, pupil)) {
+      @invite_late(guest, office)
+    }
+  }
+
+  office.room
 }
 
 fn Relay.solve(edit self, name: Str, advice: Str) -> Text {

@@ -15,6 +15,8 @@ pub type StudentCommand = accept | decline | leave
 // What an instructor can change.
 pub type InstructorCommand =
   | next
+  | lock
+  | unlock
   | split(name: Text)
   | close(whose: Text?)
   | solve(advice: Text)
@@ -86,6 +88,8 @@ pub fn parse(text: Str) -> Command {
     "LINE" => alone(:query(:line), rest)
     "SHOW" => :query(:show(needed(rest)))
     "NEXT" => alone(:instructor(:next), rest)
+    "LOCK" => alone(:instructor(:lock), rest)
+    "UNLOCK" => alone(:instructor(:unlock), rest)
     "SPLIT" => :instructor(:split(needed(rest)))
     "CLOSE" => :instructor(:close(if rest.is_empty() { none } else { rest }))
     "DROP" => :instructor(:drop(needed(rest)))

@@ -54,6 +54,7 @@ pub data Room {
   last_notes: Map<Ticket, Int> = Map(),
   first_student: Ticket? = none,  // Old data doesn't say, so such a room takes no guests.
   invited: Set<Ticket> = Set(),   // Whatever they answered.
+  is_locked: Bool = false,
 }
 
 // Any number of students may pass through an open room, so it forgets those who have gone.
