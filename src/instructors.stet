@@ -77,7 +77,9 @@ pub fn run(edit state: State, instructor: Str, command: InstructorCommand, now: 
     }
   }
 
-  match command {
+  had_room =
+    state.line.places.filter(place => place.spot is not :waiting).map(place => place.ticket)
+  reply = match command {
     :next => {
       rooms.open(edit state, instructor, now)
       status(state, instructor)
@@ -93,6 +95,9 @@ pub fn run(edit state: State, instructor: Str, command: InstructorCommand, now: 
     }
     :drop(name) => drop_student(edit state, instructor, name)
   }
+
+  if command is :split(_) | :close(_) | :solve(_) { guests.invite(edit state, had_room, now) }
+  reply
 }
 
 fn split_off(edit state: State, instructor: Str, name: Str) -> Text {

@@ -555,9 +555,8 @@ test "a student who is split off just as a note is left is offered it once" {
   with_server(() => {
     for name, instructor in Map.of_pairs([("amina", "grace"), ("bosco", "eric")]) {
       _ = ask(name, 7, "oops")
-      if name == "bosco" { _ = send(name, "DECLINE") }
       teach(instructor)
-      _ = send(instructor, "NEXT")
+      run(instructor, ["NEXT", "LOCK"])
     }
 
     _ = simulate(
@@ -839,6 +838,75 @@ test "students who ask just as a room is unlocked are each invited once" {
     for i in 0..2 {
       expect told[i].count("* INVITED") == 1 and told[2].count("* GUEST {names[i]} ") == 1
     }
+  })
+}
+
+// ## From one room to another
+
+test "a student is invited to the closest room, and to the next if they decline" {
+  with_staff(() => {
+    (error, longer) = ("cart total missing", "cart total missing after login")
+    _ = arrive("amina", error)
+    run("grace", ["NEXT", "LOCK"])
+    _ = arrive("bosco", longer)
+    run("eric", ["NEXT"])
+    run("grace", ["UNLOCK"])
+
+    expect arrive("chantal", error) == invited(1, 1, "grace", error)
+    expect send("chantal", "DECLINE") == invited(1, 2, "eric", longer)
+    expect send("chantal", "DECLINE") == in_line(1)
+    expect send("diane", "NEXT").contains("- chantal, exercise 7, in room 3 with diane")
+  })
+}
+
+test "a student who is sent back is invited to another room, unless they have been before" {
+  is_split = each(false, true)
+  with_staff(() => {
+    _ = arrive("amina")
+    run("grace", ["NEXT"])
+    _ = arrive("bosco")
+    run("bosco", ["DECLINE"])
+    run("eric", ["NEXT"])
+    expect arrive("chantal") == invited(1, 2, "eric")
+    run("chantal", ["ACCEPT"])
+    if is_split { run("eric", ["SPLIT chantal"]) }
+    _ = heard("bosco")
+
+    run("eric", ["CLOSE"])
+    expect heard("bosco") == closed(2)
+    sent_back = if is_split { split_off.replace("grace", "eric") } else { closed(2) }
+    expect heard("chantal") == "{sent_back}\n{invitation(1, "grace")}"
+    expect send("bosco", "STATUS") == in_line(1)
+    expect send("chantal", "STATUS") == "{in_line(2)}, and invited to room 1 with grace"
+  })
+}
+
+test "a guest of a solved room gets its note before their next invitation" {
+  with_staff(() => {
+    _ = arrive("amina")
+    run("grace", ["NEXT", "LOCK"])
+    for name in ["bosco", "chantal"] { _ = arrive(name) }
+    run("eric", ["NEXT"])
+    for name in ["grace", "chantal"] { _ = heard(name) }
+    expect send("grace", "UNLOCK") == "OK room 1 is unlocked"
+
+    run("eric", ["SOLVE use cost"])
+    note = "1 from eric, on \"{price}\": use cost"
+    expect heard("chantal") == "{closed(2)}\n* NOTE {note}\n{invitation(1, "grace")}"
+    expect arrive("didier")
+      == "- note {note}\n- if that solves it, please LEAVE\n{invited(2, 1, "grace")}"
+  })
+}
+
+test "a note is filed under a late guest's error, if they have waited longer than the first student" {
+  with_staff(() => {
+    _ = arrive("amina", "cart total missing")
+    run("grace", ["NEXT", "LOCK"])
+    _ = arrive("bosco", "cart total missing after login")
+    run("eric", ["NEXT", "CLOSE grace"])
+    run("amina", ["ACCEPT"])
+    run("eric", ["SOLVE add it up"])
+    expect send("eric", "NOTES 7").starts_with(`- note 1 from eric, on "cart total missing":`)
   })
 }
 

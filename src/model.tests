@@ -200,6 +200,7 @@ fn Relay.run_as_student(edit self, me: Pupil, verb: Str) -> Text {
 
   @move(me, 0)
   @tell(:instructor(@instructor_of(me.room)), "DECLINED {me.name}")
+  @find_room_for(me.ticket)
   @status(who)
 }
 
@@ -235,16 +236,18 @@ fn Relay.run_as_instructor(edit self, name: Str, verb: Str, rest: Str) -> Text {
       )
       @offer_missed_tips(pupil)
       @tell_room(room, :instructor(name), "LEFT {rest}")
+      @find_room_for(pupil.ticket)
       "OK {rest} is {place}"
     }
     "CLOSE" => {
       owner = if rest == "" { name } else { rest }
       room = @office_of(owner).room
-      @close(room)
+      sent_back = @close(room)
       if owner != name {
         @tell(:instructor(owner), "CLOSED {name} has closed room {room}")
       }
 
+      for pupil in sent_back { @find_room_for(pupil.ticket) }
       "OK room {room} is closed"
     }
     "DROP" => {
@@ -341,7 +344,7 @@ fn Relay.solve(edit self, name: Str, advice: Str) -> Text {
   @pupils.retain(pupil => not helped.has(pupil))
   @finished += helped.map(pupil => pupil.ticket)
   for pupil in helped { @tell(:student(pupil.ticket), "SOLVED by {name}: {advice}") }
-  @close(office.room)
+  sent_back = @close(office.room)
   for pupil in @pupils.filter(pupil => not pupil.is_inside and @suits(tip, pupil)) {
     @tell(:student(pupil.ticket), "NOTE {text}")
   }
@@ -350,17 +353,20 @@ fn Relay.solve(edit self, name: Str, advice: Str) -> Text {
     if pupil.is_inside { pupil.missed_tips.push(tip.number) }
   }
 
+  for pupil in sent_back { @find_room_for(pupil.ticket) }
   "OK that's note {tip.number}"
 }
 
-fn Relay.close(edit self, room: Int) {
-  for pupil in @pupils.filter(pupil => pupil.room == room) {
+fn Relay.close(edit self, room: Int) -> List<Pupil> {
+  sent_back = @pupils.filter(pupil => pupil.room == room)
+  for pupil in sent_back {
     @move(pupil, 0)
     @tell(:student(pupil.ticket), "CLOSED room {room} has closed, and you keep your place")
     @offer_missed_tips(pupil)
   }
 
   @offices.retain(office => office.room != room)
+  sent_back
 }
 
 fn Relay.offer_missed_tips(edit self, pupil: Pupil) {

@@ -116,7 +116,10 @@ pub fn Session.respond(
     }
     :student(action) => {
       ticket = @ticket()
-      database.change(rules.no_caller(), (state, _) => students.run(edit state, ticket, action))
+      database.change(
+        rules.no_caller(),
+        (state, tx) => students.run(edit state, ticket, action, tx.now),
+      )
     }
     :instructor(action) => {
       name = @instructor()

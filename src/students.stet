@@ -87,7 +87,7 @@ pub fn status(state: State, ticket: Ticket) -> Text {
   }
 }
 
-pub fn run(edit state: State, ticket: Ticket, command: StudentCommand) -> Text {
+pub fn run(edit state: State, ticket: Ticket, command: StudentCommand, now: Moment) -> Text {
   spec before = old state.line.places
 
   // All that each command does to the line. A new one has to say so too.
@@ -117,7 +117,7 @@ pub fn run(edit state: State, ticket: Ticket, command: StudentCommand) -> Text {
   place = state.line.place_of(ticket) else fail Refusal.no_ticket
   match command {
     :accept => accept(edit state, place)
-    :decline => decline(edit state, place)
+    :decline => decline(edit state, place, now)
     :leave => leave(edit state, place)
   }
 }
@@ -136,7 +136,7 @@ fn accept(edit state: State, place: Place) -> Text {
 
 // A DECLINE that arrives just as the student's own turn comes is refused, so it can't cost them
 // that.
-fn decline(edit state: State, place: Place) -> Text {
+fn decline(edit state: State, place: Place, now: Moment) -> Text {
   claim line.keeps_every_place(old state.line.places, state.line.places)
   claim if succeeds {
     line.sends_back(old state.line.places, state.line.places, was => was.ticket == place.ticket)
@@ -148,6 +148,7 @@ fn decline(edit state: State, place: Place) -> Text {
   :invited(room, _) = place.spot else fail Refusal.uninvited
   state.line.send_back(place.ticket)
   state.notices.tell([:instructor(rooms.instructor_in(state, room))], "DECLINED {place.name}")
+  guests.invite(edit state, [place.ticket], now)
   status(state, place.ticket)
 }
 
