@@ -1,8 +1,8 @@
 #!/usr/bin/env python3
 # The most that one CLOSE can have to do: 499 seated students have each missed 500 of the longest
-# notes on errors like their own, and rarity goes by 1,000 other errors that share no word. It takes
-# a few minutes. Run it in an empty folder, with the built program's path in PROGRAM and a free port
-# in PORT.
+# notes on errors like their own, and rarity goes by 1,000 other errors that share no word. Then
+# they're all invited to another room. It takes a few minutes. Run it in an empty folder, with the
+# built program's path in PROGRAM and a free port in PORT.
 import os
 import sys
 
@@ -37,7 +37,8 @@ def restart(server):
 
 server = start_server()
 codes = [Client().send(f"ASK s{i} 7 {error(i)}")[0].split()[-1] for i in range(1, 500)]
-sign_in(f"TEACH {TOKEN}").send("NEXT")
+for command in ["NEXT", "LOCK"]:
+    sign_in(f"TEACH {TOKEN}").send(command)
 for code in codes[1:]:
     sign_in(f"RESUME {code}").send("ACCEPT")
 
@@ -53,6 +54,9 @@ for i in range(1, 1001):
     passer.send(f"ASK passer 8 {words(i * 300, 300)}")
     passer.send("LEAVE")
 
+passer.send(f"ASK passer 7 {error(500)}")
+sign_in(f"TEACH {TOKEN}-too").send("NEXT")
+
 students = [sign_in(f"RESUME {code}") for code in codes]
 grace = sign_in(f"TEACH {TOKEN}")
 grace.send("SPLIT s1")
@@ -61,6 +65,7 @@ for i, student in enumerate(students, 1):
     student.read_through("* SPLIT" if i == 1 else "* CLOSED")
     offered = [int(student.read_through("* NOTE")[-1].split()[2]) for _ in range(3)]
     assert offered == [i, 500, 498 if i == 499 else 499], offered
+    student.read_through("* INVITED")
 grace.send("STATUS")
 print("slowest, in ms:", {verb: round(seconds * 1000) for verb, seconds in slowest.items()})
 assert slowest["CLOSE"] < 5, "everyone else had to wait for that CLOSE"

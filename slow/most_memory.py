@@ -42,5 +42,12 @@ reply = student.send(f"ASK late 7 {error(0)}")
 assert [line.split()[2] for line in reply if line.startswith("- note ")] == ["500", "499", "498"]
 assert len(grace.send("NOTES 7")) == 501
 grace.send("NEXT")
+
+# Late invitations go by rarity too.
+student.send("LEAVE")
+assert "invited" in student.send(f"ASK late 8 {error(501)}")[-1]
+student.send("DECLINE")
+grace.send("LOCK")
+grace.send("UNLOCK")
 grace.send("SOLVE so")
 print("slowest, in ms:", {verb: round(seconds * 1000) for verb, seconds in slowest.items()})
