@@ -1,6 +1,7 @@
 // The rules that compare the line before and after a change, whichever command made it. They're
 // worded from the student's side, and call none of the commands' helpers.
 import ./line { Line, Place, RoomNumber, Ticket }
+import ./state { Room }
 
 // Whoever is in line either had that same place before, or has a ticket that's never been used.
 pub fn keeps_places(before: Line, after: Line) -> Bool {
@@ -44,5 +45,35 @@ pub fn lets_in_only_guests(before: Line, after: Line, has_opened_room: Bool) -> 
         was => was.ticket == place.ticket
           and (was.spot == place.spot or was.spot is :invited(to, _) and to == room)
       )
+  })
+}
+
+// The room that this change has invited the student to, if any.
+fn new_invitation(before: Line, place: Place) -> RoomNumber? {
+  :invited(room, _) = place.spot else return none
+  if before.places.any(was => was.ticket == place.ticket and was.spot == place.spot) { return none }
+  room
+}
+
+// An invitation is to an unlocked room, whose first student is seated there on the same exercise.
+pub fn invites_to_first_student(before: Line, after: Line, rooms: [Room]) -> Bool {
+  after.places.all(guest => {
+    number = new_invitation(before, guest) else return true
+    room = rooms.first_where(open => open.number == number) else return false
+    first = after.places.first_where(place => place.ticket == room.first_student) else return false
+    not room.is_locked and first.spot == :seated(number) and first.exercise == guest.exercise
+  })
+}
+
+// A room remembers everyone in line whom it has invited, and doesn't invite them again.
+pub fn invites_once(before: Line, after: Line, rooms_before: [Room], rooms: [Room]) -> Bool {
+  after.places.all(guest => {
+    invited_to = new_invitation(before, guest)
+    rooms.all(room => {
+      was_known =
+        rooms_before.any(was => was.number == room.number and was.invited.has(guest.ticket))
+      is_known = room.invited.has(guest.ticket)
+      if invited_to == room.number { is_known and not was_known } else { is_known == was_known }
+    })
   })
 }

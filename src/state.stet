@@ -126,6 +126,17 @@ pub State is saved_state.Stored {
     )
     proved require kept_guests
 
+    (rooms_before, rooms) = (before.rooms.all().values(), after.rooms.all().values())
+    tx.guard_rule(
+      "a guest is invited to an unlocked room's first student",
+      fairness.invites_to_first_student(before.line, after.line, rooms),
+    )
+
+    tx.guard_rule(
+      "nobody is invited to a room twice",
+      fairness.invites_once(before.line, after.line, rooms_before, rooms),
+    )
+
     is_as_asked =
       after.questions.all_changes(before.questions, (_, was, now) => was is none or now is none)
     kept_questions = tx.keeps_rule("a question is never edited", is_as_asked)

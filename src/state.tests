@@ -99,7 +99,12 @@ fn class_of_four() -> State {
 
 fn State.open(edit self) {
   @last_room += 1
-  @rooms.insert("instructor {@last_room}", Room { number: @last_room })
+  @rooms.insert("instructor {@last_room}", Room {
+    number: @last_room,
+    first_student: 1,
+    invited: Set.of([2, 3]),
+  })
+
   _ = @line.open_room(@last_room, Moment.epoch(), @errors_in_line(), Rarity())
 }
 
@@ -162,6 +167,48 @@ test "a guest can't be seated without accepting, or be invited from another exer
   for place in before.line.places { _ = all_on_eight.join(place.name, 8) }
   _ = all_on_eight.open_room(1, Moment.epoch(), before.errors_in_line(), Rarity())
   expect not fairness.lets_in_only_guests(before.line, all_on_eight, has_opened_room: true)
+}
+
+// Amina is in room 1 with Bosco, and Chantal has declined. Eliane has asked since, and has
+// ticket 5.
+fn class_with_latecomer() -> State {
+  var state = class_of_four()
+  state.open()
+  _ = state.line.accept(2)
+  state.line.send_back(3)
+  _ = state.add_student("eliane", 7, "oops", "eliane")
+  state
+}
+
+fn State.edit_room(edit self, change: fn(edit Room)) { _ = @rooms.update("instructor 1", change) }
+
+fn State.invite(edit self, ticket: Ticket) {
+  @line.invite(ticket, 1, Moment.epoch())
+  @edit_room(room => { room.invited.add(ticket) })
+}
+
+test "a late guest can't be invited from another exercise, past a lock or without the first student" {
+  before = class_with_latecomer()
+  expect broken_rule(before, state => state.invite(5)) is none
+  expect broken_rule(before, state => state.invite(4))
+    == "a room is only for its first student and their guests"
+  expect broken_rule(before, state => {
+    if each(true, false) {
+      state.line.send_back(1)
+    } else {
+      state.edit_room(room => { room.is_locked = true })
+    }
+
+    state.invite(5)
+  }) == "a guest is invited to an unlocked room's first student"
+}
+
+test "a room can't invite a student again, or lose track of an invitation" {
+  before = class_with_latecomer()
+  rule = "nobody is invited to a room twice"
+  expect broken_rule(before, state => state.invite(3)) == rule
+  expect broken_rule(before, state => state.line.invite(5, 1, Moment.epoch())) == rule
+  expect broken_rule(before, state => state.edit_room(room => { room.invited = Set() })) == rule
 }
 
 test "a student's question can't be swapped for another's" {
