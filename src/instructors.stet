@@ -1,4 +1,5 @@
 // The instructors' commands. Each returns its reply.
+import ./fairness
 import ./guests
 import ./line { Place }
 import ./protocol { InstructorCommand, InstructorQuery }
@@ -50,20 +51,44 @@ pub fn run(edit state: State, instructor: Str, command: InstructorCommand, now: 
   // What each command does to the line. A new one has to say so too.
   claim if succeeds {
     match command {
-      :next | :unlock => line.keeps_every_place(before, state.line.places)
+      :next => line.keeps_every_place(before, state.line.places)
+      :unlock => line.sends_on(before, state.line.places, now, was => was.spot is :waiting)
       :split(name) => (old state).place_named(name) is some(named)
-        and line.sends_back(before, state.line.places, was => was.ticket == named.ticket)
+        and line.sends_on(before, state.line.places, now, was => was.ticket == named.ticket)
       :close(whose) => old state.rooms.row(whose else instructor) is some(room)
-        and line.sends_back(
+        and line.sends_on(
           before,
           state.line.places,
+          now,
           was => line.is_seated_or_invited(was, room.number),
         )
       :solve(_) => old state.rooms.row(instructor) is some(room)
-        and line.solves(before, state.line.places, room.number)
+        and line.sends_on(
+          before.filter(was => was.spot != :seated(room.number)),
+          state.line.places,
+          now,
+          was => line.is_seated_or_invited(was, room.number),
+        )
       :lock | :forget(_) => state.line.places == before
       :drop(name) => (old state).place_named(name) is some(named)
         and state.line.places == before.filter(was => was.ticket != named.ticket)
+    }
+  }
+
+  claim if succeeds {
+    fairness.lets_in_only_guests(old state.line, state.line, command is :next)
+  }
+
+  // Nobody goes unless they're dropped, or were seated in a room that left a note.
+  claim if succeeds {
+    every was in before {
+      (any place in state.line.places { place.ticket == was.ticket }) or match command {
+        :drop(name) => (old state).place_named(name)?.ticket == was.ticket
+        :solve(_) => old state.rooms.row(instructor) is some(room)
+          and was.spot == :seated(room.number)
+          and state.notebook.last_number > old state.notebook.last_number
+        else => false
+      }
     }
   }
 
@@ -96,7 +121,21 @@ pub fn run(edit state: State, instructor: Str, command: InstructorCommand, now: 
     :drop(name) => drop_student(edit state, instructor, name)
   }
 
-  if command is :split(_) | :close(_) | :solve(_) { guests.invite(edit state, had_room, now) }
+  if command is :split(_) | :close(_) | :solve(_) {
+    prove every place in state.line.places { place.spot is :waiting or before.has(place) }
+    prove state.has_only_questions_of(old state)
+    prove state.tells_no_former_student(old state)
+    prove every place in state.line.places {
+      any was in before { was.ticket == place.ticket }
+    }
+
+    spec sent_back = state.line
+    guests.invite(edit state, had_room, now)
+    prove every was in sent_back.places {
+      any place in state.line.places { place.ticket == was.ticket }
+    }
+  }
+
   reply
 }
 
@@ -135,6 +174,15 @@ fn split_off(edit state: State, instructor: Str, name: Str) -> Text {
 
 // An instructor may close a colleague's room, so that nobody is stuck in one that was abandoned.
 fn close(edit state: State, instructor: Str, owner: Str) -> Text {
+  claim if succeeds {
+    old state.rooms.row(owner) is some(closed)
+      and line.sends_back(
+        old state.line.places,
+        state.line.places,
+        was => line.is_seated_or_invited(was, closed.number),
+      )
+  }
+
   room = rooms.room_of(state, owner)
   rooms.close(edit state, owner)
   if owner != instructor {
@@ -155,6 +203,7 @@ fn drop_student(edit state: State, instructor: Str, name: Str) -> Text {
       )
   }
 
+  claim state.has_only_questions_of(old state)
   claim state.tells_no_former_student(old state)
 
   place = find_student(state, name)

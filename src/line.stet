@@ -98,6 +98,22 @@ pub spec fn sends_back(before: [Place], after: [Place], is_chosen: fn(Place) -> 
   }
 }
 
+// The same, except that each of those students may have been invited to a room just now.
+pub spec fn sends_on(
+  before: [Place],
+  after: [Place],
+  now: Moment,
+  is_chosen: fn(Place) -> Bool,
+) -> Bool {
+  keeps_every_place(before, after) and every i, was in before {
+    if is_chosen(was) { is_free_or_just_invited(after[i], now) } else { after[i].spot == was.spot }
+  }
+}
+
+pub spec fn is_free_or_just_invited(place: Place, now: Moment) -> Bool {
+  place.spot is :waiting or place.spot is :invited(_, at) and at == now
+}
+
 pub spec fn is_seated_or_invited(place: Place, room: RoomNumber) -> Bool {
   place.spot == :seated(room) or place.spot is :invited(to, _) and to == room
 }

@@ -10,7 +10,9 @@ import server/config
 import server/listener
 import server/saved_state
 import ./farewells { Farewells }
+import ./guests
 import ./instructors
+import ./line { Line }
 import ./notices { Notices }
 import ./privacy
 import ./rooms
@@ -27,6 +29,9 @@ claim never uses instructors.look_up except [Session.respond]
 claim never uses rooms.open except [instructors.run]
 claim never uses rooms.close except [instructors.run]
 claim never uses rooms.solve except [instructors.run]
+claim never uses guests.lock except [instructors.run]
+claim never uses guests.unlock except [instructors.run]
+claim never uses Line.invite except [guests.invite, guests.unlock]
 claim never uses State.remove_student except [students.run, instructors.run]
 claim never uses State.remove_students_seated_in except [instructors.run]
 

@@ -85,6 +85,15 @@ pub fn say(edit state: State, speaker: Role, text: Str) {
   // What's said is kept nowhere but in that notice, and in a transcript if an instructor said it.
   claim state.differs_only_in_talk(old state)
   claim if speaker is :student(_) { state.differs_only_in_notices(old state) }
+  claim every room: RoomNumber {
+    earlier = (old state.transcripts).said_in(room)
+    if speaker is :instructor(name) and old state.rooms.row(name)?.number == room {
+      state.transcripts.said_in(room)
+        == (earlier + ["SAID instructor {name}: {text}"]).last_items(20)
+    } else {
+      state.transcripts.said_in(room) == earlier
+    }
+  }
 
   match speaker {
     :instructor(name) => {
@@ -102,7 +111,7 @@ pub fn say(edit state: State, speaker: Role, text: Str) {
 }
 
 // The two are on the same exercise, and the errors that are saved under their tickets are similar.
-spec fn is_alike(state: State, first: Place, guest: Place) -> Bool {
+pub spec fn is_alike(state: State, first: Place, guest: Place) -> Bool {
   guest.exercise == first.exercise
     and state.saved_question(first.ticket) is some(firsts)
     and state.saved_question(guest.ticket) is some(guests)
@@ -261,6 +270,8 @@ pub fn solve(edit state: State, instructor: Str, advice: Str) -> Note {
     }
   }
 
+  claim if succeeds { state.notebook.last_number > old state.notebook.last_number }
+  claim state.has_only_questions_of(old state)
   claim if succeeds {
     any offer_to_those_waiting(_, offered) returned _ { identical(offered, result) }
   }

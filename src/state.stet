@@ -152,6 +152,17 @@ pub spec fn State.differs_only_in_talk(self, before: State) -> Bool {
   identical(self, State { ..before, notices: @notices, transcripts: @transcripts })
 }
 
+// The rooms are as they were, apart from what they keep about their guests.
+pub spec fn State.has_rooms_of(self, before: State) -> Bool {
+  every instructor: Text {
+    match before.rooms.row(instructor) {
+      some(was) => @rooms.row(instructor) is some(room)
+        and identical(room, Room { ..was, invited: room.invited, last_notes: room.last_notes })
+      none => @rooms.row(instructor) is none
+    }
+  }
+}
+
 // Whoever wasn't in line before has been told nothing since.
 pub spec fn State.tells_no_former_student(self, before: State) -> Bool {
   every ticket: Ticket {

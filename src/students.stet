@@ -1,9 +1,10 @@
 // The students' commands. Each edits a draft of the State, which is discarded if it's refused, and
 // returns its reply.
+import ./fairness
 import ./guests
 import ./line { Place, Ticket }
 import ./notes { Note, Problem }
-import ./notices { Role }
+import ./notices { Notices, Role }
 import ./protocol { Ask, StudentCommand }
 import ./refusal { Refusal }
 import ./rooms
@@ -13,9 +14,13 @@ import ./words
 
 pub fn ask(edit state: State, request: Ask, code: Str, now: Moment) -> (Ticket, Text) {
   claim if succeeds {
-    state.line.places
-        == old state.line.places
-          + [Place { ticket: result.0, name: request.name, exercise: request.exercise }]
+    newcomer = Place { ticket: result.0, name: request.name, exercise: request.exercise }
+    line.sends_on(
+      old state.line.places + [newcomer],
+      state.line.places,
+      now,
+      was => was.ticket == result.0,
+    )
       and state.saved_question(result.0) is some(saved)
       and identical(saved.words, words.to_compare(request.error))
   }
@@ -28,18 +33,30 @@ pub fn ask(edit state: State, request: Ask, code: Str, now: Moment) -> (Ticket, 
     }
   }
 
-  // Only the instructors are told, and not the code.
+  // The instructors are told, but not the code, and no other student is told anything.
+  spec asked =
+    "ASKED {request.name}, exercise {request.exercise}: {wording.headline(request.error)}"
+  claim if succeeds {
+    any Notices.tell_instructors(_, text) returned _ { text == asked }
+  }
+
   claim every reader: Role {
     if succeeds and reader is :instructor(_) {
-      state.notices.text_for(reader, state.notices.latest)
-        == "ASKED {request.name}, exercise {request.exercise}: {wording.headline(request.error)}"
+      every number: Int {
+        text = state.notices.text_for(reader, number)
+        text is none
+          or text == (old state.notices).text_for(reader, number)
+          or text == asked
+          or text == "GUEST {request.name} is invited"
+      }
     } else {
-      state.notices.tells_nothing_new(old state.notices, reader)
+      (succeeds and reader == :student(result.0))
+        or state.notices.tells_nothing_new(old state.notices, reader)
     }
   }
 
-  claim state.notices.latest <= old state.notices.latest + 1
-  claim identical(state.notebook, old state.notebook) and identical(state.rooms, old state.rooms)
+  claim state.notices.latest <= old state.notices.latest + 3
+  claim identical(state.notebook, old state.notebook) and state.has_rooms_of(old state)
 
   ticket = state.add_student(request.name, request.exercise, request.error, code)
   place = state.line.place_of(ticket) else panic("the student has just joined")
@@ -101,7 +118,7 @@ pub fn run(edit state: State, ticket: Ticket, command: StudentCommand, now: Mome
             was.spot
           }
       }
-      :decline => line.sends_back(before, state.line.places, was => was.ticket == ticket)
+      :decline => line.sends_on(before, state.line.places, now, was => was.ticket == ticket)
       :leave => state.line.places == before.filter(was => was.ticket != ticket)
     }
   }
@@ -123,6 +140,12 @@ pub fn run(edit state: State, ticket: Ticket, command: StudentCommand, now: Mome
 }
 
 fn accept(edit state: State, place: Place) -> Text {
+  // Apart from their status, they're shown just the transcript of the room that invited them.
+  claim if succeeds and (old state.line.places).has(place) {
+    place.spot is :invited(to, _)
+      and result == wording.recap((old state.transcripts).said_in(to), status(state, place.ticket))
+  }
+
   room = state.line.accept(place.ticket)
   last_note = state.notebook.last_number
   _ = state.rooms.update(rooms.instructor_in(state, room), open => {
@@ -139,8 +162,10 @@ fn accept(edit state: State, place: Place) -> Text {
 fn decline(edit state: State, place: Place, now: Moment) -> Text {
   claim line.keeps_every_place(old state.line.places, state.line.places)
   claim if succeeds {
-    line.sends_back(old state.line.places, state.line.places, was => was.ticket == place.ticket)
+    line.sends_on(old state.line.places, state.line.places, now, was => was.ticket == place.ticket)
   }
+
+  claim fairness.lets_in_only_guests(old state.line, state.line, has_opened_room: false)
 
   // An invitation can always be declined.
   claim if (old state.line.places).has(place) { succeeds == (place.spot is :invited(_, _)) }

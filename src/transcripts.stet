@@ -17,6 +17,11 @@ pub fn Transcripts.new() -> Transcripts { Transcripts {} }
 pub fn Transcripts.said_in(self, room: RoomNumber) -> List<Text> { @kept.get(room)?.lines else [] }
 
 pub fn Transcripts.add(edit self, room: RoomNumber, notice: Str) {
+  claim @said_in(room) == ((old self).said_in(room) + [copy notice]).last_items(20)
+  claim every other: RoomNumber {
+    other == room or @said_in(other) == (old self).said_in(other)
+  }
+
   var lines = @said_in(room)
   lines.push(notice)
   @kept.put(room, Transcript { lines: lines.last_items(max_lines) })
