@@ -85,11 +85,6 @@ spec fn Opening.suits(self, state: State, guest: Place) -> Bool {
     and state.rarity().is_similar(@problem.words, asked.words)
 }
 
-proof fn suits_as_its_room_does(state: State, opening: Opening, guest: Place) {
-  require opening.is_in(state)
-  claim opening.suits(state, guest) == suits(state, opening.room, guest)
-}
-
 fn opening_with(state: State, instructor: Str) -> Opening? {
   claim if result is some(found) { found.instructor == instructor and found.is_in(state) }
   claim (result is not none) == takes_guests(state, instructor)
@@ -166,8 +161,6 @@ pub fn invite(edit state: State, tickets: [Ticket], now: Moment) {
   openings = all_openings(state)
   prove every was in state.line.places {
     every opening in openings { opening.suits(state, was) == suits(state, opening.room, was) }
-  } by {
-    suits_as_its_room_does(state, opening, was)
   }
 
   prove every was in state.line.places {
@@ -207,20 +200,11 @@ pub fn unlock(edit state: State, instructor: Str, now: Moment) -> RoomNumber {
 
   room = state.rooms.get(instructor) else fail Refusal.no_room
   if not room.is_locked { return room.number }
-  spec locked = room
   state.rooms.put(instructor, Room { ..room, is_locked: false })
-  prove every was in state.line.places {
-    would_have(state, instructor, was) == suits(old state, locked, was)
-  }
 
   if opening_with(state, instructor) is some(opening) {
     everyone = state.line.places.map(place => place.ticket)
     prove every was in state.line.places { everyone.has(was.ticket) }
-    prove every was in state.line.places {
-      opening.suits(state, was) == suits(old state, locked, was)
-    } by {
-      suits_as_its_room_does(state, opening, was)
-    }
 
     invite_to_closest(edit state, everyone, [opening], now)
   }
