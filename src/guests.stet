@@ -254,14 +254,18 @@ fn invite_to_closest(edit state: State, tickets: [Ticket], openings: [Opening], 
   for at, place in hopefuls {
     invariant line.keeps_every_place(before, state.line.places)
     invariant every i, was in before {
-      if (any done in hopefuls[..at] { done.ticket == was.ticket })
-          and any opening in openings { opening.suits(old state, was) } {
-        any opening in openings {
+      state.line.places[i].spot == was.spot
+        or (was.spot is :waiting and tickets.has(was.ticket) and any opening in openings {
           opening.suits(old state, was)
             and state.line.places[i].spot == :invited(opening.room.number, now)
+        })
+    }
+
+    invariant every i, was in before {
+      every opening in openings {
+        if hopefuls[..at].has(was) and opening.suits(old state, was) {
+          state.line.places[i].spot is not :waiting
         }
-      } else {
-        state.line.places[i].spot == was.spot
       }
     }
 
@@ -270,6 +274,11 @@ fn invite_to_closest(edit state: State, tickets: [Ticket], openings: [Opening], 
     invariant state.notices.latest <= old state.notices.latest + 2 * at
 
     opening = closest(openings, place, state.question(place.ticket).words, rarity) else continue
+    prove opening.suits(old state, place)
+    prove every was in before {
+      if was.ticket == place.ticket { was == place }
+    }
+
     send_invitation(edit state, place, opening, now)
   }
 

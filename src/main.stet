@@ -41,6 +41,7 @@ claim never uses Notices.last_after except [Session.catch_up, Session.with_unsen
 claim never uses Farewells.notice_to except [Session.catch_up]
 claim never uses Transcripts.said_in except [students.run, Transcripts.add]
 claim never uses Transcripts.add except [rooms.say]
+claim never uses Transcripts.forget except [rooms.close]
 
 data Options is cli.Cli {
   listen: net.Address,  // where students and instructors connect

@@ -126,6 +126,8 @@ pub fn open(edit state: State, instructor: Str, now: Moment) {
     before.find_where(place => place.spot is not :seated(_)) is some(first)
       and state.rooms.row(instructor) is some(opened)
       and state.line.places[first].spot == :seated(opened.number)
+      and opened.first_student == before[first].ticket
+      and not opened.is_locked
   }
 
   // **Who is invited.** Exactly those with no other room or invitation, who are on the first

@@ -9,6 +9,7 @@ import ./protocol { Ask, StudentCommand }
 import ./refusal { Refusal }
 import ./rooms
 import ./state { State }
+import ./transcripts { Transcripts }
 import ./wording
 import ./words
 
@@ -130,6 +131,8 @@ pub fn run(edit state: State, ticket: Ticket, command: StudentCommand, now: Mome
   // **An old code can't act on anyone, or hear anything new.**
   claim if every was in before { was.ticket != ticket } { fails and identical(state, old state) }
   claim state.tells_no_former_student(old state)
+
+  claim never uses Transcripts.said_in except [accept]
 
   place = state.line.place_of(ticket) else fail Refusal.no_ticket
   match command {
