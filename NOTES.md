@@ -1,7 +1,13 @@
 # Notes
 
 ## Open questions
-None.
+The ticket for AMEND doesn't say what it does to a student who has an invitation or a seat.
+1. Should an invitation outlast an AMEND that leaves the guest unlike the room's first student? For now
+   it's withdrawn, to keep rule 2, whichever of the two amended. By rule 9, amending back doesn't
+   restore it.
+2. Should a seated student who amends stay in the room, even on another exercise? For now they do, and
+   the instructor can SPLIT them. Otherwise SOLVE finishes with them too, and if they've waited longest
+   there, its note is filed under their new question.
 
 ## Rules that must always hold
 1. If I've waited longest, I'm in the next room that opens.
@@ -20,6 +26,8 @@ None.
 9. While I'm in line, I'm never invited to the same room twice.
 10. Joining a room shows me what its instructor said there, and never what a student said before I sat
     down, or anything from another room.
+11. Amending never costs me my place in line, and never puts me ahead of anyone who asked before me.
+12. Only my own AMEND changes my exercise or my error.
 
 ## Other rules that a user would notice
 **Comparing errors**
@@ -48,16 +56,26 @@ None.
 - A room's *first student* is the one whose turn opened it. It *takes guests* while they're seated in
   it and it isn't locked. It *suits* a student who is on their exercise, has a similar error by rarity
   as it now stands, and hasn't been invited to it on this ticket.
-- A student who asks, declines, is split off, or is sent back by CLOSE or SOLVE is invited to a room
-  that takes guests and suits them: the closest, and then the newest. That follows their other notices.
+- A student who is left waiting by their ASK, AMEND or DECLINE, or is sent back by SPLIT, CLOSE, SOLVE or
+  a withdrawn invitation, is invited to a room that takes guests and suits them: the closest, and then
+  the newest. That follows their other notices.
 - Unlocking a locked room invites everyone whom it suits and who has no room or invitation, if it then
   takes guests. Nothing else brings a late invitation, not even a change in rarity.
 - A student has one invitation at a time. It lasts until they answer, they're split off, the room
-  closes or their own turn comes, even if the room is locked or its first student goes.
+  closes, their own turn comes or an AMEND withdraws it, even if the room is locked or its first student
+  goes.
 - A room that was saved before there were late invitations takes no guests, and only repeats what its
   instructor has said since the upgrade.
 - A student's number in line doesn't count those who are in rooms.
 - An instructor has one room at a time, and it stays open when they disconnect or everyone leaves.
+
+**Amending**
+- A student who is in a room is still in line, so they may amend. Nobody loses a seat by an AMEND.
+- An AMEND that changes the exercise or the compared words puts the student's own invitation in doubt,
+  or if they're seated as a room's first student, all of that room's. Each stands, with its half minute
+  still running, if the first student is seated there, on the guest's exercise and with a similar error.
+  Otherwise the guest gets WITHDRAWN, and the room gets LEFT, as for a SPLIT.
+- Later guests are compared with the first student's question as it now stands.
 
 **Notes**
 - A note is filed under the error of the longest-waiting student in the room, or if it's empty, of
@@ -98,3 +116,5 @@ None.
   connection.
 - An address may ask 1,000 times in a burst, and then five times a second. A person may say 60 lines
   in a burst, and then one a second.
+- A badly written AMEND or an empty paste is refused as that, whoever sends it. As with ASK, those don't
+  count toward the address's limit, and nor does one from someone who may not send it.
