@@ -4,10 +4,13 @@ import ./line { Line, Place, RoomNumber, Ticket }
 import ./state { Room }
 
 // Whoever is in line either had that same place before, or has a ticket that's never been used.
-pub fn keeps_places(before: Line, after: Line) -> Bool {
+// Only the student who has just amended, if any, may be on another exercise.
+pub fn keeps_places(before: Line, after: Line, amended: Ticket?) -> Bool {
   before.last_ticket <= after.last_ticket and after.places.all(place => {
     place.ticket > before.last_ticket or before.places.any(was => {
-      was.ticket == place.ticket and was.name == place.name and was.exercise == place.exercise
+      was.ticket == place.ticket
+        and was.name == place.name
+        and (was.exercise == place.exercise or amended == place.ticket)
     })
   })
 }

@@ -6,6 +6,7 @@ pub const welcome = "WELCOME to office hours. Send ASK, your name and the exerci
 const for_students = """
   - ASK name exercise        join the line, and then paste your error
   - ASK name exercise error  the same, for an error of one line
+  - AMEND exercise [error]   correct what you asked, and keep your place
   - RESUME code              get back to your place after being cut off
   - ACCEPT                   join the room that you're invited to
   - DECLINE                  turn the invitation down, and keep your place

@@ -67,6 +67,12 @@ pub fn Line.number_in_line(self, ticket: Ticket) -> Int {
   @places.count(place => place.ticket < ticket and not place.is_seated()) + 1
 }
 
+pub fn Line.set_exercise(edit self, ticket: Ticket, exercise: Exercise) {
+  @places = @places.map(place => {
+    if place.ticket == ticket { Place { ..place, exercise } } else { place }
+  })
+}
+
 // This and `remove_seated_in` are the only ways out of the line.
 pub fn Line.remove(edit self, ticket: Ticket) {
   claim @places == (old @places).filter(place => place.ticket != ticket)

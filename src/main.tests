@@ -1127,6 +1127,134 @@ test "a heading on the ASK line counts toward a paste's 8 KB" {
   })
 }
 
+// ## Amending
+
+const other_key = "KeyError: 'name'"
+
+test "a student who corrects their exercise keeps their place, and only instructors are told" {
+  with_staff(() => {
+    _ = arrive("amina")
+    _ = arrive("bosco", exercise: 17)
+    _ = arrive("chantal")
+    for name in model.staff { _ = heard(name) }
+
+    expect send("bosco", "AMEND 7 {price}") == in_line(2)
+    for name in model.staff { expect heard(name) == "* AMENDED bosco, exercise 7: {price}" }
+    for name in ["amina", "chantal"] { expect heard(name) == "" }
+    expect next_room() == ["amina", "bosco", "chantal"]
+  })
+}
+
+test "a pasted amendment outlasts a restart, under the same code" {
+  gap = each("\n", " ")
+  with_staff(() => {
+    code = ask("amina", 7, price)
+    _ = arrive("bosco")
+    _ = arrive("chantal", other_key)
+    error = """
+      Traceback (most recent call last):
+        File "shop.py", line 4, in checkout
+      KeyError: 'name'
+      """
+    expect send("amina", "AMEND 7{gap}{error}\n.") == model.prompt + in_line(1)
+
+    power_loss()
+    close("grace")
+    start([])
+    expect send("phone", "RESUME {code}") == in_line(1)
+    teach("grace")
+    expect_shown("amina", error)
+    expect next_room() == ["amina", "chantal"]
+  })
+}
+
+test "a student who amends is offered the notes on their new question" {
+  with_staff(() => {
+    _ = arrive("amina")
+    run("grace", ["NEXT", "SOLVE use cost"])
+    expect arrive("bosco", other_key) == in_line(1)
+    expect send("bosco", "AMEND 7 {price}") == """
+      - note 1 from grace, on "KeyError: 'price'": use cost
+      - if that solves it, please LEAVE
+      OK you're number 1 in line
+      """
+  })
+}
+
+test "a student who amends is invited to an open room on their new question" {
+  with_staff(() => {
+    _ = arrive("amina")
+    run("grace", ["NEXT"])
+    expect arrive("bosco", exercise: 8) == in_line(1)
+    for name in model.staff { _ = heard(name) }
+
+    expect send("bosco", "AMEND 7 {price}") == invited(1, 1, "grace")
+    expect heard("grace") == "* AMENDED bosco, exercise 7: {price}\n* GUEST bosco is invited"
+    expect heard("eric") == "* AMENDED bosco, exercise 7: {price}"
+    expect send("bosco", "ACCEPT") == "OK you're in room 1 with grace, amina"
+  })
+}
+
+test "a student may amend again, even to the same question" {
+  with_staff(() => {
+    for name in ["amina", "bosco"] { _ = arrive(name) }
+    for question in ["7 KeyError: 'name'", "8 cart total missing", "8 cart total missing"] {
+      expect send("amina", "AMEND {question}") == in_line(1)
+    }
+
+    expect heard("grace").count("* AMENDED amina") == 3
+    expect send("grace", "LINE")
+      == "- amina, exercise 8: cart total missing\n- bosco, exercise 7: {price}\nOK 2 in line"
+  })
+}
+
+test "a refused amendment changes nothing" {
+  with_staff(() => {
+    _ = arrive("amina")
+    for name in model.staff { _ = heard(name) }
+    too_many = List.filled_by(301, i => "w{i + 1}").join(" ")
+    expect send("amina", "AMEND").starts_with("ERR usage")
+    expect send("amina", "AMEND seven oops").starts_with("ERR exercise")
+    expect send("amina", "AMEND 8 {too_many}").starts_with("ERR too_long")
+    expect send("amina", "AMEND 8\n\n.").starts_with("{model.prompt}ERR usage")
+    expect send("amina", "AMEND 8\n{"x\n".repeat(4097)}.").contains("BYE that's over 8 KB")
+    for who in ["grace", "stranger"] {
+      expect send(who, "AMEND 8 oops").starts_with("ERR no_ticket")
+      expect send(who, "AMEND 8\nDROP amina\n.").starts_with("{model.prompt}ERR no_ticket")
+    }
+
+    for name in model.staff { expect heard(name) == "" }
+    expect send("grace", "LINE") == "- amina, exercise 7: {price}\nOK 1 in line"
+  })
+}
+
+test "a student who is solved while they paste an amendment is refused, and gets the solution" {
+  with_staff(() => {
+    _ = arrive("amina")
+    expect send("amina", "AMEND 8") == model.prompt.trim_end()
+    run("grace", ["NEXT", "SOLVE use cost"])
+    reply = send("amina", "oops\n.")
+    expect reply.starts_with("ERR no_ticket") and reply.ends_with("* SOLVED by grace: use cost")
+    expect send("grace", "LINE") == "OK 0 in line"
+  })
+}
+
+test "whatever fails, an amendment is saved whole or not at all, and a confirmed one is kept" {
+  with_server(() => {
+    for name in ["amina", "bosco"] { _ = ask(name, 7, "oops") }
+    reply = simulate(() => send("amina", "AMEND 8 other"))
+    power_loss()
+    start([])
+
+    teach("grace")
+    (first, rest) = send("grace", "LINE").cut('\n')
+    expect rest == "- bosco, exercise 7: oops\nOK 2 in line"
+    was_saved = first == "- amina, exercise 8: other"
+    expect was_saved or (first == "- amina, exercise 7: oops" and not reply.starts_with("OK"))
+    if reply.starts_with("ERR down") { expect not was_saved }
+  })
+}
+
 // ## Old data
 
 // This was saved by the relay when it still compared whole pastes. On exercise 7, note 1 is on
@@ -1212,6 +1340,7 @@ test "a caller is told how to begin, and HELP lists their own commands" {
     teach("grace")
     (student, instructor) = (send("amina", "help"), send("grace", "help"))
     expect student.contains("- DECLINE") and not student.contains("- NEXT")
+    expect student.contains("- AMEND exercise [error]") and not instructor.contains("- AMEND")
     expect instructor.contains("- NEXT") and not instructor.contains("- DECLINE")
     expect instructor.contains("is shown the last 20 things that you said")
   })
@@ -1237,6 +1366,22 @@ test "an address that keeps asking is slowed down" {
     expect send("flood", "ASK amina 7 oops\n".repeat(10)).contains("ERR slow_down")
     wait(1s)
     _ = ask("bosco", 7, "oops")
+  })
+}
+
+test "amending counts toward an address's limit on asking" {
+  with_server(() => {
+    since = checkpoint()
+    for name in ["amina", "bosco"] { _ = ask(name, 7, "oops") }
+    run("bosco", ["LEAVE"])
+    replies = List.filled_by(20, _ => send("amina", "AMEND 7 oops\n".repeat(60))).join("")
+    earned_meanwhile = 5 * (checkpoint().at - since.at) / 1_000
+    expect 998 <= replies.count(in_line(1)) <= 998 + earned_meanwhile
+    expect replies.contains("ERR slow_down")
+    expect send("bosco", "ASK amina 7 oops\n".repeat(10)).contains("ERR slow_down")
+    expect send("bosco", "AMEND 7 oops\n".repeat(10)).count("ERR no_ticket") == 10
+    wait(1s)
+    expect send("amina", "AMEND 7 oops") == in_line(1)
   })
 }
 
@@ -1297,6 +1442,7 @@ fn outsiders_view(world: Str, speech: [Str]) -> List<Text> {
     "LOCK",
     "UNLOCK",
     "ASK chantal 7 KeyError",
+    "AMEND 7 KeyError",
     "SPLIT chantal",
     "DECLINE",
     "ACCEPT",

@@ -5,8 +5,8 @@ import ./refusal { Refusal }
 
 const max_size = 8 << 10
 
-// `first_line` is empty unless the paste began on the ASK line. A paste that's too long ends the
-// connection, or the rest of it would be taken for commands.
+// `first_line` is empty unless the paste began on the command's line. A paste that's too long ends
+// the connection, or the rest of it would be taken for commands.
 pub fn read(edit connection: listener.Connection, first_line: Str) -> Text {
   connection.send("- paste your error, and then send a line with just a dot\n")
   var error = if first_line.is_empty() { "" } else { "{first_line}\n" }

@@ -8,6 +8,7 @@ const max_name_chars = 32
 const code_parameters = ascii_set("0123456789:;<=>?")
 
 pub data Ask { name: Text, exercise: Exercise, error: Text }
+pub data Amend { exercise: Exercise, error: Text }
 
 // What a student who is in line can do.
 pub type StudentCommand = accept | decline | leave
@@ -29,6 +30,8 @@ pub type InstructorQuery = line | show(name: Text) | notes(Exercise)
 pub type Command =
   | ask(Ask)
   | paste(Ask)  // An ASK whose error goes on in the lines that follow. It may be empty so far.
+  | amend(Amend)
+  | amend_by_paste(Amend)
   | resume(code: Text)
   | teach(token: Text)
   | query(InstructorQuery)
@@ -78,6 +81,7 @@ pub fn parse(text: Str) -> Command {
   (verb, rest) = cut_word(text)
   match verb.upper_ascii() {
     "ASK" => parse_ask(rest)
+    "AMEND" => parse_amend(rest)
     "RESUME" => :resume(needed(rest))
     "STATUS" => alone(:status, rest)
     "SAY" => :say(needed(rest))
@@ -124,8 +128,16 @@ fn parse_ask(text: Str) -> Command {
   (exercise, error) = cut_word(after_name)
   if exercise.is_empty() { fail Refusal.usage }
   request = Ask { name: parse_name(name), exercise: parse_exercise(exercise), error }
-  if error.is_empty() or error == error_line.heading { :paste(request) } else { :ask(request) }
+  if begins_paste(error) { :paste(request) } else { :ask(request) }
 }
+
+fn parse_amend(text: Str) -> Command {
+  (exercise, error) = cut_word(text)
+  request = Amend { exercise: parse_exercise(needed(exercise)), error }
+  if begins_paste(error) { :amend_by_paste(request) } else { :amend(request) }
+}
+
+fn begins_paste(error: Str) -> Bool { error.is_empty() or error == error_line.heading }
 
 fn parse_name(text: Str) -> Text {
   name = unicode.nfc(text)

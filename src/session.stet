@@ -13,7 +13,7 @@ import ./instructors
 import ./line { Ticket }
 import ./notices { Notices, Role }
 import ./paste
-import ./protocol { Ask, Command }
+import ./protocol { Amend, Ask, Command }
 import ./refusal { Refusal }
 import ./rooms
 import ./state { database, State }
@@ -106,6 +106,11 @@ pub fn Session.respond(
       error = paste.read(edit connection, request.error)
       @ask(Ask { ..request, error }, connection.source())
     }
+    :amend(request) => @amend(request, connection.source())
+    :amend_by_paste(request) => {
+      error = paste.read(edit connection, request.error)
+      @amend(Amend { ..request, error }, connection.source())
+    }
     :resume(code) => @resume(code)
     :teach(token) => @sign_in(token, connection.socket, tokens)
     :status => @status(database.state())
@@ -171,7 +176,7 @@ fn Session.status(self, state: State) -> Text {
 
 fn Session.ask(edit self, request: Ask, address: u64) -> Text {
   @check_unknown()
-  if not rate.spend(questions_per_address, "{address}", 1) { fail Refusal.slow_down }
+  count_question(address)
   code = codec.hex(Random.bytes(16))
   (ticket, reply) = database.change(
     rules.no_caller(),
@@ -179,6 +184,20 @@ fn Session.ask(edit self, request: Ask, address: u64) -> Text {
   )
   @role = :student(ticket)
   reply
+}
+
+fn Session.amend(self, request: Amend, address: u64) -> Text {
+  ticket = @ticket()
+  if not @is_known(database.state()) { fail Refusal.no_ticket }
+  count_question(address)
+  database.change(
+    rules.no_caller(),
+    (state, tx) => students.amend(edit state, ticket, request, tx.now),
+  )
+}
+
+fn count_question(address: u64) {
+  if not rate.spend(questions_per_address, "{address}", 1) { fail Refusal.slow_down }
 }
 
 fn Session.resume(edit self, code: Str) -> Text {

@@ -79,7 +79,9 @@ pub type State {
   pub farewells: Farewells = Farewells(),
   pub transcripts: Transcripts = Transcripts(),
   questions: store.Table<Ticket, Question, store.InMemory, QuestionIndexes> = store.Table(),
-  recent_errors: store.Table<Ticket, RecentError> = store.Table(),
+  recent_errors: store.Table<Int, RecentError> = store.Table(),  // Oldest first.
+  amendments: Int = 0,                                           // How many there have ever been.
+  last_to_amend: Ticket? = none,
 }
 
 pub State is store.Tables
@@ -99,9 +101,10 @@ pub State is saved_state.Stored {
     // Speech goes by a room's number, so two rooms that shared one would hear each other.
     tx.guard_rule("no two open rooms share a number", Set.of(open_rooms).size == open_rooms.size)
 
+    amended = if after.amendments != before.amendments { after.last_to_amend } else { none }
     kept_places = tx.keeps_rule(
       "nobody's place in line changes",
-      fairness.keeps_places(before.line, after.line),
+      fairness.keeps_places(before.line, after.line, amended),
     )
     proved require kept_places
 
@@ -137,9 +140,11 @@ pub State is saved_state.Stored {
       fairness.invites_once(before.line, after.line, rooms_before, rooms),
     )
 
-    is_as_asked =
-      after.questions.all_changes(before.questions, (_, was, now) => was is none or now is none)
-    kept_questions = tx.keeps_rule("a question is never edited", is_as_asked)
+    is_as_asked = after.questions.all_changes(before.questions, (ticket, was, now) => {
+      was is none or now is none or (amended == ticket and was?.code_hash == now?.code_hash)
+    })
+
+    kept_questions = tx.keeps_rule("a question is only edited by amending it", is_as_asked)
     proved require kept_questions
   }
 }
@@ -257,12 +262,26 @@ pub fn State.add_student(
   claim if fails { @line.places == old @line.places }
 
   if @place_named(name) is not none { fail Refusal.taken }
-  question = Question { error, words: words.to_compare(error), code_hash: sha256.sha256(code) }
-  if question.words.size > max_words { fail Refusal.too_long }
+  question = new_question(error, sha256.sha256(code))
   ticket = @line.join(name, exercise)
-  @remember_error(ticket, question.words)
+  @remember_error(question.words)
   @questions.insert(ticket, question)
   ticket
+}
+
+pub fn State.amend(edit self, ticket: Ticket, exercise: Exercise, error: Str) {
+  question = new_question(error, @question(ticket).code_hash)
+  @amendments += 1
+  @last_to_amend = ticket
+  @line.set_exercise(ticket, exercise)
+  @remember_error(question.words)
+  @questions.put(ticket, question)
+}
+
+fn new_question(error: Str, code_hash: CodeHash) -> Question {
+  question = Question { error, words: words.to_compare(error), code_hash }
+  if question.words.size > max_words { fail Refusal.too_long }
+  question
 }
 
 // The student's code, as it was in `before`, leads to this notice.
@@ -324,9 +343,10 @@ pub fn State.remove_students_seated_in(edit self, room: RoomNumber) {
 
 // An error is counted once, however many students have it. Otherwise the words of a widespread
 // problem would seem common, and count for least just when they matter most.
-fn State.remember_error(edit self, ticket: Ticket, error: Words) {
+fn State.remember_error(edit self, error: Words) {
   if @recent_errors.all().any(row => row.value().words == error) { return }
-  @recent_errors.insert(ticket, RecentError { words: error })
+  questions_so_far = @line.last_ticket + @amendments
+  @recent_errors.insert(questions_so_far, RecentError { words: error })
   if @recent_errors.size() > max_recent_errors {
     for oldest in @recent_errors.all().limit(1).keys() { @recent_errors.remove(oldest) }
   }

@@ -17,6 +17,16 @@ test "rarity goes by the last thousand different errors" {
   expect state.rarity().weight("early") == 11
 }
 
+test "an amended error counts once toward rarity, and the old ones stay counted" {
+  var state = State {}
+  ticket = state.add_student("amina", 7, "first", "amina")
+  state.see("second")
+  for error in ["third", "first", "fourth", "fourth"] { state.amend(ticket, 7, error) }
+  state.see("fifth")
+  expect state.recent_errors.all().values().flat_map(error => error.words.keys())
+    == ["first", "second", "third", "fourth", "fifth"]
+}
+
 test "an error may have 300 different words" {
   var state = State {}
   error = List.filled_by(300, i => "w{i}").join(" ")
@@ -214,5 +224,28 @@ test "a room can't invite a student again, or lose track of an invitation" {
 test "a student's question can't be swapped for another's" {
   expect broken_rule(class_of_four(), state => {
     state.questions.put(1, Question { ..state.question(1), words: words.of("other") })
-  }) == "a question is never edited"
+  }) == "a question is only edited by amending it"
+}
+
+test "an amendment lets just that student's question change, just then, and not their code" {
+  var before = class_of_four()
+  before.amend(1, 8, "other")
+  expect broken_rule(before, state => state.amend(1, 9, "another")) is none
+
+  is_bosco_amending = each(false, true)
+  expect broken_rule(before, state => {
+    if is_bosco_amending { state.amend(2, 9, "another") }
+    state.line.set_exercise(1, 9)
+  }) == "nobody's place in line changes"
+
+  rule = "a question is only edited by amending it"
+  expect broken_rule(before, state => {
+    if is_bosco_amending { state.amend(2, 9, "another") }
+    state.questions.put(1, Question { ..state.question(1), error: "another" })
+  }) == rule
+
+  expect broken_rule(before, state => {
+    state.amend(1, 9, "another")
+    state.questions.put(1, Question { ..state.question(1), code_hash: sha256.sha256("new") })
+  }) == rule
 }

@@ -5,7 +5,7 @@ import ./guests
 import ./line { Place, Ticket }
 import ./notes { Note, Problem }
 import ./notices { Notices, Role }
-import ./protocol { Ask, StudentCommand }
+import ./protocol { Amend, Ask, StudentCommand }
 import ./refusal { Refusal }
 import ./rooms
 import ./state { State }
@@ -67,12 +67,26 @@ pub fn ask(edit state: State, request: Ask, code: Str, now: Moment) -> (Ticket, 
   )
   guests.invite(edit state, [ticket], now)
 
-  var details: List<Text> = ["if you're cut off, connect again and send RESUME {code}"]
-  offers = notes_for(state, problem)
-  for note in offers { details.push("note {note.text()}") }
+  way_back = "if you're cut off, connect again and send RESUME {code}"
+  (ticket, wording.listing([way_back], notes_and_status(state, ticket, problem)))
+}
 
-  if not offers.is_empty() { details.push("if that solves it, please LEAVE") }
-  (ticket, wording.listing(details, status(state, ticket)))
+pub fn amend(edit state: State, ticket: Ticket, request: Amend, now: Moment) -> Text {
+  was = state.line.place_of(ticket) else fail Refusal.no_ticket
+  state.amend(ticket, request.exercise, request.error)
+  place = Place { ..was, exercise: request.exercise }
+  problem = state.problem(place)
+  state.notices.tell_instructors(
+    "AMENDED {place.name}, exercise {place.exercise}: {problem.headline}"
+  )
+  guests.invite(edit state, [ticket], now)
+  notes_and_status(state, ticket, problem)
+}
+
+fn notes_and_status(state: State, ticket: Ticket, problem: Problem) -> Text {
+  var details = notes_for(state, problem).map(note => "note {note.text()}")
+  if not details.is_empty() { details.push("if that solves it, please LEAVE") }
+  wording.listing(details, status(state, ticket))
 }
 
 fn notes_for(state: State, problem: Problem) -> List<Note> {
