@@ -68,6 +68,16 @@ pub fn invites_to_first_student(before: Line, after: Line, rooms: [Room]) -> Boo
   })
 }
 
+// Whoever changes exercise, no invitation is left to a first student who is on another.
+pub fn keeps_guests_on_exercise(line: Line, rooms: [Room]) -> Bool {
+  rooms.all(room => {
+    first = line.places.first_where(place => place.ticket == room.first_student) else return true
+    first.spot != :seated(room.number) or not line.places.any(guest => {
+      guest.spot is :invited(to, _) and to == room.number and guest.exercise != first.exercise
+    })
+  })
+}
+
 // A room remembers everyone in line whom it has invited, and doesn't invite them again.
 pub fn invites_once(before: Line, after: Line, rooms_before: [Room], rooms: [Room]) -> Bool {
   after.places.all(guest => {

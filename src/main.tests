@@ -1255,6 +1255,88 @@ test "whatever fails, an amendment is saved whole or not at all, and a confirmed
   })
 }
 
+// ## Amending with an invitation or a seat
+
+fn withdrawn(room: Int) -> Text {
+  "* WITHDRAWN your invitation to room {room} no longer fits, and you keep your place"
+}
+
+test "a guest who amends to another problem loses that invitation for good, but not their place" {
+  question = each("8 {price}", "7 {other_key}")
+  with_staff(() => {
+    for name in ["amina", "bosco", "chantal"] { _ = arrive(name) }
+    run("grace", ["NEXT"])
+    for name in ["amina", "bosco", "chantal"] { _ = heard(name) }
+
+    expect send("bosco", "AMEND {question}") == "{in_line(1)}\n{withdrawn(1)}"
+    expect heard("amina") == "* LEFT bosco" and heard("grace").ends_with("\n* LEFT bosco")
+    expect send("bosco", "ACCEPT").starts_with("ERR uninvited")
+    expect send("bosco", "AMEND 7 {price}") == in_line(1)
+    expect send("chantal", "ACCEPT") == "OK you're in room 1 with grace, amina"
+    expect send("eric", "NEXT").contains("- bosco, exercise 7, in room 2 with eric")
+  })
+}
+
+test "an invitation that still fits stands, and its half minute doesn't start again" {
+  who = each("amina", "bosco")
+  with_staff(() => {
+    for name in ["amina", "bosco"] { _ = arrive(name, "cart total missing") }
+    run("grace", ["NEXT", "LOCK"])
+    wait(25s)
+    run(who, ["AMEND 7 cart total missing after login"])
+    expect send("eric", "NEXT").contains("ERR deciding")
+    wait(5s)
+    expect send("eric", "NEXT").starts_with("- bosco, exercise 7, in room 2 with eric")
+  })
+}
+
+test "once the first student has gone, a guest only keeps their invitation with the same question" {
+  (who, command) = each(("amina", "LEAVE"), ("grace", "SPLIT amina"))
+  with_staff(() => {
+    for name in ["amina", "bosco"] { _ = arrive(name, "cart total missing") }
+    run("grace", ["NEXT"])
+    run(who, [command])
+    expect send("bosco", "AMEND 7 cart total missing").ends_with("invited to room 1 with grace")
+    expect send("bosco", "AMEND 7 cart total missing again").ends_with(withdrawn(1))
+  })
+}
+
+test "when a first student amends, those whom they no longer suit go on, and new guests match them" {
+  with_staff(() => {
+    for name in ["amina", "bosco", "chantal", "didier"] { _ = arrive(name) }
+    run("grace", ["NEXT"])
+    run("bosco", ["DECLINE"])
+    run("chantal", ["ACCEPT"])
+    run("eric", ["NEXT"])
+    for name in ["amina", "didier"] { _ = heard(name) }
+
+    expect send("amina", "AMEND 7 {other_key}")
+      == "OK you're in room 1 with grace, chantal\n* LEFT didier"
+    expect heard("didier") == "{withdrawn(1)}\n{invitation(2, "eric")}"
+    expect arrive("esther", other_key) == invited(2, 1, "grace", other_key)
+  })
+}
+
+test "students who amend just as a room opens are invited by their new questions" {
+  with_staff(() => {
+    for name in ["amina", "bosco"] { _ = arrive(name) }
+    _ = arrive("chantal", exercise: 17)
+    commands = [
+      ("bosco", "AMEND 8 KeyError: 'price'"),
+      ("grace", "NEXT"),
+      ("chantal", "AMEND 7 KeyError: 'price'"),
+    ]
+    _ = simulate(only: [], () => tasks.map(commands, ((who, command)) => send(who, command)))
+    _ = heard("eric")
+    expect send("eric", "LINE") == """
+      - amina, exercise 7, in room 1 with grace: {price}
+      - bosco, exercise 8: {price}
+      - chantal, exercise 7, invited to room 1 with grace: {price}
+      OK 3 in line
+      """
+  })
+}
+
 // ## Old data
 
 // This was saved by the relay when it still compared whole pastes. On exercise 7, note 1 is on
@@ -1329,6 +1411,17 @@ test "a room from before late invitations takes no guests, and only repeats what
       == "{said_by_grace(said_since)}OK you're in room 1 with grace, amina"
     run("grace", ["CLOSE"])
     expect next_room() == ["amina", "bosco", "chantal"]
+  })
+}
+
+test "a student who asked before there were amendments can make one" {
+  with_files([("data/state.0", old_room_header), ("data/state.1", old_room_journal)], () => {
+    run("bosco", ["RESUME 7777c4932831172862a15a6d6564e9b0"])
+    expect send("bosco", "AMEND 8 cart total missing") == "{in_line(1)}\n{withdrawn(1)}"
+    expect arrive("chantal", "cart total missing again", 8) == in_line(2)
+    teach("grace")
+    run("grace", ["SOLVE use cost"])
+    expect next_room() == ["bosco", "chantal"]
   })
 }
 

@@ -136,6 +136,11 @@ pub State is saved_state.Stored {
     )
 
     tx.guard_rule(
+      "an invitation stays on its first student's exercise",
+      fairness.keeps_guests_on_exercise(after.line, rooms),
+    )
+
+    tx.guard_rule(
       "nobody is invited to a room twice",
       fairness.invites_once(before.line, after.line, rooms_before, rooms),
     )

@@ -213,6 +213,18 @@ test "a late guest can't be invited from another exercise, past a lock or withou
   }) == "a guest is invited to an unlocked room's first student"
 }
 
+test "an invitation can't stand once the guest or the first student is on another exercise" {
+  var before = class_with_latecomer()
+  before.invite(5)
+  ticket = each(1, 5)
+  expect broken_rule(before, state => state.amend(ticket, 8, "oops"))
+    == "an invitation stays on its first student's exercise"
+  expect broken_rule(before, state => {
+    state.amend(ticket, 8, "oops")
+    state.line.send_back(5)
+  }) is none
+}
+
 test "a room can't invite a student again, or lose track of an invitation" {
   before = class_with_latecomer()
   rule = "nobody is invited to a room twice"

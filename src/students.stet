@@ -10,6 +10,7 @@ import ./refusal { Refusal }
 import ./rooms
 import ./state { State }
 import ./transcripts { Transcripts }
+import ./withdrawals
 import ./wording
 import ./words
 
@@ -73,13 +74,17 @@ pub fn ask(edit state: State, request: Ask, code: Str, now: Moment) -> (Ticket, 
 
 pub fn amend(edit state: State, ticket: Ticket, request: Amend, now: Moment) -> Text {
   was = state.line.place_of(ticket) else fail Refusal.no_ticket
+  earlier = state.problem(was)
   state.amend(ticket, request.exercise, request.error)
   place = Place { ..was, exercise: request.exercise }
   problem = state.problem(place)
   state.notices.tell_instructors(
     "AMENDED {place.name}, exercise {place.exercise}: {problem.headline}"
   )
-  guests.invite(edit state, [ticket], now)
+
+  has_changed = problem.exercise != earlier.exercise or problem.words != earlier.words
+  sent_back = if has_changed { withdrawals.after_change(edit state, place) } else { [] }
+  guests.invite(edit state, sent_back + [ticket], now)
   notes_and_status(state, ticket, problem)
 }
 
