@@ -481,9 +481,9 @@ test "a note is about a student who was helped, even one who has left, and not o
 }
 
 // Eric helps a newcomer with this error, when nobody else is waiting. Returns the note's notice.
-fn leave_note(error: Str) -> Text {
-  if arrive("passer", error).contains("* INVITED") { run("passer", ["DECLINE"]) }
-  expect send("eric", "NEXT").contains("- passer, exercise 7, in room")
+fn leave_note(error: Str, exercise: Int = 7) -> Text {
+  if arrive("passer", error, exercise).contains("* INVITED") { run("passer", ["DECLINE"]) }
+  expect send("eric", "NEXT").contains("- passer, exercise {exercise}, in room")
   (_, number) = send("eric", "SOLVE use cost").cut_text("OK that's note ")
   close("passer")
   "* NOTE {number else panic("it wasn't solved")} from eric, on \"{error}\": use cost"
@@ -1314,6 +1314,23 @@ test "when a first student amends, those whom they no longer suit go on, and new
       == "OK you're in room 1 with grace, chantal\n* LEFT didier"
     expect heard("didier") == "{withdrawn(1)}\n{invitation(2, "eric")}"
     expect arrive("esther", other_key) == invited(2, 1, "grace", other_key)
+  })
+}
+
+test "a seated student who changes exercise keeps their seat, and each gets their own missed notes" {
+  (mover, stayer) = each(("amina", "bosco"), ("bosco", "amina"))
+  with_staff(() => {
+    for name in ["amina", "bosco"] { _ = arrive(name) }
+    run("grace", ["NEXT", "LOCK"])
+    run("bosco", ["ACCEPT"])
+    expect send(mover, "AMEND 8 {price}").ends_with("OK you're in room 1 with grace, {stayer}")
+    on_seven = leave_note(price)
+    on_eight = leave_note(price, exercise: 8)
+    _ = heard(stayer)
+
+    run("grace", ["CLOSE"])
+    expect heard(stayer) == "{closed(1)}\n{on_seven}"
+    expect heard(mover) == "{closed(1)}\n{on_eight}"
   })
 }
 

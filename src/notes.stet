@@ -124,9 +124,9 @@ pub fn offers(notes: [Note], problem: Problem, rarity: Rarity) -> List<Note> {
 
 // Notes that are ready to be offered to a whole room. `offers` alone would take half a minute over
 // 500 students and 500 long notes, and nobody else could do anything meanwhile.
-pub type Shelf { notes: List<Note>, catalog: Catalog, rarity: Rarity }
+pub type Shelf { notes: List<Note>, catalog: Catalog, rarity: read Rarity }
 
-pub fn Shelf.new(take notes: List<Note>, take rarity: Rarity) -> Shelf {
+pub fn Shelf.new(take notes: List<Note>, rarity: Rarity) -> Shelf {
   var catalog = Catalog()
   for note in notes { catalog.add(note.problem.words, rarity) }
   Shelf { notes, catalog, rarity }

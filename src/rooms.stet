@@ -227,13 +227,18 @@ pub fn offer_missed_notes(edit state: State, room: Room, sent_back: [Place]) {
     was.is_seated() and room.was_seated_before(was.ticket, state.notebook.last_number)
   })
 
-  // Everyone in a room is on the same exercise.
-  exercise = away.first()?.exercise else return
-  shelf = Shelf(state.notebook.on(exercise), state.rarity())
-  for place in away {
-    for note in shelf.offers(state.problem(place)) {
-      if room.was_seated_before(place.ticket, note.number) {
-        state.notices.tell([:student(place.ticket)], "NOTE {note.text()}")
+  if away.is_empty() { return }  // Rarity is slow to work out.
+  rarity = state.rarity()
+
+  // A student may have amended to another exercise since they sat down.
+  for exercise in Set.of(away.map(place => place.exercise)) {
+    shelf = Shelf(state.notebook.on(exercise), rarity)
+    for place in away {
+      if place.exercise != exercise { continue }
+      for note in shelf.offers(state.problem(place)) {
+        if room.was_seated_before(place.ticket, note.number) {
+          state.notices.tell([:student(place.ticket)], "NOTE {note.text()}")
+        }
       }
     }
   }
