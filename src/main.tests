@@ -1625,7 +1625,8 @@ fn Morning.pick(edit self, choices: [Text]) -> Text {
   @rng.choice(choices) else panic("there's something to choose")
 }
 
-// Returns what follows the exercise in an ASK. The lines around an error have other errors' words.
+// Returns what follows the exercise in an ASK or an AMEND. The lines around an error have other
+// errors' words.
 fn Morning.choose_error(edit self) -> Text {
   (error, other) = (@pick(errors), @pick(errors))
   heading = "Traceback (most recent call last):"
@@ -1642,7 +1643,7 @@ fn Morning.choose_error(edit self) -> Text {
 // Most commands suit whoever is on the connection, but anyone may send any of them.
 fn Morning.choose_command(edit self, connection: Str) -> Text {
   for_instructors = "NEXT LOCK UNLOCK SPLIT SOLVE CLOSE DROP LINE SHOW NOTES FORGET SAY STATUS"
-  for_students = "ASK ACCEPT DECLINE LEAVE SAY STATUS"
+  for_students = "ASK AMEND ACCEPT DECLINE LEAVE SAY STATUS"
   verbs = match @model.person_on(connection) {
     _ if @rng.chance(0.05) => "{for_instructors} {for_students} RESUME TEACH QUIT"
     :instructor(_) => for_instructors
@@ -1654,6 +1655,7 @@ fn Morning.choose_command(edit self, connection: Str) -> Text {
   exercise = if @rng.chance(0.85) { 7 } else { 8 }
   match verb {
     "ASK" => "ASK {@pick(student_names)} {exercise}{@choose_error()}"
+    "AMEND" => "AMEND {exercise}{@choose_error()}"
     "SAY" | "SOLVE" => "{verb} words{@rng.below(1000)}"
     "SPLIT" | "DROP" | "SHOW" => "{verb} {@pick(student_names)}"
     "CLOSE" if @rng.chance(0.5) => "CLOSE {@pick(model.staff)}"
@@ -1671,6 +1673,16 @@ fn Morning.choose_command(edit self, connection: Str) -> Text {
   }
 }
 
+// Invitations count apart from the commands that send or withdraw them, or they'd be rare.
+fn outcome_of(command: Str, reply: Str, notices: [Text]) -> Text {
+  if reply.starts_with("ERR") { return reply }
+  for word in ["WITHDRAWN", "INVITED"] {
+    if notices.any(text => text.starts_with(word)) { return word }
+  }
+
+  command.cut(' ').0
+}
+
 // Most random commands are refused, so this draws several, and takes the one whose outcome has been
 // seen least. Asking and opening count for less, so that the line and the rooms fill up.
 fn Morning.choose_step(edit self) -> (Text, Text) {
@@ -1681,16 +1693,14 @@ fn Morning.choose_step(edit self) -> (Text, Text) {
     command = @choose_command(connection)
     var trial = copy @model
     reply = trial.reply(connection, command).trim_prefix(model.prompt)
-    steps.push(
-      (connection, command, if reply.starts_with("ERR") { reply } else { copy command.cut(' ').0 })
-    )
+    steps.push((connection, command, outcome_of(command, reply, trial.told.map(it => it.1))))
   }
 
   @model.told = told
   (connection, command, outcome) =
     steps.min_by(step => @outcomes.get(step.2) else 0) else panic("it drew ten")
   @outcomes.get_or_insert(outcome, 0) += match outcome {
-    "ASK" => 1
+    "ASK" | "INVITED" | "WITHDRAWN" => 1
     "NEXT" => 2
     else => if outcome.starts_with("ERR") { 12 } else { 4 }
   }
@@ -1799,7 +1809,10 @@ test "whatever anyone sends, in any order, the relay agrees with a plain model" 
 test "a long morning with the model has every notice and every refusal that it knows" {
   with_server(() => {
     history = play_morning(1, 1_000)
-    notices = "ASKED TURN INVITED GUEST JOINED DECLINED SAID LEFT SPLIT SOLVED CLOSED DROPPED NOTE"
+    notices = """
+      ASKED AMENDED TURN INVITED WITHDRAWN GUEST JOINED DECLINED SAID LEFT SPLIT SOLVED CLOSED
+      DROPPED NOTE
+      """
     for word in notices.words() { expect history.contains("* {word} ") }
     expect history.contains("- earlier: SAID ") and history.contains("please LEAVE")
     for word in ["SOLVED", "DROPPED"] { expect history.contains("- earlier: {word} ") }

@@ -65,6 +65,7 @@ fn Relay.answer(edit self, connection: Str, command: Str) -> Text {
   who = @person_on(connection)
   match verb {
     "ASK" | "TEACH" | "RESUME" => @admit(connection, verb, rest)
+    "AMEND" => @amend(@pupil_who_is(who), rest)
     "STATUS" => @status(who)
     "QUIT" => "BYE"
     "SAY" => @say(who, rest)
@@ -114,7 +115,8 @@ fn Relay.welcome_back(edit self, connection: Str, who: Person) -> Text {
 // Losing a connection changes nothing else, and nor does a restart, which loses them all.
 pub fn Relay.hang_up(edit self, connection: Str) { @callers[connection] = :stranger }
 
-fn Relay.ask(edit self, connection: Str, request: Str) -> Text {
+// Reads what follows ASK.
+fn pupil_asking(ticket: Int, request: Str) -> Pupil {
   lines = request.trim_suffix("\n.").lines().map(text => copy text)
   parts = lines[0].words().list()
   name = parts[0]
@@ -122,19 +124,65 @@ fn Relay.ask(edit self, connection: Str, request: Str) -> Text {
   error = line_of(sent) else sent[0]
   words = words_in(line_of(sent) else sent.join(" "))
   exercise = parts[1].to_int() else panic("the test gives a number")
-  if @pupils.any(pupil => pupil.name == name) { fail Refused { word: "taken" } }
+  Pupil { ticket, name, exercise, sent, error, words }
+}
+
+fn Relay.ask(edit self, connection: Str, request: Str) -> Text {
+  pupil = pupil_asking(@last_ticket + 1, request)
+  if @pupils.any(other => other.name == pupil.name) { fail Refused { word: "taken" } }
 
   @last_ticket += 1
-  pupil = Pupil { ticket: @last_ticket, name, exercise, sent, error, words }
   @pupils.push(pupil)
-  @errors_seen.push_unique(words)
   @callers[connection] = :student(pupil.ticket)
-  for instructor in staff {
-    @tell(:instructor(instructor), "ASKED {name}, exercise {exercise}: {error}")
+  @announce("ASKED", pupil)
+  @find_room_for(pupil.ticket)
+  "- if you're cut off, connect again and send RESUME code{pupil.ticket}\n" + @advise(pupil)
+}
+
+fn Relay.amend(edit self, was: Pupil, request: Str) -> Text {
+  Pupil { exercise, sent, error, words, .. } = pupil_asking(was.ticket, "{was.name} {request}")
+  me = Pupil { ..was, exercise, sent, error, words }
+  @pupils = @pupils.map(pupil => if pupil == was { me } else { pupil })
+  for edit office in @offices {
+    if office.first.ticket == me.ticket { office.first = me }
   }
 
-  @find_room_for(pupil.ticket)
-  var reply = "- if you're cut off, connect again and send RESUME code{pupil.ticket}\n"
+  @announce("AMENDED", me)
+  is_same = exercise == was.exercise and words == was.words
+  misfits = @pupils.filter(guest => not is_same and @is_misfit(guest, me))
+  for guest in misfits {
+    @move(guest, 0)
+    @tell(
+      :student(guest.ticket),
+      "WITHDRAWN your invitation to room {guest.room} no longer fits, and you keep your place",
+    )
+    @tell_room(guest.room, :stranger, "LEFT {guest.name}")
+  }
+
+  for guest in misfits { @find_room_for(guest.ticket) }
+  if me.room == 0 { @find_room_for(me.ticket) }
+  @advise(me)
+}
+
+// The guest's invitation went by a question that has now changed, and it no longer fits.
+fn Relay.is_misfit(self, guest: Pupil, changed: Pupil) -> Bool {
+  first = @offices.first_where(office => office.room == guest.room)?.first else return false
+  fits = @inside(guest.room).any(other => other.ticket == first.ticket)
+    and guest.exercise == first.exercise
+    and @closeness(first.words, guest.words) >= 0.5
+  is_in_doubt = changed.room == guest.room and [guest.ticket, first.ticket].has(changed.ticket)
+  not guest.is_inside and is_in_doubt and not fits
+}
+
+fn Relay.announce(edit self, word: Str, pupil: Pupil) {
+  @errors_seen.push_unique(pupil.words)
+  for instructor in staff {
+    @tell(:instructor(instructor), "{word} {pupil.name}, exercise {pupil.exercise}: {pupil.error}")
+  }
+}
+
+fn Relay.advise(self, pupil: Pupil) -> Text {
+  var reply = ""
   closest = @closest_tips(pupil)
   for tip in closest { reply.add("- note {tip.text}\n") }
   if not closest.is_empty() { reply.add("- if that solves it, please LEAVE\n") }
