@@ -47,6 +47,13 @@ grace.send("NEXT")
 student.send("LEAVE")
 assert "invited" in student.send(f"ASK late 8 {error(501)}")[-1]
 student.send("DECLINE")
+
+# This AMEND ends an invitation, and then reads all of the notes.
+student.send("LEAVE")
+assert "invited" in student.send(f"ASK late 8 {error(501)}")[-1]
+reply = student.send(f"AMEND 7 {error(0)}")
+assert [line.split()[2] for line in reply if line.startswith("- note ")] == ["500", "499", "498"]
+assert reply[-1] == "OK you're number 499 in line\n"
 grace.send("LOCK")
 grace.send("UNLOCK")
 grace.send("SOLVE so")
