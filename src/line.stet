@@ -68,6 +68,10 @@ pub fn Line.number_in_line(self, ticket: Ticket) -> Int {
 }
 
 pub fn Line.set_exercise(edit self, ticket: Ticket, exercise: Exercise) {
+  claim @places.size == old @places.size and every i, was in old @places {
+    @places[i] == if was.ticket == ticket { Place { ..was, exercise } } else { was }
+  }
+
   @places = @places.map(place => {
     if place.ticket == ticket { Place { ..place, exercise } } else { place }
   })

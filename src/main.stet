@@ -32,6 +32,9 @@ claim never uses rooms.solve except [instructors.run]
 claim never uses guests.lock except [instructors.run]
 claim never uses guests.unlock except [instructors.run]
 claim never uses Line.invite except [guests.invite, guests.unlock]
+claim never uses students.amend except [Session.respond]
+claim never uses State.amend except [students.amend]
+claim never uses Line.set_exercise except [State.amend]
 claim never uses State.remove_student except [students.run, instructors.run]
 claim never uses State.remove_students_seated_in except [instructors.run]
 

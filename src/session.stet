@@ -77,6 +77,7 @@ pub fn Session.respond(
   claim before instructors.run(_, name) { old @role == some(:instructor(name)) }
   claim before instructors.look_up { old @role is some(:instructor(_)) }
   claim before students.run(_, ticket) { old @role == some(:student(ticket)) }
+  claim before students.amend(_, ticket) { old @role == some(:student(ticket)) }
   claim before rooms.say(_, speaker) { old @role == some(speaker) }
 
   // And that only changes with a new ticket, a student's code or an instructor's token.

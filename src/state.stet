@@ -204,6 +204,12 @@ pub spec fn State.has_only_questions_of(self, before: State) -> Bool {
   }
 }
 
+pub spec fn State.keeps_questions_except(self, before: State, ticket: Ticket) -> Bool {
+  every other: Ticket {
+    other == ticket or identical(@saved_question(other), before.saved_question(other))
+  }
+}
+
 pub fn State.question(self, ticket: Ticket) -> Question {
   claim identical(@saved_question(ticket), some(result))
 

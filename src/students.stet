@@ -57,6 +57,7 @@ pub fn ask(edit state: State, request: Ask, code: Str, now: Moment) -> (Ticket, 
     }
   }
 
+  claim if succeeds { state.keeps_questions_except(old state, result.0) }
   claim state.notices.latest <= old state.notices.latest + 3
   claim identical(state.notebook, old state.notebook) and state.has_rooms_of(old state)
 
@@ -73,6 +74,54 @@ pub fn ask(edit state: State, request: Ask, code: Str, now: Moment) -> (Ticket, 
 }
 
 pub fn amend(edit state: State, ticket: Ticket, request: Amend, now: Moment) -> Text {
+  spec before = old state.line.places
+
+  claim succeeds
+    == ((any place in before { place.ticket == ticket })
+      and words.to_compare(request.error).size <= 300)
+  claim if fails { identical(state, old state) }
+
+  // **No place is lost or gained,** and no seat.
+  claim state.line.places.size == before.size and every i, place in before {
+    after = state.line.places[i]
+    after.ticket == place.ticket
+      and after.name == place.name
+      and (after.spot == place.spot
+        or (place.spot is not :seated(_) and after.spot is not :seated(_)))
+  }
+
+  // Nobody else is moved, unless they were invited to this student's room.
+  claim every i, place in before {
+    place.ticket == ticket
+      or state.line.places[i] == place
+      or (place.spot is :invited(room, _) and (old state.line).place_of(ticket)?.room() == room)
+  }
+
+  // **Just their own question is replaced,** and it keeps its code.
+  claim every i, place in before {
+    state.line.places[i].exercise
+      == if succeeds and place.ticket == ticket { request.exercise } else { place.exercise }
+  }
+
+  claim state.keeps_questions_except(old state, ticket)
+  claim if succeeds {
+    state.saved_question(ticket) is some(saved)
+      and saved.error == request.error
+      and identical(saved.words, words.to_compare(request.error))
+      and (old state).saved_question(ticket)?.code_hash == saved.code_hash
+  }
+
+  claim if succeeds {
+    any notes_for(_, sought) returned _ {
+      sought.exercise == request.exercise
+        and identical(sought.words, words.to_compare(request.error))
+    }
+  }
+
+  claim fairness.lets_in_only_guests(old state.line, state.line, has_opened_room: false)
+  claim state.tells_no_former_student(old state)
+  claim identical(state.notebook, old state.notebook) and state.has_rooms_of(old state)
+
   was = state.line.place_of(ticket) else fail Refusal.no_ticket
   earlier = state.problem(was)
   state.amend(ticket, request.exercise, request.error)
@@ -82,9 +131,26 @@ pub fn amend(edit state: State, ticket: Ticket, request: Amend, now: Moment) -> 
     "AMENDED {place.name}, exercise {place.exercise}: {problem.headline}"
   )
 
+  prove state.tells_no_former_student(old state)
+  prove every other in state.line.places {
+    any known in before { known.ticket == other.ticket }
+  }
+
   has_changed = problem.exercise != earlier.exercise or problem.words != earlier.words
   sent_back = if has_changed { withdrawals.after_change(edit state, place) } else { [] }
-  guests.invite(edit state, sent_back + [ticket], now)
+  prove state.tells_no_former_student(old state)
+  prove every other in state.line.places {
+    any known in before { known.ticket == other.ticket }
+  }
+
+  hopefuls = sent_back + [ticket]
+  prove every i, other in before {
+    other.ticket == ticket
+      or (state.line.places[i] == other and not hopefuls.has(other.ticket))
+      or (other.spot is :invited(room, _) and place.room() == room)
+  }
+
+  guests.invite(edit state, hopefuls, now)
   notes_and_status(state, ticket, problem)
 }
 
@@ -146,6 +212,7 @@ pub fn run(edit state: State, ticket: Ticket, command: StudentCommand, now: Mome
   // Whatever a student does, everyone else stays as they were, and so do the notes.
   claim every other in before { other.ticket == ticket or state.line.places.has(other) }
   claim identical(state.notebook, old state.notebook)
+  claim state.has_only_questions_of(old state)
 
   // **An old code can't act on anyone, or hear anything new.**
   claim if every was in before { was.ticket != ticket } { fails and identical(state, old state) }

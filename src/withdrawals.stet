@@ -4,13 +4,55 @@ import ./line { Place, Ticket }
 import ./rooms
 import ./state { Room, State }
 
+// The guest is invited to this room, and either they or its first student have just amended.
+spec fn is_in_doubt(guest: Place, room: Room, amended: Ticket) -> Bool {
+  guest.spot is :invited(to, _)
+    and to == room.number
+    and (guest.ticket == amended or room.first_student == amended)
+}
+
+spec fn still_fits(state: State, guest: Place, room: Room) -> Bool {
+  any first in state.line.places {
+    room.first_student == first.ticket
+      and first.spot == :seated(room.number)
+      and rooms.is_alike(state, first, guest)
+  }
+}
+
 // Call this once the student's question has changed. Returns the tickets of those who lost their
 // invitation.
 pub fn after_change(edit state: State, amended: Place) -> List<Ticket> {
+  // Exactly those whose invitation is in doubt and doesn't fit are waiting again.
+  claim match amended.room() {
+    some(own) => any instructor: Text {
+      old state.rooms.row(instructor) is some(open)
+        and open.number == own
+        and line.sends_back(
+          old state.line.places,
+          state.line.places,
+          was => is_in_doubt(was, open, amended.ticket) and not still_fits(old state, was, open),
+        )
+    }
+    none => state.line.places == old state.line.places
+  }
+
+  claim every i, was in old state.line.places {
+    result.has(was.ticket) == (state.line.places[i].spot != was.spot)
+  }
+
+  claim state.tells_no_former_student(old state)
+
   number = amended.room() else return []
   room = state.rooms.get(rooms.instructor_in(state, number)) else panic("it was just found")
   unsuited = unsuited_guests(state, room, amended.ticket)
-  for guest in unsuited {
+  for at, guest in unsuited {
+    invariant line.sends_back(
+      old state.line.places,
+      state.line.places,
+      was => unsuited[..at].has(was),
+    )
+    invariant state.tells_no_former_student(old state)
+
     state.line.send_back(guest.ticket)
     state.notices.tell(
       [:student(guest.ticket)],
@@ -23,6 +65,11 @@ pub fn after_change(edit state: State, amended: Place) -> List<Ticket> {
 }
 
 fn unsuited_guests(state: State, room: Room, amended: Ticket) -> List<Place> {
+  claim every guest in result { state.line.places.has(guest) }
+  claim every guest in state.line.places {
+    result.has(guest) == (is_in_doubt(guest, room, amended) and not still_fits(state, guest, room))
+  }
+
   in_doubt = rooms.members(state, room.number).filter(guest => {
     not guest.is_seated() and (guest.ticket == amended or room.first_student == amended)
   })
