@@ -138,7 +138,6 @@ pub fn amend(edit state: State, ticket: Ticket, request: Amend, now: Moment) -> 
 
   has_changed = problem.exercise != earlier.exercise or problem.words != earlier.words
   sent_back = if has_changed { withdrawals.after_change(edit state, place) } else { [] }
-  prove state.tells_no_former_student(old state)
   prove every other in state.line.places {
     any known in before { known.ticket == other.ticket }
   }

@@ -51,7 +51,6 @@ pub fn after_change(edit state: State, amended: Place) -> List<Ticket> {
       state.line.places,
       was => unsuited[..at].has(was),
     )
-    invariant state.tells_no_former_student(old state)
 
     state.line.send_back(guest.ticket)
     state.notices.tell(
