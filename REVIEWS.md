@@ -78,3 +78,96 @@ These follow README.md or NOTES.md, but could hurt a student. I saw each of them
    one-line error, where a line that's just `leave` gives up the place.
 8. **One student can use up the whole address's limit.** After a script's 1,000 AMENDs, which take a tenth
    of a second, a classmate's first ASK got `ERR slow_down`.
+
+## 2027-01-07, of 294941f
+The code is as the last review saw it, so its findings stand. I ran the built relay over TCP, and tried:
+- Upgrading from each of the four earlier releases, with notes, seats and invitations, and then going back.
+  Nothing was lost, and the old builds refuse the new data.
+- Rooms that meet: ignored invitations, an instructor who has gone or been renamed, and forgotten notes.
+- 500 students talking in one room while one of them doesn't read, 72,000 commands on one connection,
+  and ten SIGTERMs while 20 callers asked. No line of talk or confirmed place was lost.
+- Odd INSTRUCTORS, names and exercise numbers, HTTP inside a paste, and telnet's own bytes.
+- Real output from IPython, doctest, unittest, asyncio, Node, Java, gcc and Rust.
+
+I saw no panic, lost data or lost place. The bugs are again in matching errors.
+
+### Bugs
+Each case is on a new relay. amina and then bosco ask on exercise 7, and grace sends NEXT.
+
+**1. What an IPython traceback raised is missed.** amina pastes this, from IPython 8.12, with its path shortened.
+
+    ---------------------------------------------------------------------------
+    KeyError                                  Traceback (most recent call last)
+    File shop.py:3
+          1 cart = {}
+          2 if cart: print("Error: not empty")
+    ----> 3 cart["price"]
+
+    KeyError: 'price'
+
+bosco pastes IPython's traceback for the one line `{}["price"]`.
+- Right: bosco is invited, and `KeyError: 'price'` is shown. It's "the last thing that a Python traceback
+  raised" (README.md), and by rule 7 nothing else in the paste counts.
+- Seen: he isn't, and her error is shown as `2 if cart: print("Error: not empty")`.
+- It also brings the wrong students together. If bosco has her first two lines and then `1/0`, he's invited.
+  After `SOLVE use cost`, a student with that ZeroDivisionError is offered the note and asked to LEAVE if
+  it helps. One with `KeyError: 'price'` is offered nothing.
+- Two students whose different `assert` lines end in a bare `AssertionError: ` are kept apart, and LINE
+  shows each error as the row of dashes. A ValueError that's raised while handling a KeyError is shown and
+  matched as the KeyError.
+
+**2. So is what a traceback raised, if all of its lines are indented or have a prefix.** bosco pastes this, and
+amina pastes the same with four spaces before each line.
+
+    Traceback (most recent call last):
+      File "shop.py", line 4, in checkout
+    KeyError: 'price'
+
+    During handling of the above exception, another exception occurred:
+
+    Traceback (most recent call last):
+      File "shop.py", line 4, in checkout
+    ValueError: no such item
+
+- Right: bosco is invited, and `ValueError: no such item` is shown, for the same reasons.
+- Seen: he isn't, and her error is shown as `KeyError: 'price'`. It's the same with `web-1  | ` before each line.
+- `python3 -m doctest` indents its tracebacks. One that ends in `AssertionError` is shown as a row of stars,
+  and isn't matched with a plain traceback that ends the same way.
+
+**3. A file's name with spaces leaves its words in the error, if it has no folder.** This is close to the last
+review's third bug. amina asks with `cart (1).c:1:20: error: expected ';'`, and bosco with
+`my first shop.c:1:20: error: expected ';'`. gcc begins its lines so for such files.
+- Right: bosco is invited. NOTES.md lets a file's own name have spaces if a line number ends it.
+- Seen: he isn't. With `./` before both names, he is.
+
+### For the owner to decide
+These follow README.md or NOTES.md, or neither says, but they could hurt a student. I saw each of them.
+1. **An abandoned room goes on taking guests, and NEXT then passes them over.** grace opens a room for amina,
+   both QUIT, and the relay restarts. bosco asks with amina's error, is invited, and accepts. eric is told
+   `0 waiting` and `ERR nobody`, and then gets chantal, who asked after bosco. bosco stays there until
+   someone thinks to send `CLOSE grace`, and he can't leave the room without giving up his place.
+2. **Classmates' thanks can push the solution out of RESUME.** amina is cut off in a room of eleven. grace says
+   the fix, the other ten each SAY thanks and LEAVE, and grace sends `SOLVE as I said above`. amina's RESUME
+   has the thanks and that note, but not the fix, though a late guest would have been shown it.
+3. **ACCEPT and DECLINE answer whichever invitation is newest.** chantal is invited to room 2, which closes as
+   she types, so she's invited to room 1. Her DECLINE turns down room 1, which by rule 9 is for good.
+4. **An instructor isn't told when a colleague's NEXT takes their guest.** bosco and chantal ignore grace's
+   invitation for 30 seconds, and eric's NEXT seats bosco. grace gets no notice. chantal, with the same
+   error, isn't invited to eric's room.
+5. **A line of the student's code can be taken for the error.** Python's SyntaxError and Node both print the
+   code first. So `print("Error: no price"` or `console.error("Error:", cart.item.price);` is shown and
+   compared, and a classmate with the same real error isn't invited.
+6. **A sentence that begins with a route can lose all of its words.** Two students who both ask with
+   `/checkout returns undefined price, see routes/cart.js` aren't matched.
+7. **Smaller things keep like errors apart:** different UUIDs in `KeyError: UUID('…')`, an `é` that one
+   student has as two characters, and a `File` line that a terminal broke in two. There the broken-off
+   `ckout` was taken for what was raised.
+8. **An instructor's pasted code runs as commands.** Of a SAY with several lines, only the first is said. A
+   later line `close` closed the room, and `next` opened another.
+9. **A forgotten note is still handed out.** bosco is cut off when a wrong note is left, and grace FORGETs it.
+   His RESUME then shows it to him for the first time, with no sign that it was deleted.
+10. **A student can look much like an instructor.** One named `instructor` is heard as
+    `SAID instructor: grace: …`, and one named `grace` as `SAID grace: …`. A name may also have U+13442, a
+    blank that Unicode counts as a letter, between `instructor` and `grace`. I didn't see how terminals draw it.
+11. **A telnet client that negotiates first is hung up on.** With its option bytes before a good ASK, the
+    reply is `ERR unknown`. A byte order mark there does the same. I sent those bytes by hand.
