@@ -1037,6 +1037,10 @@ const paste_b = """
   KeyError: 'price'
   """
 
+fn traceback(raised: Str) -> Text {
+  "Traceback (most recent call last):\n  File \"shop.py\", line 4, in checkout\n{raised}"
+}
+
 // Joins the line with a paste, and returns the notes that were offered.
 fn paste(name: Str, error: Str, exercise: Int = 7) -> List<Text> {
   offered(name, exercise, "\n{error}\n.")
@@ -1331,6 +1335,66 @@ test "a seated student who changes exercise keeps their seat, and each gets thei
     run("grace", ["CLOSE"])
     expect heard(stayer) == "{closed(1)}\n{on_seven}"
     expect heard(mover) == "{closed(1)}\n{on_eight}"
+  })
+}
+
+const seated = "ERR seated you're in a room, so SAY what has changed, or ask to be split off"
+
+test "a seated student may only reword their question, so the note is filed under what was solved" {
+  with_staff(() => {
+    students: List<Text> = ["amina", "bosco", "chantal"]
+    for name in students { _ = arrive(name) }
+    run("grace", ["NEXT"])
+    run("bosco", ["ACCEPT"])
+    for name in students + ["grace", "eric"] { _ = heard(name) }
+
+    expect send("amina", "AMEND 7 TypeError: bad operand") == seated
+    expect send("amina", "AMEND 17 {price}") == seated
+    expect send("bosco", "AMEND 8 {other_key}") == seated
+    for name in students + ["grace", "eric"] { expect heard(name) == "" }
+    expect send("chantal", "STATUS") == "{in_line(1)}, and invited to room 1 with grace"
+
+    expect send("amina", "AMEND 7\n{traceback(price)}\n.")
+      == "{model.prompt}OK you're in room 1 with grace, bosco"
+    for name in ["grace", "eric"] { expect heard(name) == "* AMENDED amina, exercise 7: {price}" }
+    expect_shown("amina", traceback(price))
+
+    run("grace", ["SOLVE use cost"])
+    expect offered("didier", 7, price) == [`1 from grace, on "KeyError: 'price'": use cost`]
+    expect offered("esther", 7, "TypeError: bad operand") == []
+  })
+}
+
+test "an amendment goes by whether the student is seated when its paste ends" {
+  with_staff(() => {
+    _ = arrive("amina")
+    expect send("amina", "AMEND 8") == model.prompt.trim_end()
+    run("grace", ["NEXT"])
+    expect send("amina", "{other_key}\n.")
+      == "{seated}\n* TURN it's your turn: you're in room 1 with grace"
+    expect send("grace", "LINE")
+      == "- amina, exercise 7, in room 1 with grace: {price}\nOK 1 in line"
+    run("grace", ["SPLIT amina"])
+    expect send("amina", "AMEND 8 {other_key}") == "{split_off}\n{in_line(1)}"
+
+    run("grace", ["CLOSE", "NEXT"])
+    expect send("amina", "AMEND 9").ends_with(model.prompt.trim_end())
+    run("grace", ["SPLIT amina"])
+    expect send("amina", "oops\n.") == "{in_line(1)}\n{split_off}"
+  })
+}
+
+test "a seated student's amendment gets any other refusal first" {
+  with_staff(() => {
+    _ = arrive("amina")
+    run("grace", ["NEXT"])
+    _ = heard("amina")
+    too_many = List.filled_by(301, i => "w{i}").join(" ")
+    expect send("amina", "AMEND seven oops").starts_with("ERR exercise")
+    expect send("amina", "AMEND 8\n\n.").starts_with("{model.prompt}ERR usage")
+    expect send("amina", "AMEND 8 {too_many}").starts_with("ERR too_long")
+    replies = List.filled_by(20, _ => send("amina", "AMEND 8 oops\n".repeat(60)))
+    expect replies[0].starts_with(seated) and replies[19].contains("ERR slow_down")
   })
 }
 
