@@ -151,7 +151,23 @@ pub State is saved_state.Stored {
 
     kept_questions = tx.keeps_rule("a question is only edited by amending it", is_as_asked)
     proved require kept_questions
+
+    kept_seated = tx.keeps_rule(
+      "a seated student's exercise and words don't change",
+      keeps_seated_problem(before, after, amended),
+    )
+    proved require kept_seated
   }
+}
+
+// SOLVE finishes with everyone who is seated, and files its note under one of their problems. Other
+// rules keep the question of every student but the one who has just amended.
+fn keeps_seated_problem(before: State, after: State, amended: Ticket?) -> Bool {
+  ticket = amended else return true
+  was = before.line.place_of(ticket) else return true
+  not was.is_seated()
+    or (after.line.place_of(ticket)?.exercise == was.exercise
+      and after.questions.get(ticket)?.words == before.questions.get(ticket)?.words)
 }
 
 pub spec fn State.differs_only_in_notices(self, before: State) -> Bool {

@@ -220,9 +220,19 @@ test "an invitation can't stand once the guest or the first student is on anothe
   expect broken_rule(before, state => state.amend(ticket, 8, "oops"))
     == "an invitation stays on its first student's exercise"
   expect broken_rule(before, state => {
-    state.amend(ticket, 8, "oops")
+    state.amend(5, 8, "oops")
     state.line.send_back(5)
   }) is none
+}
+
+test "a seated student's question may be reworded, but not given another exercise or other words" {
+  before = class_with_latecomer()
+  ticket = each(1, 2)
+  (exercise, error) = each((8, "oops"), (7, "oops again"))
+  expect broken_rule(before, state => state.amend(ticket, exercise, error))
+    == "a seated student's exercise and words don't change"
+  expect broken_rule(before, state => state.amend(ticket, 7, "shop.py:3 OOPS")) is none
+  expect broken_rule(before, state => state.amend(3, exercise, error)) is none
 }
 
 test "a room can't invite a student again, or lose track of an invitation" {
