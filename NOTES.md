@@ -1,14 +1,5 @@
 # Notes
 
-## Open questions
-The ticket for AMEND doesn't say what it does to a student who has an invitation or a seat.
-1. Should an invitation outlast an AMEND that leaves the guest unlike the room's first student? For now
-   it's withdrawn, to keep rule 2, whichever of the two amended. By rule 9, amending back doesn't
-   restore it.
-2. Should a seated student who amends stay in the room, even on another exercise? For now they do, and
-   the instructor can SPLIT them. Otherwise SOLVE finishes with them too, and if they've waited longest
-   there, its note is filed under their new question.
-
 ## Rules that must always hold
 1. If I've waited longest, I'm in the next room that opens.
 2. However late I'm invited, it's on my own exercise, and my error is like that of the room's first
@@ -28,6 +19,7 @@ The ticket for AMEND doesn't say what it does to a student who has an invitation
     down, or anything from another room.
 11. Amending never costs me my place in line, and never puts me ahead of anyone who asked before me.
 12. Only my own AMEND changes my exercise or my error.
+13. While I'm seated, my exercise and the words that I'm compared by don't change.
 
 ## Other rules that a user would notice
 **Comparing errors**
@@ -70,12 +62,11 @@ The ticket for AMEND doesn't say what it does to a student who has an invitation
 - An instructor has one room at a time, and it stays open when they disconnect or everyone leaves.
 
 **Amending**
-- A student who is in a room is still in line, so they may amend. Nobody loses a seat by an AMEND.
-- An AMEND that changes the exercise or the compared words puts the student's own invitation in doubt,
-  or if they're seated as a room's first student, all of that room's. Each stands, with its half minute
-  still running, if the first student is seated there, on the guest's exercise and with a similar error.
-  Otherwise the guest gets WITHDRAWN, and the room gets LEFT, as for a SPLIT.
-- Later guests are compared with the first student's question as it now stands.
+- An AMEND that changes the exercise or the compared words puts the student's invitation in doubt. It
+  stands, with its half minute still running, if the first student is seated there, on the guest's
+  exercise and with a similar error. Otherwise the guest gets WITHDRAWN, and the room gets LEFT, as for a
+  SPLIT. By rule 9, amending back doesn't restore it.
+- An AMEND that gets `ERR seated` still counts toward the address's limit.
 
 **Notes**
 - A note is filed under the error of the longest-waiting student in the room, or if it's empty, of

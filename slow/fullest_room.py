@@ -1,7 +1,7 @@
 #!/usr/bin/env python3
 # The most that one CLOSE can have to do: 499 seated students have each missed 500 of the longest
 # notes on errors like their own, and rarity goes by 1,000 other errors that share no word. Then
-# they're all invited to another room, until its first student amends. It takes a few minutes. Run it
+# they're all invited to another room, and one amends their way out. It takes a few minutes. Run it
 # in an empty folder, with the built program's path in PROGRAM and a free port in PORT.
 import os
 import sys
@@ -66,9 +66,8 @@ for i, student in enumerate(students, 1):
     offered = [int(student.read_through("* NOTE")[-1].split()[2]) for _ in range(3)]
     assert offered == [i, 500, 498 if i == 499 else 499], offered
     student.read_through("* INVITED")
-passer.send(f"AMEND 7 {words(300, 300)}")
-for student in students:
-    student.read_through("* WITHDRAWN")
+students[0].send(f"AMEND 7 {words(300, 300)}")
+students[0].read_through("* WITHDRAWN")
 grace.send("STATUS")
 print("slowest, in ms:", {verb: round(seconds * 1000) for verb, seconds in slowest.items()})
 assert slowest["CLOSE"] < 5, "everyone else had to wait for that CLOSE"

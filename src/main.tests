@@ -1282,12 +1282,12 @@ test "a guest who amends to another problem loses that invitation for good, but 
 }
 
 test "an invitation that still fits stands, and its half minute doesn't start again" {
-  who = each("amina", "bosco")
+  (who, error) = each(("amina", "Missing cart total"), ("bosco", "cart total missing after login"))
   with_staff(() => {
     for name in ["amina", "bosco"] { _ = arrive(name, "cart total missing") }
     run("grace", ["NEXT", "LOCK"])
     wait(25s)
-    run(who, ["AMEND 7 cart total missing after login"])
+    run(who, ["AMEND 7 {error}"])
     expect send("eric", "NEXT").contains("ERR deciding")
     wait(5s)
     expect send("eric", "NEXT").starts_with("- bosco, exercise 7, in room 2 with eric")
@@ -1305,36 +1305,17 @@ test "once the first student has gone, a guest only keeps their invitation with 
   })
 }
 
-test "when a first student amends, those whom they no longer suit go on, and new guests match them" {
+test "a guest whose invitation is withdrawn goes on to a room on their new question" {
   with_staff(() => {
-    for name in ["amina", "bosco", "chantal", "didier"] { _ = arrive(name) }
-    run("grace", ["NEXT"])
-    run("bosco", ["DECLINE"])
-    run("chantal", ["ACCEPT"])
-    run("eric", ["NEXT"])
-    for name in ["amina", "didier"] { _ = heard(name) }
-
-    expect send("amina", "AMEND 7 {other_key}")
-      == "OK you're in room 1 with grace, chantal\n* LEFT didier"
-    expect heard("didier") == "{withdrawn(1)}\n{invitation(2, "eric")}"
-    expect arrive("esther", other_key) == invited(2, 1, "grace", other_key)
-  })
-}
-
-test "a seated student who changes exercise keeps their seat, and each gets their own missed notes" {
-  (mover, stayer) = each(("amina", "bosco"), ("bosco", "amina"))
-  with_staff(() => {
-    for name in ["amina", "bosco"] { _ = arrive(name) }
-    run("grace", ["NEXT", "LOCK"])
-    run("bosco", ["ACCEPT"])
-    expect send(mover, "AMEND 8 {price}").ends_with("OK you're in room 1 with grace, {stayer}")
-    on_seven = leave_note(price)
-    on_eight = leave_note(price, exercise: 8)
-    _ = heard(stayer)
-
-    run("grace", ["CLOSE"])
-    expect heard(stayer) == "{closed(1)}\n{on_seven}"
-    expect heard(mover) == "{closed(1)}\n{on_eight}"
+    _ = arrive("amina")
+    _ = arrive("bosco", other_key)
+    for name in ["grace", "eric"] { run(name, ["NEXT"]) }
+    expect arrive("chantal") == invited(1, 1, "grace")
+    expect send("chantal", "AMEND 7 {other_key}") == """
+      {in_line(1)}, and invited to room 2 with eric
+      {withdrawn(1)}
+      {invitation(2, "eric", other_key)}
+      """
   })
 }
 
@@ -1395,6 +1376,19 @@ test "a seated student's amendment gets any other refusal first" {
     expect send("amina", "AMEND 8 {too_many}").starts_with("ERR too_long")
     replies = List.filled_by(20, _ => send("amina", "AMEND 8 oops\n".repeat(60)))
     expect replies[0].starts_with(seated) and replies[19].contains("ERR slow_down")
+  })
+}
+
+test "a guest who amends and accepts at once is either seated or amended, and not both" {
+  with_staff(() => {
+    _ = arrive("amina")
+    code = ask("bosco", 7, price)
+    run("grace", ["NEXT"])
+    run("phone", ["RESUME {code}"])
+    commands = [("phone", "AMEND 8 oops"), ("bosco", "ACCEPT")]
+    replies = simulate(only: [], () => tasks.map(commands, ((who, command)) => send(who, command)))
+    standing = if replies[0] == seated { "7, in room 1 with grace: {price}" } else { "8: oops" }
+    expect send("eric", "LINE").ends_with("- bosco, exercise {standing}\nOK 2 in line")
   })
 }
 
@@ -1503,6 +1497,46 @@ test "a student who asked before there were amendments can make one" {
     teach("grace")
     run("grace", ["SOLVE use cost"])
     expect next_room() == ["bosco", "chantal"]
+  })
+}
+
+// This was saved when a seated student could amend to another problem. Grace's locked room seats
+// Amina, its first student, on exercise 8, and Bosco on 7, both with the KeyError. Chantal is
+// seated there on 9, and her words include "my" and "first", from her file's name.
+const mixed_room_header: [u8] = embed "../test/mixed_room/state.0"
+const mixed_room_journal: [u8] = embed "../test/mixed_room/state.1"
+
+fn with_mixed_room(scenario: fn()) {
+  with_files([("data/state.0", mixed_room_header), ("data/state.1", mixed_room_journal)], () => {
+    for name in ["grace", "eric"] { teach(name) }
+    run("amina", ["RESUME a8938b8cbc464abb8457ee5dee6796ea"])
+    run("bosco", ["RESUME 7ddb547aef1f895e09bf6ec5238a4dc0"])
+    run("chantal", ["RESUME 58c3f97e31255d6a332831a03c0a68db"])
+    scenario()
+  })
+}
+
+test "students who were saved in one room on different exercises each get their own missed notes" {
+  with_mixed_room(() => {
+    on_seven = leave_note(price)
+    on_eight = leave_note(price, exercise: 8)
+    run("grace", ["CLOSE"])
+    expect heard("amina") == "{closed(1)}\n{on_eight}"
+    expect heard("bosco") == "{closed(1)}\n{on_seven}"
+    expect heard("chantal") == closed(1)
+  })
+}
+
+test "a room that was saved with different exercises still takes guests, and is solved" {
+  with_mixed_room(() => {
+    expect send("amina", "AMEND 7 {price}") == seated
+    expect send("bosco", "AMEND 7 {price}") == "OK you're in room 1 with grace, amina, chantal"
+    run("grace", ["UNLOCK"])
+    expect arrive("didier") == in_line(1)
+    expect arrive("esther", exercise: 8) == invited(2, 1, "grace")
+    run("esther", ["ACCEPT"])
+    run("grace", ["SOLVE use cost"])
+    expect send("grace", "LINE") == "- didier, exercise 7: {price}\nOK 1 in line"
   })
 }
 
@@ -1883,7 +1917,7 @@ test "a long morning with the model has every notice and every refusal that it k
 
     refusals = """
       forbidden teaching asked taken no_ticket no_room uninvited no_note no_student elsewhere busy
-      deciding nobody empty code token
+      deciding nobody empty code token seated
       """
     for word in refusals.words() { expect history.contains("ERR {word}\n") }
   })

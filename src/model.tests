@@ -142,36 +142,36 @@ fn Relay.ask(edit self, connection: Str, request: Str) -> Text {
 fn Relay.amend(edit self, was: Pupil, request: Str) -> Text {
   Pupil { exercise, sent, error, words, .. } = pupil_asking(was.ticket, "{was.name} {request}")
   me = Pupil { ..was, exercise, sent, error, words }
+  is_same = exercise == was.exercise and words == was.words
+  if was.is_inside and not is_same { fail Refused { word: "seated" } }
+
   @pupils = @pupils.map(pupil => if pupil == was { me } else { pupil })
   for edit office in @offices {
     if office.first.ticket == me.ticket { office.first = me }
   }
 
   @announce("AMENDED", me)
-  is_same = exercise == was.exercise and words == was.words
-  misfits = @pupils.filter(guest => not is_same and @is_misfit(guest, me))
-  for guest in misfits {
-    @move(guest, 0)
+  is_withdrawn = not is_same and @is_misfit(me)
+  if is_withdrawn {
+    @move(me, 0)
     @tell(
-      :student(guest.ticket),
-      "WITHDRAWN your invitation to room {guest.room} no longer fits, and you keep your place",
+      :student(me.ticket),
+      "WITHDRAWN your invitation to room {me.room} no longer fits, and you keep your place",
     )
-    @tell_room(guest.room, :stranger, "LEFT {guest.name}")
+    @tell_room(me.room, :stranger, "LEFT {me.name}")
   }
 
-  for guest in misfits { @find_room_for(guest.ticket) }
-  if me.room == 0 { @find_room_for(me.ticket) }
+  if is_withdrawn or me.room == 0 { @find_room_for(me.ticket) }
   @advise(me)
 }
 
-// The guest's invitation went by a question that has now changed, and it no longer fits.
-fn Relay.is_misfit(self, guest: Pupil, changed: Pupil) -> Bool {
+// The guest has an invitation that doesn't fit.
+fn Relay.is_misfit(self, guest: Pupil) -> Bool {
   first = @offices.first_where(office => office.room == guest.room)?.first else return false
   fits = @inside(guest.room).any(other => other.ticket == first.ticket)
     and guest.exercise == first.exercise
     and @closeness(first.words, guest.words) >= 0.5
-  is_in_doubt = changed.room == guest.room and [guest.ticket, first.ticket].has(changed.ticket)
-  not guest.is_inside and is_in_doubt and not fits
+  not fits
 }
 
 fn Relay.announce(edit self, word: Str, pupil: Pupil) {

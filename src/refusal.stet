@@ -15,6 +15,7 @@ pub table Refusal | explanation: Str {
   nobody          | "nobody is waiting"
   deciding        | "the longest-waiting student has just been invited to another room, so try again in half a minute"
   uninvited       | "you have no invitation to answer"
+  seated          | "you're in a room, so SAY what has changed, or ask to be split off"
   too_long        | "that error is too long, so send just the part that matters"
   busy            | "you have a room open already"
   no_room         | "that needs a room, and there isn't one"

@@ -230,7 +230,7 @@ pub fn offer_missed_notes(edit state: State, room: Room, sent_back: [Place]) {
   if away.is_empty() { return }  // Rarity is slow to work out.
   rarity = state.rarity()
 
-  // A student may have amended to another exercise since they sat down.
+  // In old data, a room's students may be on different exercises.
   for exercise in Set.of(away.map(place => place.exercise)) {
     shelf = Shelf(state.notebook.on(exercise), rarity)
     for place in away {

@@ -306,9 +306,13 @@ pub fn State.amend(edit self, ticket: Ticket, exercise: Exercise, error: Str) {
 }
 
 fn new_question(error: Str, code_hash: CodeHash) -> Question {
-  question = Question { error, words: words.to_compare(error), code_hash }
-  if question.words.size > max_words { fail Refusal.too_long }
-  question
+  Question { error, words: words_within_limit(error), code_hash }
+}
+
+pub fn words_within_limit(error: Str) -> Words {
+  compared = words.to_compare(error)
+  if compared.size > max_words { fail Refusal.too_long }
+  compared
 }
 
 // The student's code, as it was in `before`, leads to this notice.

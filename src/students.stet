@@ -8,7 +8,7 @@ import ./notices { Notices, Role }
 import ./protocol { Amend, Ask, StudentCommand }
 import ./refusal { Refusal }
 import ./rooms
-import ./state { State }
+import ./state { State, words_within_limit }
 import ./transcripts { Transcripts }
 import ./withdrawals
 import ./wording
@@ -77,8 +77,13 @@ pub fn amend(edit state: State, ticket: Ticket, request: Amend, now: Moment) -> 
   spec before = old state.line.places
 
   claim succeeds
-    == ((any place in before { place.ticket == ticket })
-      and words.to_compare(request.error).size <= 300)
+    == (words.to_compare(request.error).size <= 300 and any place in before {
+      place.ticket == ticket
+        and (place.spot is not :seated(_)
+          or (place.exercise == request.exercise
+            and (old state).saved_question(ticket)?.words == words.to_compare(request.error)))
+    })
+
   claim if fails { identical(state, old state) }
 
   // **No place is lost or gained,** and no seat.
@@ -90,12 +95,8 @@ pub fn amend(edit state: State, ticket: Ticket, request: Amend, now: Moment) -> 
         or (place.spot is not :seated(_) and after.spot is not :seated(_)))
   }
 
-  // Nobody else is moved, unless they were invited to this student's room.
-  claim every i, place in before {
-    place.ticket == ticket
-      or state.line.places[i] == place
-      or (place.spot is :invited(room, _) and (old state.line).place_of(ticket)?.room() == room)
-  }
+  // Nobody else is moved.
+  claim every i, place in before { place.ticket == ticket or state.line.places[i] == place }
 
   // **Just their own question is replaced,** and it keeps its code.
   claim every i, place in before {
@@ -123,7 +124,10 @@ pub fn amend(edit state: State, ticket: Ticket, request: Amend, now: Moment) -> 
   claim identical(state.notebook, old state.notebook) and state.has_rooms_of(old state)
 
   was = state.line.place_of(ticket) else fail Refusal.no_ticket
-  earlier = state.problem(was)
+  compared = words_within_limit(request.error)
+  has_changed = request.exercise != was.exercise or compared != state.question(ticket).words
+  if has_changed and was.is_seated() { fail Refusal.seated }
+
   state.amend(ticket, request.exercise, request.error)
   place = Place { ..was, exercise: request.exercise }
   problem = state.problem(place)
@@ -136,20 +140,8 @@ pub fn amend(edit state: State, ticket: Ticket, request: Amend, now: Moment) -> 
     any known in before { known.ticket == other.ticket }
   }
 
-  has_changed = problem.exercise != earlier.exercise or problem.words != earlier.words
-  sent_back = if has_changed { withdrawals.after_change(edit state, place) } else { [] }
-  prove every other in state.line.places {
-    any known in before { known.ticket == other.ticket }
-  }
-
-  hopefuls = sent_back + [ticket]
-  prove every i, other in before {
-    other.ticket == ticket
-      or (state.line.places[i] == other and not hopefuls.has(other.ticket))
-      or (other.spot is :invited(room, _) and place.room() == room)
-  }
-
-  guests.invite(edit state, hopefuls, now)
+  if has_changed { withdrawals.after_change(edit state, place) }
+  guests.invite(edit state, [ticket], now)
   notes_and_status(state, ticket, problem)
 }
 
