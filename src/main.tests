@@ -910,6 +910,80 @@ test "a note is filed under a late guest's error, if they have waited longer tha
   })
 }
 
+// ## Getting out of a room
+
+test "a guest can get out of an abandoned room, but its first student can't decline" {
+  with_staff(() => {
+    code = ask("amina", 7, price)
+    run("grace", ["NEXT"])
+    for name in ["amina", "grace"] { expect send(name, "QUIT").ends_with("BYE") }
+    _ = arrive("bosco")
+    run("bosco", ["ACCEPT"])
+    _ = arrive("chantal", exercise: 8)
+
+    expect send("bosco", "DECLINE") == in_line(1)
+    expect send("eric", "NEXT").contains("- bosco, exercise 7, in room 2 with eric")
+    run("phone", ["RESUME {code}"])
+    expect send("phone", "DECLINE").starts_with("ERR uninvited")
+  })
+}
+
+test "a seated guest who declines gets the notes that they missed, and isn't invited back" {
+  with_staff(() => {
+    for name in ["amina", "bosco", "chantal"] { _ = arrive(name) }
+    run("grace", ["NEXT"])
+    run("bosco", ["ACCEPT"])
+    run("chantal", ["DECLINE"])
+    run("eric", ["NEXT", "SOLVE use cost"])
+    for name in ["grace", "amina"] { _ = heard(name) }
+
+    expect send("bosco", "DECLINE") == "{in_line(1)}\n* NOTE 1 from eric, on \"{price}\": use cost"
+    for name in ["grace", "amina"] { expect heard(name) == "* LEFT bosco" }
+    run("grace", ["LOCK", "UNLOCK"])
+    for name in ["bosco", "eric"] { expect heard(name) == "" }
+  })
+}
+
+test "a seated guest who declines is invited to another room that suits them" {
+  with_staff(() => {
+    _ = arrive("amina")
+    run("grace", ["NEXT"])
+    _ = arrive("bosco")
+    run("bosco", ["DECLINE"])
+    run("eric", ["NEXT"])
+    expect arrive("chantal") == invited(1, 2, "eric")
+    run("chantal", ["ACCEPT"])
+    expect send("chantal", "DECLINE") == invited(1, 1, "grace")
+  })
+}
+
+test "a guest can get out once the first student has gone, and no note is filed under their error" {
+  command = each("SPLIT amina", "DROP amina")
+  with_staff(() => {
+    for name in ["amina", "bosco"] { _ = arrive(name) }
+    run("grace", ["NEXT", "LOCK", command])
+    run("bosco", ["ACCEPT"])
+    expect send("bosco", "DECLINE") == in_line(if command == "SPLIT amina" { 2 } else { 1 })
+    expect send("grace", "SOLVE use cost").contains("ERR empty")
+  })
+}
+
+test "a seated guest who declines just as the room is solved is either helped, or keeps their place" {
+  with_staff(() => {
+    for name in ["amina", "bosco"] { _ = arrive(name) }
+    run("grace", ["NEXT"])
+    run("bosco", ["ACCEPT"])
+    commands = [("bosco", "DECLINE"), ("grace", "SOLVE use cost")]
+    replies = simulate(only: [], () => tasks.map(commands, ((who, command)) => send(who, command)))
+
+    told = replies[0] + heard("bosco")
+    got_out = told.starts_with(in_line(1))
+    expect told.contains("* SOLVED") == not got_out
+    expect told.contains("* NOTE 1 from grace") == got_out
+    expect send("bosco", "STATUS").starts_with(if got_out { in_line(1) } else { "ERR no_ticket" })
+  })
+}
+
 // ## Coming back after the end
 
 const out_of_line = "OK you're no longer in line"
@@ -1486,6 +1560,16 @@ test "a room from before late invitations takes no guests, and only repeats what
       == "{said_by_grace(said_since)}OK you're in room 1 with grace, amina"
     run("grace", ["CLOSE"])
     expect next_room() == ["amina", "bosco", "chantal"]
+  })
+}
+
+test "a guest can get out of a room that doesn't know its first student" {
+  is_amina_there = each(true, false)
+  with_files([("data/state.0", old_room_header), ("data/state.1", old_room_journal)], () => {
+    teach("grace")
+    if not is_amina_there { run("grace", ["DROP amina"]) }
+    run("bosco", ["RESUME 7777c4932831172862a15a6d6564e9b0", "ACCEPT"])
+    expect send("bosco", "DECLINE") == in_line(1)
   })
 }
 
