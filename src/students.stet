@@ -181,6 +181,19 @@ pub fn status(state: State, ticket: Ticket) -> Text {
   }
 }
 
+// The student is invited to a room, or is seated in one that their own turn didn't open.
+spec fn is_guest(state: State, place: Place) -> Bool {
+  match place.spot {
+    :waiting => false
+    :invited(_, _) => true
+    :seated(number) => every instructor: Text {
+      if state.rooms.row(instructor) is some(room) and room.number == number {
+        room.first_student != place.ticket
+      }
+    }
+  }
+}
+
 pub fn run(edit state: State, ticket: Ticket, command: StudentCommand, now: Moment) -> Text {
   spec before = old state.line.places
 
@@ -198,6 +211,12 @@ pub fn run(edit state: State, ticket: Ticket, command: StudentCommand, now: Mome
       :decline => line.sends_on(before, state.line.places, now, was => was.ticket == ticket)
       :leave => state.line.places == before.filter(was => was.ticket != ticket)
     }
+  }
+
+  // **A guest can always get out,** whoever else has gone.
+  claim if command is :decline
+      and (any was in before { was.ticket == ticket and is_guest(old state, was) }) {
+    succeeds
   }
 
   // Whatever a student does, everyone else stays as they were, and so do the notes.
