@@ -1,5 +1,9 @@
 # Notes
 
+## Open questions
+1. May a first student DECLINE in a room that was saved before there were late invitations? Such a room
+   doesn't record who that is. For now anyone who is seated there may, to keep rule 14.
+
 ## Rules that must always hold
 1. If I've waited longest, I'm in the next room that opens.
 2. However late I'm invited, it's on my own exercise, and my error is like that of the room's first
@@ -20,6 +24,7 @@
 11. Amending never costs me my place in line, and never puts me ahead of anyone who asked before me.
 12. Only my own AMEND changes my exercise or my error.
 13. While I'm seated, my exercise and the words that I'm compared by don't change.
+14. As a guest, I can always get out of a room without losing my place.
 
 ## Other rules that a user would notice
 **Comparing errors**
@@ -70,7 +75,7 @@
 
 **Notes**
 - A note is filed under the error of the longest-waiting student in the room, or if it's empty, of
-  the last one who left by themselves. With neither, the room can only be closed.
+  the last one who sent LEAVE there. With neither, the room can only be closed.
 - A student who asks is offered the three closest notes. Of equally close ones the newer counts as the
   closer, so a fourth note on the very same error hides the first.
 - A new note is also offered to those who are waiting, and not to those in another room. An offer

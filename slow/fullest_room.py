@@ -60,9 +60,11 @@ sign_in(f"TEACH {TOKEN}-too").send("NEXT")
 students = [sign_in(f"RESUME {code}") for code in codes]
 grace = sign_in(f"TEACH {TOKEN}")
 grace.send("SPLIT s1")
+students[1].send("DECLINE")
 grace.send("CLOSE")
 for i, student in enumerate(students, 1):
-    student.read_through("* SPLIT" if i == 1 else "* CLOSED")
+    if i != 2:
+        student.read_through("* SPLIT" if i == 1 else "* CLOSED")
     offered = [int(student.read_through("* NOTE")[-1].split()[2]) for _ in range(3)]
     assert offered == [i, 500, 498 if i == 499 else 499], offered
     student.read_through("* INVITED")

@@ -1611,6 +1611,15 @@ test "students who were saved in one room on different exercises each get their 
   })
 }
 
+test "a guest who was saved on another exercise than their room's gets out with their own notes" {
+  with_mixed_room(() => {
+    on_seven = leave_note(price)
+    _ = leave_note(price, exercise: 8)
+    expect send("amina", "DECLINE").starts_with("ERR uninvited")
+    expect send("bosco", "DECLINE") == "{in_line(1)}\n{on_seven}"
+  })
+}
+
 test "a room that was saved with different exercises still takes guests, and is solved" {
   with_mixed_room(() => {
     expect send("amina", "AMEND 7 {price}") == seated
@@ -1632,6 +1641,7 @@ test "a caller is told how to begin, and HELP lists their own commands" {
     teach("grace")
     (student, instructor) = (send("amina", "help"), send("grace", "help"))
     expect student.contains("- DECLINE") and not student.contains("- NEXT")
+    expect student.contains("or leave a room that you joined, and keep your place")
     expect student.contains("- AMEND exercise [error]") and not instructor.contains("- AMEND")
     expect instructor.contains("- NEXT") and not instructor.contains("- DECLINE")
     expect instructor.contains("is shown the last 20 things that you said")

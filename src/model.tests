@@ -236,6 +236,15 @@ fn Relay.run_as_student(edit self, me: Pupil, verb: Str) -> Text {
     return "OK you've left the line"
   }
 
+  is_first = @offices.any(office => office.room == me.room and office.first.ticket == me.ticket)
+  if verb == "DECLINE" and me.is_inside and not is_first {
+    @move(me, 0)
+    @offer_missed_tips(me)
+    @tell_room(me.room, who, "LEFT {me.name}")
+    @find_room_for(me.ticket)
+    return @status(who)
+  }
+
   if me.room == 0 or me.is_inside { fail Refused { word: "uninvited" } }
   if verb == "ACCEPT" {
     @move(me, me.room, is_inside: true)

@@ -266,12 +266,29 @@ fn decline(edit state: State, place: Place, now: Moment) -> Text {
 
   claim fairness.lets_in_only_guests(old state.line, state.line, has_opened_room: false)
 
-  // An invitation can always be declined.
-  claim if (old state.line.places).has(place) { succeeds == (place.spot is :invited(_, _)) }
+  claim if (old state.line.places).has(place) and is_guest(old state, place) { succeeds }
 
-  :invited(room, _) = place.spot else fail Refusal.uninvited
+  // Nobody can decline their own turn, or when they have no room or invitation.
+  claim if succeeds {
+    place.spot is :invited(_, _) or any instructor: Text {
+      old state.rooms.row(instructor) is some(open)
+        and place.spot == :seated(open.number)
+        and open.first_student != place.ticket
+    }
+  }
+
+  instructor = rooms.instructor_in(state, place.room() else fail Refusal.uninvited)
+  room = state.rooms.get(instructor) else panic("it was just found")
+  if place.is_seated() and room.first_student == place.ticket { fail Refusal.uninvited }
+
   state.line.send_back(place.ticket)
-  state.notices.tell([:instructor(rooms.instructor_in(state, room))], "DECLINED {place.name}")
+  if place.is_seated() {
+    rooms.offer_missed_notes(edit state, room, [place])
+    rooms.tell_of_exit(edit state, place, :student(place.ticket))
+  } else {
+    state.notices.tell([:instructor(instructor)], "DECLINED {place.name}")
+  }
+
   guests.invite(edit state, [place.ticket], now)
   status(state, place.ticket)
 }

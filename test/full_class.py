@@ -50,10 +50,11 @@ for student in students[1:]:
 
 grace.send("SAY " + "x" * 8000)
 assert grace.send("SPLIT s250") == ["OK s250 is number 1 in line\n"]
+assert students[251].send("DECLINE") == ["OK you're number 2 in line\n"]
 assert grace.send("SOLVE " + "x" * 8000) == [f"OK that's note {NOTES + 1}\n"]
 for i, student in enumerate(students):
-    student.read_through(f"* NOTE {NOTES + 1}" if i == 250 else "* SOLVED")
-assert len(grace.send("LINE")) == 2
+    student.read_through(f"* NOTE {NOTES + 1}" if i in (250, 251) else "* SOLVED")
+assert len(grace.send("LINE")) == 3
 assert Client().send(f"ASK late 7 {words('same', 299)}")[1].startswith(f"- note {NOTES + 1} ")
 
 server.terminate()
