@@ -1185,6 +1185,78 @@ test "a long error's line is compared to its end, though it's cut where it's sho
   })
 }
 
+// Amina and then Bosco paste, and Grace opens a room. Returns whether Bosco is invited.
+fn are_matched(aminas: Str, boscos: Str) -> Bool {
+  _ = paste("amina", aminas)
+  _ = paste("bosco", boscos)
+  teach("grace")
+  next_room().has("bosco")
+}
+
+fn errors_shown() -> List<Text> {
+  send("grace", "LINE").lines().filter_map(row => row.cut_text(": ").1.map(error => copy error))
+}
+
+const in_notebook = """
+  ---------------------------------------------------------------------------
+  KeyError                                  Traceback (most recent call last)
+  File shop.py:3
+        1 cart = \{}
+        2 if cart: print("Error: not empty")
+  ----> 3 cart["price"]
+
+  KeyError: 'price'
+  """
+
+test "a notebook's traceback is matched by what it raised" {
+  on_windows = in_notebook
+    .replace("File shop.py:3", `C:\Users\amina\shop.py in checkout()`)
+    .replace("\n\n", "\n...\n")
+  aminas = each(copy in_notebook, on_windows)
+  with_server(() => {
+    expect are_matched(aminas, price)
+    expect errors_shown() == [price, price]
+  })
+}
+
+test "notebooks that show the same code aren't matched if they raised different things" {
+  by_zero = "ZeroDivisionError: division by zero"
+  with_server(() => expect not are_matched(in_notebook, in_notebook.replace(price, by_zero)))
+}
+
+fn prefixed(prefix: Str, error: Str) -> Text { prefix + error.replace("\n", "\n{prefix}") }
+
+test "an indented or prefixed chain of tracebacks is matched by the last thing raised" {
+  prefix = each("    ", "web-1  | ")
+  raised = "ValueError: no such item"
+  chain = """
+    {traceback(price)}
+    During handling of the above exception, another exception occurred:
+    {traceback(raised)}
+    """
+  with_server(() => {
+    expect are_matched(prefixed(prefix, chain), chain)
+    expect errors_shown() == [raised, raised]
+    expect_shown("amina", prefixed(prefix, chain))
+  })
+}
+
+test "a traceback that follows a prompt is matched by what it raised" {
+  raised = "KeyboardInterrupt"
+  with_server(() => {
+    expect are_matched("Price? ^C{traceback(raised)}", traceback(raised))
+    expect errors_shown() == [raised, raised]
+  })
+}
+
+test "an indented traceback may begin on the ASK line" {
+  with_server(() => {
+    run("amina", ["ASK amina 7 {prefixed("    ", traceback("KeyboardInterrupt"))}\n."])
+    teach("grace")
+    expect errors_shown() == ["KeyboardInterrupt"]
+  })
+}
+
 test "a traceback that begins on the ASK line is read up to the dot" {
   with_server(() => {
     reply = send("amina", "ASK amina 7 {paste_a}\n.")
