@@ -35,3 +35,69 @@ test "whatever code it shows, a chain of tracebacks is summed up by the last thi
   output = chain.join("\nDuring handling of the above exception, another exception occurred:\n\n")
   expect headline("$ python shop.py\nLoading\n{output}$ \n") == raised.text
 }
+
+// What a program may have left on the line where a heading begins.
+table Unfinished | text: Str {
+  nothing        | ""
+  prompt         | "Price? ^C"
+  label          | "Total: "
+  word           | "Key"
+  progress       | "  0%|    | 0/10"
+  accented       | "Quantité é"
+}
+
+// A narrow notebook has no gap between the name of what was raised and the heading.
+type Printer = terminal(Unfinished) | notebook(has_gap: Bool)
+
+fn printed(printer: Printer, calls: [Code], raised: Raised) -> Text {
+  match printer {
+    :terminal(unfinished) => unfinished.text + traceback(calls, raised)
+    :notebook(has_gap) => {
+      gap = if has_gap { "      " } else { "" }
+      cells = calls.map(code => "File shop.py:3\n      2 price\n----> 3 {code.text}\n\n").join("")
+      "{raised.text.cut(':').0}{gap}{heading.replace(":", "")}{cells}{raised.text}\n"
+    }
+  }
+}
+
+// What loggers, containers and chat programs put before each line. Several may add up.
+table Prefix | text: Str {
+  space      | " "
+  indent     | "    "
+  container  | "web-1  | "
+  quote      | ">"
+  named      | "app: "
+  level      | "ERROR: "
+  logger     | "ERROR:root:"
+  pytest     | "E   "
+  boxed      | "│ "
+}
+
+fn prefixed(prefix: Str, output: Str) -> Text {
+  output.lines().map(line => "{prefix}{line}\n").join("")
+}
+
+test "however tracebacks are printed and prefixed, they're summed up by the last thing raised" (
+  handled: List<(Printer, List<Code>, Raised)>,
+  last: (Printer, List<Code>, Raised),
+  prefixes: List<Prefix>,
+) {
+  output = (handled + [last])
+    .map(((printer, calls, raised)) => printed(printer, calls, raised))
+    .join("\nDuring handling of the above exception, another exception occurred:\n\n")
+  prefix = prefixes.map(it => it.text).join("")
+  expect headline("help\n{prefixed(prefix, output)}thanks") == last.2.text
+}
+
+test "any text at all may be a traceback's prefix" (text: Text, calls: List<Code>, raised: Raised) {
+  expect headline(prefixed(text.replace("\n", ""), traceback(calls, raised))) == raised.text
+}
+
+test "a prefix is left out even if lines without it come between, or the traceback is cut short" {
+  web = "web-1  | "
+  start = prefixed(web, heading + call("price"))
+  expect headline("{start}db-1   | ready\n\n{web}AssertionError") == "AssertionError"
+  expect headline("{web}{heading}{prefixed("web-2  | ", call("f()") + "KeyError")}{web}OSError")
+    == "OSError"
+  expect headline(prefixed(web, traceback([], :described)) + start) == "KeyError: 'price'"
+}
