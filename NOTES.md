@@ -3,6 +3,9 @@
 ## Open questions
 1. May a first student DECLINE in a room that was saved before there were late invitations? Such a room
    doesn't record who that is. For now anyone who is seated there may, to keep rule 14.
+2. Where does a prefix end, if it runs straight into the name before a notebook's heading, as `x` does in
+   `xKeyError   Traceback`? Nothing tells the two apart, so for now its last letters count as part of the
+   name. That's an exception to rule 15.
 
 ## Rules that must always hold
 1. If I've waited longest, I'm in the next room that opens.
@@ -25,6 +28,8 @@
 12. Only my own AMEND changes my exercise or my error.
 13. While I'm seated, my exercise and the words that I'm compared by don't change.
 14. As a guest, I can always get out of a room without losing my place.
+15. Putting the same indent or prefix before every line of my traceback doesn't change what it's taken
+    to have raised.
 
 ## Other rules that a user would notice
 **Comparing errors**
@@ -35,6 +40,10 @@
 - A path may have spaces in it if it begins a line, follows a quote or a bracket, or runs from a home
   folder or a drive to a file. The file's own name may too, if a quote, a bracket or a line number
   ends it. A bare `'sales data.csv'` leaves the word "sales", except after a traceback's `File`.
+- A prefix is also left out if a prompt or a notebook's label comes between it and the heading. So is an
+  indent that the heading has lost, as on an ASK line, if a `File "…"` line comes next.
+- What's before a heading isn't left out of a line where it's the whole name that was raised, as under
+  `KeyErrorTraceback`.
 - Case, word order and repeats don't count. An error with no words left, such as `404`, is like no other.
 - Rarity goes by the last 1,000 different errors, on any exercise. An error counts once, however many
   students have it. A few words, such as "traceback" and "line", count as common from the start. In a

@@ -1900,6 +1900,8 @@ fn Morning.choose_error(edit self) -> Text {
     "\n{error[..3]}\n{error[4..]}\n.",
     "\nmy error: \n{other}\n  OSERROR: {error}\nException: {other}\n.",
     "\n{other}\n{heading}\n  print('error: {other}')\nOSError: {error}\n.",
+    "\nPrice? ^C{heading}\n  print('error: {other}')\nOSError: {error}\n.",
+    "\napp: {heading}\napp:   print('error: {other}')\napp: OSError: {error}\n.",
     " {heading}\n  print('error: {other}')\n  QUIT\nOSError: {error}\n.",
   ])
 }

@@ -456,7 +456,12 @@ fn Relay.tell_room(edit self, room: Int, from: Person, text: Str) {
 
 // The error's line. A traceback here always ends with what it raised.
 fn line_of(sent: [Text]) -> Text? {
-  if sent.has("Traceback (most recent call last):") { return sent.last() }
+  for text in sent {
+    if text.strip_suffix("Traceback (most recent call last):") is some(prefix) {
+      return (try sent.last()).trim_prefix(prefix)
+    }
+  }
+
   for text in sent {
     for label in ["error:", "exception:"] {
       if text.lower_ascii().cut_text(label).1 is some(rest) and rest.trim() != "" {

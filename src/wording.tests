@@ -41,7 +41,7 @@ table Unfinished | text: Str {
   nothing        | ""
   prompt         | "Price? ^C"
   label          | "Total: "
-  word           | "Key"
+  word           | "Keys"
   progress       | "  0%|    | 0/10"
   accented       | "Quantité é"
 }
