@@ -1249,6 +1249,15 @@ test "a traceback that follows a prompt is matched by what it raised" {
   })
 }
 
+test "a traceback is matched by what it raised, even if that has an unusual name" {
+  raised = each("main.<locals>.OutOfStock: no bolts", "StockÉpuisé: plus de boulons")
+  (boscos, is_alike) = each((raised, true), ("main.<locals>.BadPrice: below zero\nthanks", false))
+  with_server(() => {
+    expect are_matched("{traceback(raised)}\nthanks", traceback(boscos)) == is_alike
+    expect errors_shown()[0] == raised
+  })
+}
+
 test "an indented traceback may begin on the ASK line" {
   with_server(() => {
     run("amina", ["ASK amina 7 {prefixed("    ", traceback("KeyboardInterrupt"))}\n."])
