@@ -101,3 +101,51 @@ test "a prefix is left out even if lines without it come between, or the traceba
     == "OSError"
   expect headline(prefixed(web, traceback([], :described)) + start) == "KeyError: 'price'"
 }
+
+table Initial | text: Str {
+  latin       | "Stock"
+  underscore  | "_"
+  accented    | "É"
+  decomposed  | "E\u{301}"
+  cyrillic    | "Ошибка"
+  han         | "缺货"
+  devanagari  | "त्रुटि"
+}
+
+type NamePart = letters(Initial) | digits(u8) | dot | locals
+
+fn NamePart.text(self) -> Text {
+  match self {
+    :letters(initial) => initial.text
+    :digits(number) => "{number}"
+    :dot => "."
+    :locals => "<locals>"
+  }
+}
+
+// Lines that may come between a heading and what was raised, and nearly look like it.
+table Decoy | text: Str {
+  dots      | "..."
+  number    | "404"
+  numbered  | "3: total"
+  drive     | `C:\Users\amina\shop.py in checkout()`
+  position  | "shop.py:3"
+  logged    | "WARNING:root:slow"
+  scope     | "<locals>"
+  lambda    | "main.<lambda>"
+  sentence  | "my error: here"
+  symbol    | "→Error"
+  mark      | "\u{301}"
+}
+
+test "what was raised is the first line that's a name, with or without a message" (
+  decoys: List<Decoy>,
+  initial: Initial,
+  parts: List<NamePart>,
+) {
+  name = initial.text + parts.map(part => part.text()).join("")
+  above = decoys.map(decoy => "{decoy.text}\n").join("")
+  for ending in ["", ":", ": no bolts: 3 wanted", ":\u{a0}from a web page"] {
+    expect headline("{heading}{call("price")}{above}{name}{ending} \nthanks") == name + ending
+  }
+}
