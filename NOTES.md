@@ -44,6 +44,7 @@
   indent that the heading has lost, as on an ASK line, if a `File "…"` line comes next.
 - What's before a heading isn't left out of a line where it's the whole name that was raised, as under
   `KeyErrorTraceback`.
+- A raised name's letters may have combining marks, and any kind of space may follow its colon.
 - Case, word order and repeats don't count. An error with no words left, such as `404`, is like no other.
 - Rarity goes by the last 1,000 different errors, on any exercise. An error counts once, however many
   students have it. A few words, such as "traceback" and "line", count as common from the start. In a

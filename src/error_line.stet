@@ -58,11 +58,24 @@ fn Prefix.strip(self, line: Str) -> Str {
 }
 
 pub fn could_be_raised(line: Str) -> Bool {
-  (name, _) = line.trim_end().cut(':')
-  not name.is_empty() and name.chars.all(char => is_name_char(char))
+  (name, message) = line.trim_end().cut(':')
+  is_name(name) and (message?.chars.first() else ' ').is_space()
 }
 
-fn is_name_char(char: Char) -> Bool { char is 'a'..='z' | 'A'..='Z' | '0'..='9' | '.' | '_' }
+// A class that's defined inside a function has a name such as main.<locals>.OutOfStock.
+fn is_name(text: Str) -> Bool {
+  text.chars.first() is some(first)
+    and (unicode.is_letter(first) or first == '_')
+    and text.replace("<locals>", "").chars.all(char => is_name_char(char))
+}
+
+// Some alphabets write their accents or their vowels as marks.
+fn is_name_char(char: Char) -> Bool {
+  unicode.is_letter(char)
+    or unicode.is_digit(char)
+    or char is '.' | '_'
+    or unicode.category(char) is :nonspacing_mark | :spacing_mark
+}
 
 // A line such as "my error:" only introduces one.
 pub fn names_an_error(line: Str) -> Bool {

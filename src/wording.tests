@@ -146,6 +146,6 @@ test "what was raised is the first line that's a name, with or without a message
   name = initial.text + parts.map(part => part.text()).join("")
   above = decoys.map(decoy => "{decoy.text}\n").join("")
   for ending in ["", ":", ": no bolts: 3 wanted", ":\u{a0}from a web page"] {
-    expect headline("{heading}{call("price")}{above}{name}{ending} \nthanks") == name + ending
+    expect error_line.of("{heading}{call("price")}{above}{name}{ending} \nthanks") == name + ending
   }
 }
