@@ -387,6 +387,23 @@ test "students with the same error are brought together, whatever their files ar
   })
 }
 
+test "a file's name before a line number doesn't keep students apart, even with spaces in it" {
+  (aminas, boscos) = each(
+    (
+      "My First App/cart.c:3:5: error: expected ';'",
+      "Week Two Work/cart.c:3:5: error: expected ';'",
+    ),
+    ("cart (1).c:1:20: error: expected ';'", "my first shop.c:9: error: expected ';'"),
+    ("undefined total in cart.js:12:5", "undefined total in shop.js:40:1"),
+  )
+  with_server(() => {
+    _ = ask("amina", 7, aminas)
+    _ = ask("bosco", 7, boscos)
+    teach("grace")
+    expect next_room() == ["amina", "bosco"]
+  })
+}
+
 // ## Catching up
 
 fn said_by_grace(texts: [Text]) -> Text {
