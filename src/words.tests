@@ -76,6 +76,33 @@ test "wherever an error names a file, all of its path goes, and none of the othe
   expect stripped("{folder}data not copied to {folder}old by setup.py") == "not copied to by"
 }
 
+test "wherever a compiler was run, the file that begins each of its lines goes" (
+  root: Root?,
+  folders: List<Name>,
+  name: Name,
+  line: u64,
+  column: u64?,
+) {
+  folder = (root?.path else "") + folders.map(it => "{it.text}{root?.slash else "/"}").join("")
+  position = if column is some(number) { "{line}:{number}" } else { "{line}" }
+  for extension in ["c", "test.js", "JAVA"] {
+    start = "{folder}{name.text}.{extension}:{position}:"
+    expect stripped("{start} unused total\n  {start} see /home/My App/a.h:2 above")
+      == "unused total see above"
+  }
+}
+
+test "the words before a file's name are kept, unless the line begins as a compiler's does" {
+  for ending in [
+    ":12:5", ":12", ":12:5 ", ": 12: ", "::5: ", ":12:: ", ":1:2:3: ", ":3x: ", "):3: ",
+  ] {
+    expect stripped("undefined total in cart.js{ending}") == "undefined total in"
+  }
+
+  expect stripped("no such user.name:3: here") == "no such user name here"
+  expect stripped("error: no total in cart.c:3: here") == "error no total in here"
+}
+
 test "no word of any text is empty or begins with a digit" (error: Text) {
   for word in of(error) { expect not word.is_empty() and not word[0].is_digit() }
 }
