@@ -37,9 +37,10 @@
   their words together.
 - A file name is anything with a slash in it, or with a well-known extension, so `res.json` is taken
   for one. A number is a word that begins with a digit, or seven or more hex digits. `TS2304` is kept.
-- A path may have spaces in it if it begins a line, follows a quote or a bracket, or runs from a home
+- Besides the file that begins a compiler's line, a path may have spaces in it if it has a root, such as
+  `/`, `./` or a drive, and begins a line or follows a quote or a bracket. So may one that runs from a home
   folder or a drive to a file. The file's own name may too, if a quote, a bracket or a line number
-  ends it. A bare `'sales data.csv'` leaves the word "sales", except after a traceback's `File`.
+  ends such a path. A bare `'sales data.csv'` leaves the word "sales", except after a traceback's `File`.
 - A prefix is also left out if a prompt or a notebook's label comes between it and the heading. So is an
   indent that the heading has lost, as on an ASK line, if a `File "…"` line comes next.
 - What's before a heading isn't left out of a line where it's the whole name that was raised, as under
@@ -50,7 +51,8 @@
   students have it. A few words, such as "traceback" and "line", count as common from the start. In a
   paste with no error's line, a framework's own stack frames have to be learned.
 - Rarity keeps the errors that were saved when whole pastes were compared, with all of their words,
-  until 1,000 newer ones push them out. That's the one exception to rule 7.
+  until 1,000 newer ones push them out. And an error or a note keeps the words that it was saved with, even
+  if its line or its file's name would now be read differently. Those are the exceptions to rule 7.
 - All of an error's line is compared, but LINE, notices and a note's title cut it to 120 columns.
 
 **Rooms**

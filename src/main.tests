@@ -1731,6 +1731,13 @@ test "a room that was saved with different exercises still takes guests, and is 
   })
 }
 
+test "a seated student keeps their saved words, though the same error would now have others" {
+  with_mixed_room(() => {
+    expect send("chantal", "AMEND 9 my first shop.c:9: error: expected ';'") == seated
+    run("chantal", ["DECLINE", "AMEND 9 my first shop.c:9: error: expected ';'"])
+  })
+}
+
 // ## Help
 
 test "a caller is told how to begin, and HELP lists their own commands" {

@@ -30,7 +30,8 @@ pub fn to_compare(error: Str) -> Words {
 
 pub fn of(error: Str) -> Words {
   var found = Words()
-  for chunk in with_short_paths(error).split_in(separators) {
+  text = error.split('\n').map(line => without_leading_file(line)).join("\n")
+  for chunk in with_short_paths(text).split_in(separators) {
     if has_slash(chunk) { continue }
     for piece in chunk.split(':') {
       if is_file_name(without_query(piece)) { continue }
@@ -41,6 +42,17 @@ pub fn of(error: Str) -> Words {
   }
 
   found
+}
+
+// A compiler begins a line with a file and a position, as in "My App/cart (1).c:3:5: error".
+fn without_leading_file(line: Str) -> Str {
+  (name, after_name) = line.cut(':')
+  (position, message) = (after_name else return line).cut_text(": ")
+  numbers = position.split(':').list()
+  is_position = message is not none
+    and numbers.size <= 2
+    and numbers.all(number => not number.is_empty() and number.bytes.all(byte => byte.is_digit()))
+  if is_position and has_known_extension(name) { line[name.size..] } else { line }
 }
 
 // A path may have spaces in it, as "/home/My First App/main.py" does, so paths are found before the
@@ -126,7 +138,11 @@ fn without_query(piece: Str) -> Str {
 }
 
 fn is_file_name(piece: Str) -> Bool {
-  (_, extension) = unicode.trim_where(piece, char => not is_word_char(char)).cut_last('.')
+  has_known_extension(unicode.trim_where(piece, char => not is_word_char(char)))
+}
+
+fn has_known_extension(name: Str) -> Bool {
+  (_, extension) = name.cut_last('.')
   extension is some(text) and extensions.has(text.lower_ascii())
 }
 

@@ -92,13 +92,14 @@ test "wherever a compiler was run, the file that begins each of its lines goes" 
   }
 }
 
-test "the words before a file's name are kept, unless the line begins as a compiler's does" {
+test "nothing but the file at the start of a compiler's line is taken for its name" {
   for ending in [
     ":12:5", ":12", ":12:5 ", ": 12: ", "::5: ", ":12:: ", ":1:2:3: ", ":3x: ", "):3: ",
   ] {
     expect stripped("undefined total in cart.js{ending}") == "undefined total in"
   }
 
+  expect stripped("cart.c:3: /checkout fails in a/b") == "fails in"
   expect stripped("no such user.name:3: here") == "no such user name here"
   expect stripped("error: no total in cart.c:3: here") == "error no total in here"
 }
