@@ -9,7 +9,8 @@ const for_students = """
   - AMEND exercise [error]   correct what you asked, and keep your place
   - RESUME code              get back to your place after being cut off
   - ACCEPT                   join the room that you're invited to
-  - DECLINE                  turn the invitation down, or leave a room that you joined, and keep your place
+  - DECLINE                  turn the invitation down, or leave a room as a guest, and keep your place
+  -                          (a room's first student, whose turn it is, can't decline)
   - LEAVE                    give up your place
   - TEACH token              sign in as an instructor
   """

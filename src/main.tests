@@ -1746,7 +1746,7 @@ test "a caller is told how to begin, and HELP lists their own commands" {
     teach("grace")
     (student, instructor) = (send("amina", "help"), send("grace", "help"))
     expect student.contains("- DECLINE") and not student.contains("- NEXT")
-    expect student.contains("or leave a room that you joined, and keep your place")
+    expect student.contains("leave a room as a guest") and student.contains("first student")
     expect student.contains("- AMEND exercise [error]") and not instructor.contains("- AMEND")
     expect instructor.contains("- NEXT") and not instructor.contains("- DECLINE")
     expect instructor.contains("is shown the last 20 things that you said")
