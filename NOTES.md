@@ -5,7 +5,7 @@
    doesn't record who that is. For now anyone who is seated there may, to keep rule 14.
 2. Where does a prefix end, if it runs straight into the name before a notebook's heading, as `x` does in
    `xKeyError   Traceback`? Nothing tells the two apart, so for now its last letters count as part of the
-   name. That's an exception to rule 15.
+   name. The same goes for a prompt, if no `File "…"` line comes next. That's an exception to rule 15.
 
 ## Rules that must always hold
 1. If I've waited longest, I'm in the next room that opens.
@@ -92,8 +92,8 @@
   closer, so a fourth note on the very same error hides the first.
 - A new note is also offered to those who are waiting, and not to those in another room. An offer
   doesn't cost a place.
-- When SPLIT or CLOSE sends a seated student back, their three closest notes are picked as for an ASK.
-  Each that was left since they took this seat follows the SPLIT or CLOSED as a NOTE, closest first. If
+- When SPLIT, CLOSE or DECLINE sends a seated student back, their three closest notes are picked as for an
+  ASK. Each that was left since they took this seat follows any SPLIT or CLOSED as a NOTE, closest first. If
   they sat down before the relay recorded seats, all three count as new.
 - A note that was saved when whole pastes were compared goes by its title, if that's surely the error's
   line. Otherwise it keeps the paste's words. If the paste may have had such a line, as when the title
