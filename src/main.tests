@@ -5,59 +5,16 @@ import server/scenarios {
   checkpoint, close, count_writes_containing, kill, move_clock, power_loss, send_sigterm,
   set_disk_fault, start, wait, write_bytes, write_bytes_until,
 }
-import ./help
 import ./model { Relay }
 import ./refusal { Refusal }
+import ./scenes/helpers {
+  after_welcome, arrive, ask, closed, code_in, exchange, expect_shown, heard, in_line, invitation,
+  invited, key_error, leave_note, next_room, offered, open_first_room, other_key, paste, paste_a,
+  price, run, said_by_grace, seated, send, split_off, teach, token, traceback, with_files,
+  with_server, with_staff, withdrawn,
+}
 
 with scenarios
-
-fn token(instructor: Str) -> Text { "the-secret-token-of-{instructor}" }
-
-fn with_files(files: [(Str, [u8])], scenario: fn()) {
-  tokens = ["grace", "eric", "diane"].map(name => "{name}:{token(name)}").join(",")
-  scenarios.run(
-    main,
-    settings: ["--listen", "127.0.0.1:8090", "INSTRUCTORS={tokens}"],
-    files: files,
-    scenario,
-  )
-}
-
-fn with_server(scenario: fn()) { with_files([], scenario) }
-
-fn after_welcome(bytes: [u8]) -> Text {
-  bytes.utf8_lossy().trim_prefix("* {help.welcome}\n").trim_end()
-}
-
-fn exchange(connection: Str, text: Str) -> scenarios.Reply {
-  write_bytes_until(connection, "{text}\n", 10s, so_far => after_welcome(so_far.bytes()) != "")
-}
-
-// Sends a line on the named connection, which stays open, and returns what arrives.
-fn send(connection: Str, text: Str) -> Text { after_welcome(exchange(connection, text).bytes()) }
-
-// Returns what has arrived on the connection since it was last read.
-fn heard(connection: Str) -> Text {
-  write_bytes(connection, "", 1s).bytes().utf8_lossy().trim_end()
-}
-
-fn code_in(reply: Str) -> Text {
-  (_, code) = reply.lines()[0].cut_text("RESUME ")
-  code else panic("there's no code in {reply}")
-}
-
-// Joins the line on a connection that's named after the student, and returns their code.
-fn ask(name: Str, exercise: Int, error: Str) -> Text {
-  reply = send(name, "ASK {name} {exercise} {error}")
-  expect reply.contains("OK you're number")
-  code_in(reply)
-}
-
-fn teach(name: Str) {
-  expect send(name, "TEACH {token(name)}").contains("OK {name}, ")
-}
-
-fn in_line(number: Int) -> Text { "OK you're number {number} in line" }
 
 test "a lost connection or a power cut doesn't cost a student their place" {
   with_server(() => {
@@ -195,33 +152,6 @@ test "instructors hear who asks, and a student hears that they were dropped" {
 }
 
 // ## Rooms
-
-fn key_error(name: Str) -> Text { "/home/{name}/shop.py:{name.size}: KeyError: 'price'" }
-
-// Amina, Chantal and David have the same problem. Bosco has another, and Eliane has theirs on
-// another exercise. Grace opens a room, and Eric is free. Returns Chantal's code.
-fn open_first_room() -> Text {
-  _ = ask("amina", 7, key_error("amina"))
-  _ = ask("bosco", 7, "IndentationError: unexpected indent")
-  code = ask("chantal", 7, key_error("chantal"))
-  _ = ask("david", 7, key_error("david"))
-  _ = ask("eliane", 8, key_error("eliane"))
-  for name in ["grace", "eric"] { teach(name) }
-
-  expect send("grace", "NEXT") == """
-    - amina, exercise 7, in room 1 with grace: {key_error("amina")}
-    - chantal, exercise 7, invited to room 1 with grace: {key_error("chantal")}
-    - david, exercise 7, invited to room 1 with grace: {key_error("david")}
-    OK grace, you're in room 1
-    """
-  expect heard("amina") == "* TURN it's your turn: you're in room 1 with grace"
-  for name in ["chantal", "david"] {
-    expect heard(name)
-      == "* INVITED to room 1 with grace, so ACCEPT or DECLINE. It's about: {key_error("amina")}"
-  }
-
-  code
-}
 
 test "a guest may accept, or decline and keep their place" {
   with_server(() => {
@@ -406,10 +336,6 @@ test "a file's name before a line number doesn't keep students apart, even with 
 
 // ## Catching up
 
-fn said_by_grace(texts: [Text]) -> Text {
-  texts.map(text => "- earlier: SAID instructor grace: {text}\n").join("")
-}
-
 test "a guest who accepts is shown the instructor's last 20 lines, and no student's" {
   with_server(() => {
     _ = open_first_room()
@@ -452,13 +378,6 @@ test "a guest who accepts just as the instructor speaks gets the line once" {
 
 // ## Notes
 
-// Asks, and returns the notes that were offered.
-fn offered(name: Str, exercise: Int, error: Str) -> List<Text> {
-  reply = send(name, "ASK {name} {exercise} {error}")
-  expect reply.contains("OK you're number")
-  reply.lines().filter_map(text => text.strip_prefix("- note ").map(note => copy note))
-}
-
 test "a solved room's note is offered to later students with that problem, until it's forgotten" {
   with_server(() => {
     _ = open_first_room()
@@ -496,20 +415,6 @@ test "a note is about a student who was helped, even one who has left, and not o
     expect send("amina", "STATUS").ends_with(in_line(1))
   })
 }
-
-// Eric helps a newcomer with this error, when nobody else is waiting. Returns the note's notice.
-fn leave_note(error: Str, exercise: Int = 7) -> Text {
-  if arrive("passer", error, exercise).contains("* INVITED") { run("passer", ["DECLINE"]) }
-  expect send("eric", "NEXT").contains("- passer, exercise {exercise}, in room")
-  (_, number) = send("eric", "SOLVE use cost").cut_text("OK that's note ")
-  close("passer")
-  "* NOTE {number else panic("it wasn't solved")} from eric, on \"{error}\": use cost"
-}
-
-const split_off =
-  "* SPLIT grace thinks that your problem is different. You keep your place, number 1 in line"
-
-fn closed(room: Int) -> Text { "* CLOSED room {room} has closed, and you keep your place" }
 
 test "a student who is split off is offered the note that was left while they sat, once" {
   with_server(() => {
@@ -668,37 +573,6 @@ test "a student who accepts just as the room is solved is either helped, or keep
 }
 
 // ## Late invitations
-
-const price = "KeyError: 'price'"
-
-fn with_staff(scenario: fn()) {
-  with_server(() => {
-    for name in model.staff { teach(name) }
-    scenario()
-  })
-}
-
-// Sends commands that have to succeed.
-fn run(who: Str, commands: [Str]) {
-  for command in commands {
-    expect send(who, command).lines().any(text => text.starts_with("OK"))
-  }
-}
-
-// Asks, and returns all that follows the line with the code.
-fn arrive(name: Str, error: Str = price, exercise: Int = 7) -> Text {
-  send(name, "ASK {name} {exercise} {error}").lines()[1..].join("\n")
-}
-
-fn invitation(room: Int, instructor: Str, error: Str = price) -> Text {
-  "* INVITED to room {room} with {instructor}, so ACCEPT or DECLINE. It's about: {error}"
-}
-
-// The end of a reply that brings an invitation, and then its notice.
-fn invited(number: Int, room: Int, instructor: Str, error: Str = price) -> Text {
-  "{in_line(number)}, and invited to room {room} with {instructor}\n"
-    + invitation(room, instructor, error)
-}
 
 test "a student who asks is invited to an open room on their problem" {
   with_staff(() => {
@@ -1110,15 +984,6 @@ test "a student who is pasting their next question still gets the solution to th
 
 // ## An error's line
 
-const paste_a = """
-  Traceback (most recent call last):
-    File "shop.py", line 9, in <module>
-      print(checkout(basket))
-    File "shop.py", line 4, in checkout
-      bill += product['price']
-  KeyError: 'price'
-  """
-
 const paste_b = """
   Traceback (most recent call last):
     File "ex7.py", line 12, in <module>
@@ -1127,28 +992,6 @@ const paste_b = """
       t = row['price']
   KeyError: 'price'
   """
-
-fn traceback(raised: Str) -> Text {
-  "Traceback (most recent call last):\n  File \"shop.py\", line 4, in checkout\n{raised}"
-}
-
-// Joins the line with a paste, and returns the notes that were offered.
-fn paste(name: Str, error: Str, exercise: Int = 7) -> List<Text> {
-  offered(name, exercise, "\n{error}\n.")
-}
-
-// Opens Grace's room, and returns the name of the student who is seated and then those of the
-// guests.
-fn next_room() -> List<Text> {
-  send("grace", "NEXT")
-    .lines()
-    .filter_map(text => text.strip_prefix("- ").map(row => copy row.cut(',').0))
-}
-
-fn expect_shown(name: Str, error: Str) {
-  listed = error.lines().map(text => "- {text}\n").join("")
-  expect send("grace", "SHOW {name}") == "{listed}OK {name} is on exercise 7"
-}
 
 test "tracebacks are matched by what they raised, and shown whole" {
   with_server(() => {
@@ -1305,8 +1148,6 @@ test "a heading on the ASK line counts toward a paste's 8 KB" {
 
 // ## Amending
 
-const other_key = "KeyError: 'name'"
-
 test "a student who corrects their exercise keeps their place, and only instructors are told" {
   with_staff(() => {
     _ = arrive("amina")
@@ -1433,10 +1274,6 @@ test "whatever fails, an amendment is saved whole or not at all, and a confirmed
 
 // ## Amending with an invitation or a seat
 
-fn withdrawn(room: Int) -> Text {
-  "* WITHDRAWN your invitation to room {room} no longer fits, and you keep your place"
-}
-
 test "a guest who amends to another problem loses that invitation for good, but not their place" {
   question = each("8 {price}", "7 {other_key}")
   with_staff(() => {
@@ -1490,8 +1327,6 @@ test "a guest whose invitation is withdrawn goes on to a room on their new quest
       """
   })
 }
-
-const seated = "ERR seated you're in a room, so SAY what has changed, or ask to be split off"
 
 test "a seated student may only reword their question, so the note is filed under what was solved" {
   with_staff(() => {

@@ -1,0 +1,187 @@
+// What the scenes share. A scene runs the real main on a simulated network, disk and clock.
+import server/scenarios { close, write_bytes, write_bytes_until }
+import ../help
+import ../main
+import ../model
+
+// ## Starting the relay
+
+pub fn token(instructor: Str) -> Text { "the-secret-token-of-{instructor}" }
+
+pub fn with_files(files: [(Str, [u8])], scenario: fn()) {
+  tokens = ["grace", "eric", "diane"].map(name => "{name}:{token(name)}").join(",")
+  scenarios.run(
+    main.main,
+    settings: ["--listen", "127.0.0.1:8090", "INSTRUCTORS={tokens}"],
+    files: files,
+    scenario,
+  )
+}
+
+pub fn with_server(scenario: fn()) { with_files([], scenario) }
+
+pub fn with_staff(scenario: fn()) {
+  with_server(() => {
+    for name in model.staff { teach(name) }
+    scenario()
+  })
+}
+
+// ## Talking to it
+
+pub fn after_welcome(bytes: [u8]) -> Text {
+  bytes.utf8_lossy().trim_prefix("* {help.welcome}\n").trim_end()
+}
+
+pub fn exchange(connection: Str, text: Str) -> scenarios.Reply {
+  write_bytes_until(connection, "{text}\n", 10s, so_far => after_welcome(so_far.bytes()) != "")
+}
+
+// Sends a line on the named connection, which stays open, and returns what arrives.
+pub fn send(connection: Str, text: Str) -> Text {
+  after_welcome(exchange(connection, text).bytes())
+}
+
+// Sends commands that have to succeed.
+pub fn run(who: Str, commands: [Str]) {
+  for command in commands {
+    expect send(who, command).lines().any(text => text.starts_with("OK"))
+  }
+}
+
+// Returns what has arrived on the connection since it was last read.
+pub fn heard(connection: Str) -> Text {
+  write_bytes(connection, "", 1s).bytes().utf8_lossy().trim_end()
+}
+
+pub fn teach(name: Str) {
+  expect send(name, "TEACH {token(name)}").contains("OK {name}, ")
+}
+
+// ## Asking
+
+pub const price = "KeyError: 'price'"
+
+pub const other_key = "KeyError: 'name'"
+
+pub fn key_error(name: Str) -> Text { "/home/{name}/shop.py:{name.size}: KeyError: 'price'" }
+
+pub fn traceback(raised: Str) -> Text {
+  "Traceback (most recent call last):\n  File \"shop.py\", line 4, in checkout\n{raised}"
+}
+
+pub const paste_a = """
+  Traceback (most recent call last):
+    File "shop.py", line 9, in <module>
+      print(checkout(basket))
+    File "shop.py", line 4, in checkout
+      bill += product['price']
+  KeyError: 'price'
+  """
+
+pub fn code_in(reply: Str) -> Text {
+  (_, code) = reply.lines()[0].cut_text("RESUME ")
+  code else panic("there's no code in {reply}")
+}
+
+// Joins the line on a connection that's named after the student, and returns their code.
+pub fn ask(name: Str, exercise: Int, error: Str) -> Text {
+  reply = send(name, "ASK {name} {exercise} {error}")
+  expect reply.contains("OK you're number")
+  code_in(reply)
+}
+
+// Asks, and returns the notes that were offered.
+pub fn offered(name: Str, exercise: Int, error: Str) -> List<Text> {
+  reply = send(name, "ASK {name} {exercise} {error}")
+  expect reply.contains("OK you're number")
+  reply.lines().filter_map(text => text.strip_prefix("- note ").map(note => copy note))
+}
+
+// Asks, and returns all that follows the line with the code.
+pub fn arrive(name: Str, error: Str = price, exercise: Int = 7) -> Text {
+  send(name, "ASK {name} {exercise} {error}").lines()[1..].join("\n")
+}
+
+// Joins the line with a paste, and returns the notes that were offered.
+pub fn paste(name: Str, error: Str, exercise: Int = 7) -> List<Text> {
+  offered(name, exercise, "\n{error}\n.")
+}
+
+// ## What people are told
+
+pub fn in_line(number: Int) -> Text { "OK you're number {number} in line" }
+
+pub fn invitation(room: Int, instructor: Str, error: Str = price) -> Text {
+  "* INVITED to room {room} with {instructor}, so ACCEPT or DECLINE. It's about: {error}"
+}
+
+// The end of a reply that brings an invitation, and then its notice.
+pub fn invited(number: Int, room: Int, instructor: Str, error: Str = price) -> Text {
+  "{in_line(number)}, and invited to room {room} with {instructor}\n"
+    + invitation(room, instructor, error)
+}
+
+pub const split_off =
+  "* SPLIT grace thinks that your problem is different. You keep your place, number 1 in line"
+
+pub fn closed(room: Int) -> Text { "* CLOSED room {room} has closed, and you keep your place" }
+
+pub fn withdrawn(room: Int) -> Text {
+  "* WITHDRAWN your invitation to room {room} no longer fits, and you keep your place"
+}
+
+pub const seated = "ERR seated you're in a room, so SAY what has changed, or ask to be split off"
+
+pub fn said_by_grace(texts: [Text]) -> Text {
+  texts.map(text => "- earlier: SAID instructor grace: {text}\n").join("")
+}
+
+// ## Steps that several scenes take
+
+// Amina, Chantal and David have the same problem. Bosco has another, and Eliane has theirs on
+// another exercise. Grace opens a room, and Eric is free. Returns Chantal's code.
+pub fn open_first_room() -> Text {
+  _ = ask("amina", 7, key_error("amina"))
+  _ = ask("bosco", 7, "IndentationError: unexpected indent")
+  code = ask("chantal", 7, key_error("chantal"))
+  _ = ask("david", 7, key_error("david"))
+  _ = ask("eliane", 8, key_error("eliane"))
+  for name in ["grace", "eric"] { teach(name) }
+
+  expect send("grace", "NEXT") == """
+    - amina, exercise 7, in room 1 with grace: {key_error("amina")}
+    - chantal, exercise 7, invited to room 1 with grace: {key_error("chantal")}
+    - david, exercise 7, invited to room 1 with grace: {key_error("david")}
+    OK grace, you're in room 1
+    """
+  expect heard("amina") == "* TURN it's your turn: you're in room 1 with grace"
+  for name in ["chantal", "david"] {
+    expect heard(name)
+      == "* INVITED to room 1 with grace, so ACCEPT or DECLINE. It's about: {key_error("amina")}"
+  }
+
+  code
+}
+
+// Opens Grace's room, and returns the name of the student who is seated and then those of the
+// guests.
+pub fn next_room() -> List<Text> {
+  send("grace", "NEXT")
+    .lines()
+    .filter_map(text => text.strip_prefix("- ").map(row => copy row.cut(',').0))
+}
+
+pub fn expect_shown(name: Str, error: Str) {
+  listed = error.lines().map(text => "- {text}\n").join("")
+  expect send("grace", "SHOW {name}") == "{listed}OK {name} is on exercise 7"
+}
+
+// Eric helps a newcomer with this error, when nobody else is waiting. Returns the note's notice.
+pub fn leave_note(error: Str, exercise: Int = 7) -> Text {
+  if arrive("passer", error, exercise).contains("* INVITED") { run("passer", ["DECLINE"]) }
+  expect send("eric", "NEXT").contains("- passer, exercise {exercise}, in room")
+  (_, number) = send("eric", "SOLVE use cost").cut_text("OK that's note ")
+  close("passer")
+  "* NOTE {number else panic("it wasn't solved")} from eric, on \"{error}\": use cost"
+}
