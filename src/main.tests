@@ -8,18 +8,18 @@ import server/scenarios {
 import ./model { Relay }
 import ./refusal { Refusal }
 import ./scenes/helpers {
-  after_welcome, arrive, ask, closed, code_in, exchange, expect_shown, heard, in_line, invitation,
-  invited, key_error, leave_note, next_room, offered, open_first_room, other_key, paste, paste_a,
-  price, run, said_by_grace, seated, send, split_off, teach, token, traceback, with_files,
-  with_server, with_staff, withdrawn,
+  after_welcome, ask, closed, code_in, exchange, expect_shown, heard, in_line, invitation, invited,
+  key_error, leave_note, next_room, open_first_room, other_key, paste_a, pasted, price, run,
+  said_by_grace, seated, send, split_off, teach, token, traceback, with_files, with_server,
+  with_staff, withdrawn,
 }
 
 with scenarios
 
 test "a lost connection or a power cut doesn't cost a student their place" {
   with_server(() => {
-    amina = ask("amina", 7, "KeyError")
-    bosco = ask("bosco", 7, "KeyError")
+    amina = ask("amina", "KeyError").code
+    bosco = ask("bosco", "KeyError").code
     close("amina")
     expect send("bosco", "STATUS") == in_line(2)
 
@@ -33,14 +33,14 @@ test "a lost connection or a power cut doesn't cost a student their place" {
 
 test "a student has one ticket at a time, and goes to the back if they leave and ask again" {
   with_server(() => {
-    code = ask("amina", 7, "KeyError")
-    _ = ask("bosco", 7, "KeyError")
+    code = ask("amina", "KeyError").code
+    _ = ask("bosco", "KeyError")
     expect send("amina", "ASK other 8 KeyError").starts_with("ERR asked")
     expect send("amina", "LEAVE") == "OK you've left the line"
     expect send("amina", "LEAVE").starts_with("ERR no_ticket")
     expect send("bosco", "STATUS") == in_line(1)
 
-    _ = ask("amina", 7, "KeyError")
+    _ = ask("amina", "KeyError")
     expect send("amina", "STATUS") == in_line(2)
     expect send("phone", "RESUME {code}").starts_with("ERR code")
   })
@@ -48,7 +48,7 @@ test "a student has one ticket at a time, and goes to the back if they leave and
 
 test "nobody can act on a ticket without its code" {
   with_server(() => {
-    _ = ask("amina", 7, "KeyError")
+    _ = ask("amina", "KeyError")
     expect send("stranger", "LEAVE").starts_with("ERR no_ticket")
     reply = write_bytes("stranger", "RESUME amina\nLEAVE\n", 1s)
     expect after_welcome(reply.bytes()) == "ERR code nobody in line has that code"
@@ -59,7 +59,7 @@ test "nobody can act on a ticket without its code" {
 
 test "a student may wait in silence or make a typo, but an idle stranger is disconnected" {
   with_server(() => {
-    _ = ask("amina", 7, "KeyError")
+    _ = ask("amina", "KeyError")
     _ = send("stranger", "STATUS")
     wait(1h, jumps: 10)
     expect write_bytes("stranger", "", 1s).is_closed()
@@ -107,8 +107,8 @@ test "a shutdown doesn't wait for an idle client" {
 
 test "an instructor sees the line and each student's error" {
   with_server(() => {
-    _ = ask("amina", 7, "KeyError: 'id'")
-    _ = ask("bosco", 2, "no such file")
+    _ = ask("amina", "KeyError: 'id'")
+    _ = ask("bosco", "no such file", exercise: 2)
     teach("grace")
     expect send("grace", "STATUS") == "OK grace, you have no room open, and 2 waiting"
     expect send("grace", "LINE") == """
@@ -124,7 +124,7 @@ test "an instructor sees the line and each student's error" {
 
 test "only an instructor can run an instructor's commands" {
   with_server(() => {
-    _ = ask("amina", 7, "KeyError")
+    _ = ask("amina", "KeyError")
     for command in [
       "LINE", "SHOW amina", "DROP amina", "NEXT", "SPLIT amina", "CLOSE grace", "SOLVE so",
       "NOTES 7", "FORGET 1", "LOCK", "UNLOCK",
@@ -141,9 +141,9 @@ test "only an instructor can run an instructor's commands" {
 test "instructors hear who asks, and a student hears that they were dropped" {
   with_server(() => {
     teach("grace")
-    _ = ask("amina", 7, "KeyError: 'id'")
+    _ = ask("amina", "KeyError: 'id'")
     expect heard("grace") == "* ASKED amina, exercise 7: KeyError: 'id'"
-    _ = ask("bosco", 7, "KeyError: 'id'")
+    _ = ask("bosco", "KeyError: 'id'")
     teach("eric")
     expect send("eric", "DROP amina") == "OK amina is out of the line"
     expect heard("amina") == "* DROPPED eric took you out of the line"
@@ -200,7 +200,7 @@ test "a student who doesn't answer holds up the line for half a minute, and keep
 
 test "three instructors who call at once get the three longest-waiting students" {
   with_server(() => {
-    for i in 0..4 { _ = ask("s{i}", i, "oops") }
+    for i in 0..4 { _ = ask("s{i}", "oops", exercise: i) }
     names = ["grace", "eric", "diane"]
     for name in names { teach(name) }
 
@@ -272,7 +272,7 @@ test "what's said in a room reaches those who are in it, and nobody else" {
 
 test "someone who is cut off catches up on what they missed" {
   with_server(() => {
-    code = ask("amina", 7, "oops")
+    code = ask("amina", "oops").code
     teach("grace")
     close("amina")
     _ = send("grace", "NEXT")
@@ -293,9 +293,9 @@ test "someone who is cut off catches up on what they missed" {
 test "on its first morning, the relay looks past a traceback's boilerplate" {
   with_server(() => {
     traceback = "Traceback (most recent call last): File \"shop.py\", line 12, in <module>"
-    _ = ask("amina", 7, "{traceback} KeyError: 'price'")
-    _ = ask("bosco", 7, "{traceback} ZeroDivisionError: division by zero")
-    _ = ask("chantal", 7, "KeyError: 'price'")
+    _ = ask("amina", "{traceback} KeyError: 'price'")
+    _ = ask("bosco", "{traceback} ZeroDivisionError: division by zero")
+    _ = ask("chantal")
     teach("grace")
     _ = send("grace", "NEXT")
     expect heard("bosco") == ""
@@ -309,8 +309,8 @@ test "students with the same error are brought together, whatever their files ar
     (`C:\Users\amina\OneDrive (2)\My First Python App\ex7.py`, "week two home work.py"),
   )
   with_server(() => {
-    _ = ask("amina", 7, "File \"{first}\", line 3, in <module> KeyError: 'price'")
-    _ = ask("bosco", 7, "File \"{second}\", line 8, in <module> KeyError: 'price'")
+    _ = ask("amina", "File \"{first}\", line 3, in <module> KeyError: 'price'")
+    _ = ask("bosco", "File \"{second}\", line 8, in <module> KeyError: 'price'")
     teach("grace")
     _ = send("grace", "NEXT")
     expect heard("bosco").starts_with("* INVITED")
@@ -327,8 +327,8 @@ test "a file's name before a line number doesn't keep students apart, even with 
     ("undefined total in cart.js:12:5", "undefined total in shop.js:40:1"),
   )
   with_server(() => {
-    _ = ask("amina", 7, aminas)
-    _ = ask("bosco", 7, boscos)
+    _ = ask("amina", aminas)
+    _ = ask("bosco", boscos)
     teach("grace")
     expect next_room() == ["amina", "bosco"]
   })
@@ -391,15 +391,15 @@ test "a solved room's note is offered to later students with that problem, until
 
     power_loss()
     start([])
-    expect offered("fabrice", 7, key_error("fabrice")) == [note]
+    expect ask("fabrice", key_error("fabrice")).notes == [note]
     expect send("fabrice", "STATUS") == in_line(4)
-    expect offered("gisele", 8, key_error("gisele")) == []
-    expect offered("hirwa", 7, "IndentationError: unexpected indent") == []
+    expect ask("gisele", key_error("gisele"), exercise: 8).notes == []
+    expect ask("hirwa", "IndentationError: unexpected indent").notes == []
 
     teach("diane")
     expect send("diane", "NOTES 7") == "- note {note}\nOK 1 note on exercise 7"
     expect send("diane", "FORGET 1") == "OK note 1 is gone"
-    expect offered("ines", 7, key_error("ines")) == []
+    expect ask("ines", key_error("ines")).notes == []
   })
 }
 
@@ -419,7 +419,7 @@ test "a note is about a student who was helped, even one who has left, and not o
 test "a student who is split off is offered the note that was left while they sat, once" {
   with_server(() => {
     for name in ["grace", "eric"] { teach(name) }
-    _ = ask("amina", 7, "KeyError: 'price'")
+    _ = ask("amina")
     _ = send("grace", "NEXT")
     _ = leave_note("KeyError: 'price'")
     expect heard("amina") == "* TURN it's your turn: you're in room 1 with grace"
@@ -438,7 +438,7 @@ test "a closed room's students get those of their three closest notes that came 
     error = "a b c d e f"
     for name in ["grace", "eric"] { teach(name) }
     _ = leave_note(error)
-    for name in ["amina", "bosco"] { _ = ask(name, 7, error) }
+    for name in ["amina", "bosco"] { _ = ask(name, error) }
     _ = send("grace", "NEXT")
     _ = send("bosco", "ACCEPT")
     closest = leave_note("a b c d e f g")
@@ -456,10 +456,10 @@ test "a closed room's students get those of their three closest notes that came 
 test "a guest isn't offered again the note that they got while they were deciding" {
   with_server(() => {
     for name in ["grace", "eric"] { teach(name) }
-    _ = ask("amina", 7, "oops")
+    _ = ask("amina", "oops")
     _ = send("eric", "NEXT")
     for name in ["bosco", "chantal", "david"] {
-      _ = ask(name, 7, "oops")
+      _ = ask(name, "oops")
       _ = send(name, "DECLINE")
     }
 
@@ -476,7 +476,7 @@ test "a guest isn't offered again the note that they got while they were decidin
 test "a student who is split off just as a note is left is offered it once" {
   with_server(() => {
     for name, instructor in Map.of_pairs([("amina", "grace"), ("bosco", "eric")]) {
-      _ = ask(name, 7, "oops")
+      _ = ask(name, "oops")
       teach(instructor)
       run(instructor, ["NEXT", "LOCK"])
     }
@@ -491,7 +491,7 @@ test "a student who is split off just as a note is left is offered it once" {
 
 test "a student who has been silent for an hour still hears the solution before the relay hangs up" {
   with_server(() => {
-    _ = ask("amina", 7, "oops")
+    _ = ask("amina", "oops")
     teach("grace")
     wait(1h, jumps: 10)
     for command in ["NEXT", "SOLVE rename it"] { _ = send("grace", command) }
@@ -508,7 +508,7 @@ test "a student who has been silent for an hour still hears the solution before 
 // full disk or a failed sync.
 test "whatever fails, a room is solved whole or not at all, and a confirmed note is kept" {
   with_server(() => {
-    for name in ["amina", "bosco"] { _ = ask(name, 7, name) }
+    for name in ["amina", "bosco"] { _ = ask(name, name) }
     teach("grace")
     _ = send("grace", "NEXT")
     reply = simulate(() => send("grace", "SOLVE rename it"))
@@ -536,7 +536,7 @@ test "whatever fails, a room is solved whole or not at all, and a confirmed note
 
 test "whatever fails, a student who is told their number has that place" {
   with_server(() => {
-    _ = ask("amina", 7, "oops")
+    _ = ask("amina", "oops")
     reply = simulate(() => send("bosco", "ASK bosco 7 oops"))
     power_loss()
     start([])
@@ -576,16 +576,16 @@ test "a student who accepts just as the room is solved is either helped, or keep
 
 test "a student who asks is invited to an open room on their problem" {
   with_staff(() => {
-    _ = arrive("amina")
+    _ = ask("amina")
     run("grace", ["NEXT"])
     _ = heard("eric")
-    expect arrive("bosco") == invited(1, 1, "grace")
+    expect ask("bosco").told == invited(1, 1, "grace")
     expect heard("grace") == "* ASKED bosco, exercise 7: {price}\n* GUEST bosco is invited"
     expect heard("eric") == "* ASKED bosco, exercise 7: {price}"
     expect send("eric", "NEXT").starts_with("ERR deciding")
 
-    expect arrive("chantal", exercise: 8) == in_line(2)
-    expect arrive("didier", "KeyError: 'name'") == in_line(3)
+    expect ask("chantal", exercise: 8).told == in_line(2)
+    expect ask("didier", "KeyError: 'name'").told == in_line(3)
     run("bosco", ["ACCEPT"])
     run("grace", ["SOLVE use cost"])
     expect send("grace", "LINE")
@@ -595,10 +595,10 @@ test "a student who asks is invited to an open room on their problem" {
 
 test "a late invitation has its own half minute" {
   with_staff(() => {
-    _ = arrive("amina")
+    _ = ask("amina")
     run("grace", ["NEXT"])
     wait(1m)
-    _ = arrive("bosco")
+    _ = ask("bosco")
     wait(25s)
     expect send("eric", "NEXT").contains("ERR deciding")
     wait(5s)
@@ -608,11 +608,11 @@ test "a late invitation has its own half minute" {
 
 test "a late guest catches up once they accept, even after a restart" {
   with_staff(() => {
-    _ = arrive("amina")
+    _ = ask("amina")
     run("grace", ["NEXT", "SAY print the keys"])
     run("amina", ["SAY I see only cost"])
     run("grace", ["SAY so use that"])
-    code = ask("bosco", 7, price)
+    code = ask("bosco").code
     power_loss()
     start([])
     expect not send("phone", "RESUME {code}").contains("SAID")
@@ -626,7 +626,7 @@ test "a late guest catches up once they accept, even after a restart" {
     teach("grace")
     steps = List.filled_by(21, i => "step {i + 1}")
     for step in steps { run("grace", ["SAY {step}"]) }
-    expect arrive("chantal") == invited(1, 1, "grace")
+    expect ask("chantal").told == invited(1, 1, "grace")
     expect send("chantal", "ACCEPT")
       == "{said_by_grace(steps[1..])}OK you're in room 1 with grace, amina, bosco"
   })
@@ -636,25 +636,25 @@ test "a late guest has to be like the first student, who has to be in the room" 
   (who, command) = each(("amina", "LEAVE"), ("grace", "SPLIT amina"), ("eric", "DROP amina"))
   with_staff(() => {
     error = "cart total missing"
-    _ = arrive("amina", error)
+    _ = ask("amina", error)
     run("grace", ["NEXT"])
-    expect arrive("bosco", "cart total missing after login") == invited(1, 1, "grace", error)
+    expect ask("bosco", "cart total missing after login").told == invited(1, 1, "grace", error)
     run("bosco", ["ACCEPT"])
-    expect arrive("chantal", "missing after login") == in_line(1)
-    expect arrive("didier", error) == invited(2, 1, "grace", error)
+    expect ask("chantal", "missing after login").told == in_line(1)
+    expect ask("didier", error).told == invited(2, 1, "grace", error)
 
     run(who, [command])
-    expect arrive("esther", error) == in_line(if command == "SPLIT amina" { 4 } else { 3 })
+    expect ask("esther", error).told == in_line(if command == "SPLIT amina" { 4 } else { 3 })
     expect send("didier", "ACCEPT") == "OK you're in room 1 with grace, bosco"
   })
 }
 
 test "a student who declined is invited afresh if they leave and ask again" {
   with_staff(() => {
-    _ = arrive("amina")
+    _ = ask("amina")
     run("grace", ["NEXT"])
     for _ in 0..2 {
-      expect arrive("bosco") == invited(1, 1, "grace")
+      expect ask("bosco").told == invited(1, 1, "grace")
       expect send("bosco", "DECLINE") == in_line(1)
       run("bosco", ["LEAVE"])
     }
@@ -666,11 +666,11 @@ test "a student who declined is invited afresh if they leave and ask again" {
 test "a lock, a first student and who was invited outlast a restart, and unlocking invites the rest" {
   with_staff(() => {
     var codes = Map<Text, Text>()
-    for name in ["amina", "bosco"] { codes[name] = ask(name, 7, price) }
+    for name in ["amina", "bosco"] { codes[name] = ask(name).code }
     run("grace", ["NEXT"])
     for _ in 0..2 { expect send("grace", "LOCK") == "OK room 1 is locked" }
     for number, name in ["chantal", "didier"] {
-      codes[name] = ask(name, 7, price)
+      codes[name] = ask(name).code
       expect send(name, "STATUS") == in_line(number + 2)
     }
 
@@ -698,11 +698,11 @@ test "a lock, a first student and who was invited outlast a restart, and unlocki
 
 test "a room suits by rarity as it now stands, but unlocking an unlocked one invites nobody" {
   with_staff(() => {
-    _ = arrive("amina", "cart")
+    _ = ask("amina", "cart")
     run("grace", ["NEXT"])
-    expect arrive("bosco", "cart is broken") == in_line(1)
+    expect ask("bosco", "cart is broken").told == in_line(1)
     for i in 0..20 {
-      _ = arrive("passer", "thing{i} is broken", 8)
+      _ = ask("passer", "thing{i} is broken", exercise: 8)
       run("passer", ["LEAVE"])
     }
 
@@ -715,7 +715,7 @@ test "a room suits by rarity as it now stands, but unlocking an unlocked one inv
 
 test "students who ask just as a room is unlocked are each invited once" {
   with_staff(() => {
-    _ = arrive("amina")
+    _ = ask("amina")
     run("grace", ["NEXT", "LOCK"])
     names = ["bosco", "chantal", "grace"]
     replies = simulate(only: [], () => {
@@ -737,13 +737,13 @@ test "students who ask just as a room is unlocked are each invited once" {
 test "a student is invited to the closest room, and to the next if they decline" {
   with_staff(() => {
     (error, longer) = ("cart total missing", "cart total missing after login")
-    _ = arrive("amina", error)
+    _ = ask("amina", error)
     run("grace", ["NEXT", "LOCK"])
-    _ = arrive("bosco", longer)
+    _ = ask("bosco", longer)
     run("eric", ["NEXT"])
     run("grace", ["UNLOCK"])
 
-    expect arrive("chantal", error) == invited(1, 1, "grace", error)
+    expect ask("chantal", error).told == invited(1, 1, "grace", error)
     expect send("chantal", "DECLINE") == invited(1, 2, "eric", longer)
     expect send("chantal", "DECLINE") == in_line(1)
     expect send("diane", "NEXT").contains("- chantal, exercise 7, in room 3 with diane")
@@ -753,12 +753,12 @@ test "a student is invited to the closest room, and to the next if they decline"
 test "a student who is sent back is invited to another room, unless they have been before" {
   is_split = each(false, true)
   with_staff(() => {
-    _ = arrive("amina")
+    _ = ask("amina")
     run("grace", ["NEXT"])
-    _ = arrive("bosco")
+    _ = ask("bosco")
     run("bosco", ["DECLINE"])
     run("eric", ["NEXT"])
-    expect arrive("chantal") == invited(1, 2, "eric")
+    expect ask("chantal").told == invited(1, 2, "eric")
     run("chantal", ["ACCEPT"])
     if is_split { run("eric", ["SPLIT chantal"]) }
     _ = heard("bosco")
@@ -774,9 +774,9 @@ test "a student who is sent back is invited to another room, unless they have be
 
 test "a guest of a solved room gets its note before their next invitation" {
   with_staff(() => {
-    _ = arrive("amina")
+    _ = ask("amina")
     run("grace", ["NEXT", "LOCK"])
-    for name in ["bosco", "chantal"] { _ = arrive(name) }
+    for name in ["bosco", "chantal"] { _ = ask(name) }
     run("eric", ["NEXT"])
     for name in ["grace", "chantal"] { _ = heard(name) }
     expect send("grace", "UNLOCK") == "OK room 1 is unlocked"
@@ -784,16 +784,16 @@ test "a guest of a solved room gets its note before their next invitation" {
     run("eric", ["SOLVE use cost"])
     note = "1 from eric, on \"{price}\": use cost"
     expect heard("chantal") == "{closed(2)}\n* NOTE {note}\n{invitation(1, "grace")}"
-    expect arrive("didier")
+    expect ask("didier").told
       == "- note {note}\n- if that solves it, please LEAVE\n{invited(2, 1, "grace")}"
   })
 }
 
 test "a note is filed under a late guest's error, if they have waited longer than the first student" {
   with_staff(() => {
-    _ = arrive("amina", "cart total missing")
+    _ = ask("amina", "cart total missing")
     run("grace", ["NEXT", "LOCK"])
-    _ = arrive("bosco", "cart total missing after login")
+    _ = ask("bosco", "cart total missing after login")
     run("eric", ["NEXT", "CLOSE grace"])
     run("amina", ["ACCEPT"])
     run("eric", ["SOLVE add it up"])
@@ -805,12 +805,12 @@ test "a note is filed under a late guest's error, if they have waited longer tha
 
 test "a guest can get out of an abandoned room, but its first student can't decline" {
   with_staff(() => {
-    code = ask("amina", 7, price)
+    code = ask("amina").code
     run("grace", ["NEXT"])
     for name in ["amina", "grace"] { expect send(name, "QUIT").ends_with("BYE") }
-    _ = arrive("bosco")
+    _ = ask("bosco")
     run("bosco", ["ACCEPT"])
-    _ = arrive("chantal", exercise: 8)
+    _ = ask("chantal", exercise: 8)
 
     expect send("bosco", "DECLINE") == in_line(1)
     expect send("eric", "NEXT").contains("- bosco, exercise 7, in room 2 with eric")
@@ -821,7 +821,7 @@ test "a guest can get out of an abandoned room, but its first student can't decl
 
 test "a seated guest who declines gets the notes that they missed, and isn't invited back" {
   with_staff(() => {
-    for name in ["amina", "bosco", "chantal"] { _ = arrive(name) }
+    for name in ["amina", "bosco", "chantal"] { _ = ask(name) }
     run("grace", ["NEXT"])
     run("bosco", ["ACCEPT"])
     run("chantal", ["DECLINE"])
@@ -837,12 +837,12 @@ test "a seated guest who declines gets the notes that they missed, and isn't inv
 
 test "a seated guest who declines is invited to another room that suits them" {
   with_staff(() => {
-    _ = arrive("amina")
+    _ = ask("amina")
     run("grace", ["NEXT"])
-    _ = arrive("bosco")
+    _ = ask("bosco")
     run("bosco", ["DECLINE"])
     run("eric", ["NEXT"])
-    expect arrive("chantal") == invited(1, 2, "eric")
+    expect ask("chantal").told == invited(1, 2, "eric")
     run("chantal", ["ACCEPT"])
     expect send("chantal", "DECLINE") == invited(1, 1, "grace")
   })
@@ -851,7 +851,7 @@ test "a seated guest who declines is invited to another room that suits them" {
 test "a guest can get out once the first student has gone, and no note is filed under their error" {
   command = each("SPLIT amina", "DROP amina")
   with_staff(() => {
-    for name in ["amina", "bosco"] { _ = arrive(name) }
+    for name in ["amina", "bosco"] { _ = ask(name) }
     run("grace", ["NEXT", "LOCK", command])
     run("bosco", ["ACCEPT"])
     expect send("bosco", "DECLINE") == in_line(if command == "SPLIT amina" { 2 } else { 1 })
@@ -861,7 +861,7 @@ test "a guest can get out once the first student has gone, and no note is filed 
 
 test "a seated guest who declines just as the room is solved is either helped, or keeps their place" {
   with_staff(() => {
-    for name in ["amina", "bosco"] { _ = arrive(name) }
+    for name in ["amina", "bosco"] { _ = ask(name) }
     run("grace", ["NEXT"])
     run("bosco", ["ACCEPT"])
     commands = [("bosco", "DECLINE"), ("grace", "SOLVE use cost")]
@@ -881,7 +881,7 @@ const out_of_line = "OK you're no longer in line"
 
 test "a student who is cut off still gets their solution, and their old code can do nothing else" {
   with_server(() => {
-    code = ask("amina", 7, "oops")
+    code = ask("amina", "oops").code
     teach("grace")
     _ = send("grace", "NEXT")
     close("amina")
@@ -896,7 +896,7 @@ test "a student who is cut off still gets their solution, and their old code can
       {out_of_line}
       """
     expect send("amina", "RESUME {code}") == ending
-    expect ask("amina", 7, "oops") != code
+    expect ask("amina", "oops").code != code
     expect send("phone", "RESUME {code}") == ending
     expect send("phone", "LEAVE").starts_with("ERR no_ticket")
     expect send("amina", "STATUS") == in_line(1)
@@ -914,7 +914,7 @@ test "a student who is cut off still gets their solution, and their old code can
 
 test "a dropped student's code says so, and the code of one who left stops working" {
   with_server(() => {
-    (amina, bosco) = (ask("amina", 7, "oops"), ask("bosco", 7, "oops"))
+    (amina, bosco) = (ask("amina", "oops").code, ask("bosco", "oops").code)
     close("amina")
     teach("grace")
     _ = send("grace", "DROP amina")
@@ -927,7 +927,7 @@ test "a dropped student's code says so, and the code of one who left stops worki
 
 test "a student who comes back just as their room is solved gets the solution once" {
   with_server(() => {
-    code = ask("amina", 7, "oops")
+    code = ask("amina", "oops").code
     close("amina")
     teach("grace")
     _ = send("grace", "NEXT")
@@ -970,7 +970,7 @@ test "a paste that's empty, unfinished or over 8 KB doesn't join the line" {
 
 test "a student who is pasting their next question still gets the solution to their last" {
   with_server(() => {
-    _ = ask("amina", 7, "oops")
+    _ = ask("amina", "oops")
     teach("grace")
     _ = send("grace", "NEXT")
     _ = heard("amina")
@@ -995,10 +995,10 @@ const paste_b = """
 
 test "tracebacks are matched by what they raised, and shown whole" {
   with_server(() => {
-    _ = paste("amina", paste_a)
-    _ = paste("bosco", paste_b)
-    _ = ask("chantal", 7, "KeyError: 'price'")
-    _ = paste("didier", paste_a.replace("KeyError: 'price'", "KeyError: 'name'"))
+    _ = ask("amina", pasted(paste_a))
+    _ = ask("bosco", pasted(paste_b))
+    _ = ask("chantal")
+    _ = ask("didier", pasted(paste_a.replace("KeyError: 'price'", "KeyError: 'name'")))
     teach("grace")
     expect next_room() == ["amina", "bosco", "chantal"]
     expect_shown("amina", paste_a)
@@ -1009,9 +1009,9 @@ test "other errors are matched by the first line that names one, and not by thei
   with_server(() => {
     type_error = "TypeError: Assignment to constant variable."
     frame = "    at checkout (/home/amina/shop.js:3:9)"
-    _ = paste("amina", "my error:\n{type_error}\n{frame}")
-    _ = ask("bosco", 7, type_error)
-    _ = paste("chantal", "my error:\nReferenceError: i is not defined\n{frame}")
+    _ = ask("amina", pasted("my error:\n{type_error}\n{frame}"))
+    _ = ask("bosco", type_error)
+    _ = ask("chantal", pasted("my error:\nReferenceError: i is not defined\n{frame}"))
     teach("grace")
     expect send("grace", "LINE").starts_with("- amina, exercise 7: {type_error}\n")
     expect next_room() == ["amina", "bosco"]
@@ -1020,8 +1020,8 @@ test "other errors are matched by the first line that names one, and not by thei
 
 test "with no error's line, the first line is shown and everything is compared" {
   with_server(() => {
-    _ = paste("amina", "my page is blank\nthe button does nothing")
-    _ = paste("bosco", "the button does nothing\nmy page is blank")
+    _ = ask("amina", pasted("my page is blank\nthe button does nothing"))
+    _ = ask("bosco", pasted("the button does nothing\nmy page is blank"))
     teach("grace")
     expect send("grace", "LINE") == """
       - amina, exercise 7: my page is blank
@@ -1036,7 +1036,7 @@ test "a long error's line is compared to its end, though it's cut where it's sho
   with_server(() => {
     start = "Error: {"9".repeat(120)}"
     for (name, end) in [("amina", "no price"), ("bosco", "bad name"), ("chantal", "no price")] {
-      _ = paste(name, "{name} here\n{start} {end}")
+      _ = ask(name, pasted("{name} here\n{start} {end}"))
     }
 
     teach("grace")
@@ -1047,8 +1047,8 @@ test "a long error's line is compared to its end, though it's cut where it's sho
 
 // Amina and then Bosco paste, and Grace opens a room. Returns whether Bosco is invited.
 fn are_matched(aminas: Str, boscos: Str) -> Bool {
-  _ = paste("amina", aminas)
-  _ = paste("bosco", boscos)
+  _ = ask("amina", pasted(aminas))
+  _ = ask("bosco", pasted(boscos))
   teach("grace")
   next_room().has("bosco")
 }
@@ -1150,9 +1150,9 @@ test "a heading on the ASK line counts toward a paste's 8 KB" {
 
 test "a student who corrects their exercise keeps their place, and only instructors are told" {
   with_staff(() => {
-    _ = arrive("amina")
-    _ = arrive("bosco", exercise: 17)
-    _ = arrive("chantal")
+    _ = ask("amina")
+    _ = ask("bosco", exercise: 17)
+    _ = ask("chantal")
     for name in model.staff { _ = heard(name) }
 
     expect send("bosco", "AMEND 7 {price}") == in_line(2)
@@ -1165,9 +1165,9 @@ test "a student who corrects their exercise keeps their place, and only instruct
 test "a pasted amendment outlasts a restart, under the same code" {
   gap = each("\n", " ")
   with_staff(() => {
-    code = ask("amina", 7, price)
-    _ = arrive("bosco")
-    _ = arrive("chantal", other_key)
+    code = ask("amina").code
+    _ = ask("bosco")
+    _ = ask("chantal", other_key)
     error = """
       Traceback (most recent call last):
         File "shop.py", line 4, in checkout
@@ -1187,9 +1187,9 @@ test "a pasted amendment outlasts a restart, under the same code" {
 
 test "a student who amends is offered the notes on their new question" {
   with_staff(() => {
-    _ = arrive("amina")
+    _ = ask("amina")
     run("grace", ["NEXT", "SOLVE use cost"])
-    expect arrive("bosco", other_key) == in_line(1)
+    expect ask("bosco", other_key).told == in_line(1)
     expect send("bosco", "AMEND 7 {price}") == """
       - note 1 from grace, on "KeyError: 'price'": use cost
       - if that solves it, please LEAVE
@@ -1200,9 +1200,9 @@ test "a student who amends is offered the notes on their new question" {
 
 test "a student who amends is invited to an open room on their new question" {
   with_staff(() => {
-    _ = arrive("amina")
+    _ = ask("amina")
     run("grace", ["NEXT"])
-    expect arrive("bosco", exercise: 8) == in_line(1)
+    expect ask("bosco", exercise: 8).told == in_line(1)
     for name in model.staff { _ = heard(name) }
 
     expect send("bosco", "AMEND 7 {price}") == invited(1, 1, "grace")
@@ -1214,7 +1214,7 @@ test "a student who amends is invited to an open room on their new question" {
 
 test "a student may amend again, even to the same question" {
   with_staff(() => {
-    for name in ["amina", "bosco"] { _ = arrive(name) }
+    for name in ["amina", "bosco"] { _ = ask(name) }
     for question in ["7 KeyError: 'name'", "8 cart total missing", "8 cart total missing"] {
       expect send("amina", "AMEND {question}") == in_line(1)
     }
@@ -1227,7 +1227,7 @@ test "a student may amend again, even to the same question" {
 
 test "a refused amendment changes nothing" {
   with_staff(() => {
-    _ = arrive("amina")
+    _ = ask("amina")
     for name in model.staff { _ = heard(name) }
     too_many = List.filled_by(301, i => "w{i + 1}").join(" ")
     expect send("amina", "AMEND").starts_with("ERR usage")
@@ -1247,7 +1247,7 @@ test "a refused amendment changes nothing" {
 
 test "a student who is solved while they paste an amendment is refused, and gets the solution" {
   with_staff(() => {
-    _ = arrive("amina")
+    _ = ask("amina")
     expect send("amina", "AMEND 8") == model.prompt.trim_end()
     run("grace", ["NEXT", "SOLVE use cost"])
     reply = send("amina", "oops\n.")
@@ -1258,7 +1258,7 @@ test "a student who is solved while they paste an amendment is refused, and gets
 
 test "whatever fails, an amendment is saved whole or not at all, and a confirmed one is kept" {
   with_server(() => {
-    for name in ["amina", "bosco"] { _ = ask(name, 7, "oops") }
+    for name in ["amina", "bosco"] { _ = ask(name, "oops") }
     reply = simulate(() => send("amina", "AMEND 8 other"))
     power_loss()
     start([])
@@ -1277,7 +1277,7 @@ test "whatever fails, an amendment is saved whole or not at all, and a confirmed
 test "a guest who amends to another problem loses that invitation for good, but not their place" {
   question = each("8 {price}", "7 {other_key}")
   with_staff(() => {
-    for name in ["amina", "bosco", "chantal"] { _ = arrive(name) }
+    for name in ["amina", "bosco", "chantal"] { _ = ask(name) }
     run("grace", ["NEXT"])
     for name in ["amina", "bosco", "chantal"] { _ = heard(name) }
 
@@ -1293,7 +1293,7 @@ test "a guest who amends to another problem loses that invitation for good, but 
 test "an invitation that still fits stands, and its half minute doesn't start again" {
   (who, error) = each(("amina", "Missing cart total"), ("bosco", "cart total missing after login"))
   with_staff(() => {
-    for name in ["amina", "bosco"] { _ = arrive(name, "cart total missing") }
+    for name in ["amina", "bosco"] { _ = ask(name, "cart total missing") }
     run("grace", ["NEXT", "LOCK"])
     wait(25s)
     run(who, ["AMEND 7 {error}"])
@@ -1306,7 +1306,7 @@ test "an invitation that still fits stands, and its half minute doesn't start ag
 test "once the first student has gone, a guest only keeps their invitation with the same question" {
   (who, command) = each(("amina", "LEAVE"), ("grace", "SPLIT amina"))
   with_staff(() => {
-    for name in ["amina", "bosco"] { _ = arrive(name, "cart total missing") }
+    for name in ["amina", "bosco"] { _ = ask(name, "cart total missing") }
     run("grace", ["NEXT"])
     run(who, [command])
     expect send("bosco", "AMEND 7 cart total missing").ends_with("invited to room 1 with grace")
@@ -1316,10 +1316,10 @@ test "once the first student has gone, a guest only keeps their invitation with 
 
 test "a guest whose invitation is withdrawn goes on to a room on their new question" {
   with_staff(() => {
-    _ = arrive("amina")
-    _ = arrive("bosco", other_key)
+    _ = ask("amina")
+    _ = ask("bosco", other_key)
     for name in ["grace", "eric"] { run(name, ["NEXT"]) }
-    expect arrive("chantal") == invited(1, 1, "grace")
+    expect ask("chantal").told == invited(1, 1, "grace")
     expect send("chantal", "AMEND 7 {other_key}") == """
       {in_line(1)}, and invited to room 2 with eric
       {withdrawn(1)}
@@ -1331,7 +1331,7 @@ test "a guest whose invitation is withdrawn goes on to a room on their new quest
 test "a seated student may only reword their question, so the note is filed under what was solved" {
   with_staff(() => {
     students: List<Text> = ["amina", "bosco", "chantal"]
-    for name in students { _ = arrive(name) }
+    for name in students { _ = ask(name) }
     run("grace", ["NEXT"])
     run("bosco", ["ACCEPT"])
     for name in students + ["grace", "eric"] { _ = heard(name) }
@@ -1348,14 +1348,14 @@ test "a seated student may only reword their question, so the note is filed unde
     expect_shown("amina", traceback(price))
 
     run("grace", ["SOLVE use cost"])
-    expect offered("didier", 7, price) == [`1 from grace, on "KeyError: 'price'": use cost`]
-    expect offered("esther", 7, "TypeError: bad operand") == []
+    expect ask("didier").notes == [`1 from grace, on "KeyError: 'price'": use cost`]
+    expect ask("esther", "TypeError: bad operand").notes == []
   })
 }
 
 test "an amendment goes by whether the student is seated when its paste ends" {
   with_staff(() => {
-    _ = arrive("amina")
+    _ = ask("amina")
     expect send("amina", "AMEND 8") == model.prompt.trim_end()
     run("grace", ["NEXT"])
     expect send("amina", "{other_key}\n.")
@@ -1374,7 +1374,7 @@ test "an amendment goes by whether the student is seated when its paste ends" {
 
 test "a seated student's amendment gets any other refusal first" {
   with_staff(() => {
-    _ = arrive("amina")
+    _ = ask("amina")
     run("grace", ["NEXT"])
     _ = heard("amina")
     too_many = List.filled_by(301, i => "w{i}").join(" ")
@@ -1388,8 +1388,8 @@ test "a seated student's amendment gets any other refusal first" {
 
 test "a guest who amends and accepts at once is either seated or amended, and not both" {
   with_staff(() => {
-    _ = arrive("amina")
-    code = ask("bosco", 7, price)
+    _ = ask("amina")
+    code = ask("bosco").code
     run("grace", ["NEXT"])
     run("phone", ["RESUME {code}"])
     commands = [("phone", "AMEND 8 oops"), ("bosco", "ACCEPT")]
@@ -1401,8 +1401,8 @@ test "a guest who amends and accepts at once is either seated or amended, and no
 
 test "students who amend just as a room opens are invited by their new questions" {
   with_staff(() => {
-    for name in ["amina", "bosco"] { _ = arrive(name) }
-    _ = arrive("chantal", exercise: 17)
+    for name in ["amina", "bosco"] { _ = ask(name) }
+    _ = ask("chantal", exercise: 17)
     commands = [
       ("bosco", "AMEND 8 KeyError: 'price'"),
       ("grace", "NEXT"),
@@ -1433,10 +1433,12 @@ fn with_old_data(scenario: fn()) {
 
 test "a student and a note that were saved with a whole paste's words match its error's line" {
   with_old_data(() => {
-    expect paste("chantal", paste_a) == [`1 from grace, on "KeyError: 'price'": use cost`]
+    expect ask("chantal", pasted(paste_a)).notes
+      == [`1 from grace, on "KeyError: 'price'": use cost`]
     power_loss()
     start([])
-    expect paste("david", paste_a.replace("KeyError: 'price'", "KeyError: 'product'")) == []
+    expect ask("david", pasted(paste_a.replace("KeyError: 'price'", "KeyError: 'product'"))).notes
+      == []
     teach("grace")
     expect next_room() == ["bosco", "chantal"]
   })
@@ -1451,17 +1453,21 @@ test "an old note matches the paste that it came from, whichever line is its tit
           at Object.onceWrapper (node:events:628:26)
           at process.processTicksAndRejections (node:internal/process/task_queues:95:5)
       """
-    expect paste("amina", in_node, 8) == [`2 from grace, on "my error:": use let`]
-    expect paste("chantal", paste_a.replace("KeyError: 'price'", "AssertionError"), 8)
-      == [`3 from grace, on "AssertionError": round it`]
-    expect paste("david", "my page is blank\nthe button does nothing", 8)
+    expect ask("amina", pasted(in_node), exercise: 8).notes
+      == [`2 from grace, on "my error:": use let`]
+    expect ask(
+      "chantal",
+      pasted(paste_a.replace("KeyError: 'price'", "AssertionError")),
+      exercise: 8,
+    ).notes == [`3 from grace, on "AssertionError": round it`]
+    expect ask("david", pasted("my page is blank\nthe button does nothing"), exercise: 8).notes
       == [`4 from grace, on "my page is blank": load the script`]
     for name, error in Map.of_pairs([
       ("eliane", "TypeError: x is null"),
       ("fabrice", "basket"),
       ("gisele", "blank"),
     ]) {
-      expect offered(name, 8, error) == []
+      expect ask(name, error, exercise: 8).notes == []
     }
   })
 }
@@ -1484,7 +1490,7 @@ test "a room from before late invitations takes no guests, and only repeats what
   said_since = List<Text>.filled(each(0, 1), "so use that")
   with_files([("data/state.0", old_room_header), ("data/state.1", old_room_journal)], () => {
     teach("grace")
-    expect arrive("chantal") == in_line(2)
+    expect ask("chantal").told == in_line(2)
     run("grace", ["LOCK", "UNLOCK"])
     expect send("chantal", "STATUS") == in_line(2)
     for text in said_since { run("grace", ["SAY {text}"]) }
@@ -1510,7 +1516,7 @@ test "a student who asked before there were amendments can make one" {
   with_files([("data/state.0", old_room_header), ("data/state.1", old_room_journal)], () => {
     run("bosco", ["RESUME 7777c4932831172862a15a6d6564e9b0"])
     expect send("bosco", "AMEND 8 cart total missing") == "{in_line(1)}\n{withdrawn(1)}"
-    expect arrive("chantal", "cart total missing again", 8) == in_line(2)
+    expect ask("chantal", "cart total missing again", exercise: 8).told == in_line(2)
     teach("grace")
     run("grace", ["SOLVE use cost"])
     expect next_room() == ["bosco", "chantal"]
@@ -1558,8 +1564,8 @@ test "a room that was saved with different exercises still takes guests, and is 
     expect send("amina", "AMEND 7 {price}") == seated
     expect send("bosco", "AMEND 7 {price}") == "OK you're in room 1 with grace, amina, chantal"
     run("grace", ["UNLOCK"])
-    expect arrive("didier") == in_line(1)
-    expect arrive("esther", exercise: 8) == invited(2, 1, "grace")
+    expect ask("didier").told == in_line(1)
+    expect ask("esther", exercise: 8).told == invited(2, 1, "grace")
     run("esther", ["ACCEPT"])
     run("grace", ["SOLVE use cost"])
     expect send("grace", "LINE") == "- didier, exercise 7: {price}\nOK 1 in line"
@@ -1603,18 +1609,18 @@ test "a student who floods their room is slowed down, and nobody else is" {
 
 test "an address that keeps asking is slowed down" {
   with_server(() => {
-    _ = ask("amina", 7, "oops")
+    _ = ask("amina", "oops")
     for _ in 0..20 { _ = send("flood", "ASK amina 7 oops\n".repeat(60)) }
     expect send("flood", "ASK amina 7 oops\n".repeat(10)).contains("ERR slow_down")
     wait(1s)
-    _ = ask("bosco", 7, "oops")
+    _ = ask("bosco", "oops")
   })
 }
 
 test "amending counts toward an address's limit on asking" {
   with_server(() => {
     since = checkpoint()
-    for name in ["amina", "bosco"] { _ = ask(name, 7, "oops") }
+    for name in ["amina", "bosco"] { _ = ask(name, "oops") }
     run("bosco", ["LEAVE"])
     replies = List.filled_by(20, _ => send("amina", "AMEND 7 oops\n".repeat(60))).join("")
     earned_meanwhile = 5 * (checkpoint().at - since.at) / 1_000
@@ -1640,7 +1646,7 @@ fn outsiders_view(world: Str, speech: [Str]) -> List<Text> {
 
   var codes = Map<Text, Text>()
   for name in ["amina", "bosco", "chantal", "david", "eliane", "fabrice"] {
-    codes[name] = ask(name, 7, if name == "bosco" { "IndexError" } else { "KeyError" })
+    codes[name] = ask(name, if name == "bosco" { "IndexError" } else { "KeyError" }).code
   }
 
   // Bosco is in Eric's room, David was split off, Eliane declined, and two are still invited.

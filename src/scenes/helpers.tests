@@ -84,29 +84,24 @@ pub fn code_in(reply: Str) -> Text {
   code else panic("there's no code in {reply}")
 }
 
-// Joins the line on a connection that's named after the student, and returns their code.
-pub fn ask(name: Str, exercise: Int, error: Str) -> Text {
-  reply = send(name, "ASK {name} {exercise} {error}")
+// What a student gets for asking. `told` is all that follows the line with their code, and `notes`
+// has the notes that it offers.
+pub data Asked { code: Text, told: Text, notes: List<Text> }
+
+// Joins the line, on a connection that's named after the student.
+pub fn ask(name: Str, error: Str = price, exercise: Int = 7) -> Asked {
+  sent = send(name, "ASK {name} {exercise} {error}")
+  reply = if error.has('\n') { sent.trim_prefix(model.prompt) } else { sent[..] }
   expect reply.contains("OK you're number")
-  code_in(reply)
+  Asked {
+    code: code_in(reply),
+    told: reply.lines()[1..].join("\n"),
+    notes: reply.lines().filter_map(text => text.strip_prefix("- note ").map(note => copy note)),
+  }
 }
 
-// Asks, and returns the notes that were offered.
-pub fn offered(name: Str, exercise: Int, error: Str) -> List<Text> {
-  reply = send(name, "ASK {name} {exercise} {error}")
-  expect reply.contains("OK you're number")
-  reply.lines().filter_map(text => text.strip_prefix("- note ").map(note => copy note))
-}
-
-// Asks, and returns all that follows the line with the code.
-pub fn arrive(name: Str, error: Str = price, exercise: Int = 7) -> Text {
-  send(name, "ASK {name} {exercise} {error}").lines()[1..].join("\n")
-}
-
-// Joins the line with a paste, and returns the notes that were offered.
-pub fn paste(name: Str, error: Str, exercise: Int = 7) -> List<Text> {
-  offered(name, exercise, "\n{error}\n.")
-}
+// Makes `ask` paste the error below its command, and end it with a dot.
+pub fn pasted(error: Str) -> Text { "\n{error}\n." }
 
 // ## What people are told
 
@@ -142,11 +137,11 @@ pub fn said_by_grace(texts: [Text]) -> Text {
 // Amina, Chantal and David have the same problem. Bosco has another, and Eliane has theirs on
 // another exercise. Grace opens a room, and Eric is free. Returns Chantal's code.
 pub fn open_first_room() -> Text {
-  _ = ask("amina", 7, key_error("amina"))
-  _ = ask("bosco", 7, "IndentationError: unexpected indent")
-  code = ask("chantal", 7, key_error("chantal"))
-  _ = ask("david", 7, key_error("david"))
-  _ = ask("eliane", 8, key_error("eliane"))
+  _ = ask("amina", key_error("amina"))
+  _ = ask("bosco", "IndentationError: unexpected indent")
+  code = ask("chantal", key_error("chantal")).code
+  _ = ask("david", key_error("david"))
+  _ = ask("eliane", key_error("eliane"), exercise: 8)
   for name in ["grace", "eric"] { teach(name) }
 
   expect send("grace", "NEXT") == """
@@ -179,7 +174,10 @@ pub fn expect_shown(name: Str, error: Str) {
 
 // Eric helps a newcomer with this error, when nobody else is waiting. Returns the note's notice.
 pub fn leave_note(error: Str, exercise: Int = 7) -> Text {
-  if arrive("passer", error, exercise).contains("* INVITED") { run("passer", ["DECLINE"]) }
+  if ask("passer", error, exercise: exercise).told.contains("* INVITED") {
+    run("passer", ["DECLINE"])
+  }
+
   expect send("eric", "NEXT").contains("- passer, exercise {exercise}, in room")
   (_, number) = send("eric", "SOLVE use cost").cut_text("OK that's note ")
   close("passer")
