@@ -9,8 +9,8 @@ import ./model { Relay }
 import ./refusal { Refusal }
 import ./scenes/helpers {
   after_welcome, ask, closed, code_in, exchange, expect_shown, heard, in_line, invitation, invited,
-  key_error, leave_note, next_room, open_first_room, other_key, paste_a, pasted, price, run,
-  said_by_grace, seated, send, split_off, teach, token, traceback, with_files, with_server,
+  key_error, leave_note, next_room, open_first_room, other_key, paste_a, pasted, price, race, turn,
+  run, said_by_grace, seated, send, split_off, teach, token, traceback, with_files, with_server,
   with_staff, withdrawn,
 }
 
@@ -60,7 +60,7 @@ test "nobody can act on a ticket without its code" {
 test "a student may wait in silence or make a typo, but an idle stranger is disconnected" {
   with_server(() => {
     _ = ask("amina", "KeyError")
-    _ = send("stranger", "STATUS")
+    expect send("stranger", "STATUS").starts_with("ERR no_ticket")
     wait(1h, jumps: 10)
     expect write_bytes("stranger", "", 1s).is_closed()
     expect send("amina", "STATSU").starts_with("ERR unknown")
@@ -71,7 +71,7 @@ test "a student may wait in silence or make a typo, but an idle stranger is disc
 
 test "students who ask at once each get a different place" {
   with_server(() => {
-    replies = simulate(only: [], () => tasks.map_index(3, i => send("s{i}", "ASK s{i} 7 oops")))
+    replies = race([("s0", "ASK s0 7 oops"), ("s1", "ASK s1 7 oops"), ("s2", "ASK s2 7 oops")])
     expect replies.map(reply => copy reply.lines()[1]).sorted()
       == [in_line(1), in_line(2), in_line(3)]
   })
@@ -96,7 +96,7 @@ test "a question that can't be saved isn't confirmed" {
 
 test "a shutdown doesn't wait for an idle client" {
   with_server(() => {
-    _ = send("amina", "ASK amina 7 oops")
+    _ = ask("amina", "oops")
     since = checkpoint()
     send_sigterm()
     expect since.exit_codes() == [0]
@@ -181,8 +181,7 @@ test "a room outlasts a power cut, and closing it gives everyone their place bac
     teach("diane")
     expect send("diane", "CLOSE").starts_with("ERR no_room")
     expect send("diane", "CLOSE grace") == "OK room 1 is closed"
-    expect send("phone", "STATUS")
-      == "* CLOSED room 1 has closed, and you keep your place\n{in_line(3)}"
+    expect send("phone", "STATUS") == "{closed(1)}\n{in_line(3)}"
     expect send("diane", "NEXT").starts_with("- amina, exercise 7, in room 2 with diane")
   })
 }
@@ -190,7 +189,7 @@ test "a room outlasts a power cut, and closing it gives everyone their place bac
 test "a student who doesn't answer holds up the line for half a minute, and keeps their turn" {
   with_server(() => {
     _ = open_first_room()
-    _ = send("bosco", "LEAVE")
+    run("bosco", ["LEAVE"])
     expect send("eric", "NEXT").starts_with("ERR deciding")
     wait(30s)
     expect send("eric", "NEXT").starts_with("- chantal, exercise 7, in room 2 with eric")
@@ -201,10 +200,9 @@ test "a student who doesn't answer holds up the line for half a minute, and keep
 test "three instructors who call at once get the three longest-waiting students" {
   with_server(() => {
     for i in 0..4 { _ = ask("s{i}", "oops", exercise: i) }
-    names = ["grace", "eric", "diane"]
-    for name in names { teach(name) }
+    for name in model.staff { teach(name) }
 
-    replies = simulate(only: [], () => tasks.map(names, name => send(name, "NEXT")))
+    replies = race([("grace", "NEXT"), ("eric", "NEXT"), ("diane", "NEXT")])
     for i, reply in replies.sorted() {
       expect reply.starts_with("- s{i}, exercise {i}, in room {i + 1} with")
         and reply.lines().size == 2
@@ -215,17 +213,16 @@ test "three instructors who call at once get the three longest-waiting students"
 test "a student who is split off is ahead of everyone who asked after them" {
   with_server(() => {
     _ = open_first_room()
-    _ = send("chantal", "ACCEPT")
+    run("chantal", ["ACCEPT"])
     expect send("eric", "NEXT").starts_with("- bosco")
     expect send("eric", "SPLIT chantal").starts_with("ERR elsewhere")
     expect send("grace", "SPLIT eliane").contains("ERR elsewhere")
 
     expect send("grace", "SPLIT chantal") == "OK chantal is number 1 in line"
-    expect heard("chantal")
-      == "* SPLIT grace thinks that your problem is different. You keep your place, number 1 in line"
+    expect heard("chantal") == split_off
     expect heard("amina").ends_with("* LEFT chantal")
-    _ = send("eric", "CLOSE")
-    _ = send("bosco", "LEAVE")
+    run("eric", ["CLOSE"])
+    run("bosco", ["LEAVE"])
     expect send("eric", "NEXT").starts_with("- chantal, exercise 7, in room 3 with eric")
   })
 }
@@ -233,14 +230,7 @@ test "a student who is split off is ahead of everyone who asked after them" {
 test "a student who accepts just as they're split off ends up waiting in their place" {
   with_server(() => {
     _ = open_first_room()
-    _ = simulate(
-      only: [],
-      () => tasks.all(
-        () => send("chantal", "ACCEPT"),
-        () => send("grace", "SPLIT chantal"),
-        () => send("david", "DECLINE"),
-      ),
-    )
+    _ = race([("chantal", "ACCEPT"), ("grace", "SPLIT chantal"), ("david", "DECLINE")])
     expect send("chantal", "STATUS").ends_with(in_line(2))
     expect send("david", "STATUS") == in_line(3)
   })
@@ -249,8 +239,8 @@ test "a student who accepts just as they're split off ends up waiting in their p
 test "what's said in a room reaches those who are in it, and nobody else" {
   with_server(() => {
     code = open_first_room()
-    _ = send("eric", "NEXT")
-    _ = send("david", "ACCEPT")
+    run("eric", ["NEXT"])
+    run("david", ["ACCEPT"])
     for name in ["grace", "amina", "bosco"] { _ = heard(name) }
 
     expect send("grace", "SAY print the keys") == "OK"
@@ -264,8 +254,7 @@ test "what's said in a room reaches those who are in it, and nobody else" {
     expect send("stranger", "SAY hi").starts_with("ERR no_ticket")
     expect not send("phone", "RESUME {code}").contains("SAID")
 
-    _ = send("grace", "SPLIT david")
-    _ = send("grace", "SAY now, amina")
+    run("grace", ["SPLIT david", "SAY now, amina"])
     expect not heard("david").contains("SAID")
   })
 }
@@ -275,8 +264,7 @@ test "someone who is cut off catches up on what they missed" {
     code = ask("amina", "oops").code
     teach("grace")
     close("amina")
-    _ = send("grace", "NEXT")
-    _ = send("grace", "SAY are you there?")
+    run("grace", ["NEXT", "SAY are you there?"])
     close("grace")
     expect send("amina", "RESUME {code}") == """
       - earlier: TURN it's your turn: you're in room 1 with grace
@@ -284,7 +272,7 @@ test "someone who is cut off catches up on what they missed" {
       OK you're in room 1 with grace
       """
 
-    for i in 0..21 { _ = send("amina", "SAY {i}") }
+    for i in 0..21 { run("amina", ["SAY {i}"]) }
     replayed = send("grace", "TEACH {token("grace")}")
     expect replayed.starts_with("- earlier: SAID amina: 1\n") and replayed.count("earlier") == 20
   })
@@ -293,11 +281,11 @@ test "someone who is cut off catches up on what they missed" {
 test "on its first morning, the relay looks past a traceback's boilerplate" {
   with_server(() => {
     traceback = "Traceback (most recent call last): File \"shop.py\", line 12, in <module>"
-    _ = ask("amina", "{traceback} KeyError: 'price'")
+    _ = ask("amina", "{traceback} {price}")
     _ = ask("bosco", "{traceback} ZeroDivisionError: division by zero")
     _ = ask("chantal")
     teach("grace")
-    _ = send("grace", "NEXT")
+    run("grace", ["NEXT"])
     expect heard("bosco") == ""
     expect heard("chantal").starts_with("* INVITED")
   })
@@ -309,10 +297,10 @@ test "students with the same error are brought together, whatever their files ar
     (`C:\Users\amina\OneDrive (2)\My First Python App\ex7.py`, "week two home work.py"),
   )
   with_server(() => {
-    _ = ask("amina", "File \"{first}\", line 3, in <module> KeyError: 'price'")
-    _ = ask("bosco", "File \"{second}\", line 8, in <module> KeyError: 'price'")
+    _ = ask("amina", "File \"{first}\", line 3, in <module> {price}")
+    _ = ask("bosco", "File \"{second}\", line 8, in <module> {price}")
     teach("grace")
-    _ = send("grace", "NEXT")
+    run("grace", ["NEXT"])
     expect heard("bosco").starts_with("* INVITED")
   })
 }
@@ -341,8 +329,8 @@ test "a guest who accepts is shown the instructor's last 20 lines, and no studen
     _ = open_first_room()
     steps = List.filled_by(21, i => "step {i + 1}")
     for step in steps {
-      _ = send("grace", "SAY {step}")
-      _ = send("amina", "SAY done")
+      run("grace", ["SAY {step}"])
+      run("amina", ["SAY done"])
     }
 
     expect heard("chantal") == ""
@@ -355,8 +343,8 @@ test "a guest who accepts is shown the instructor's last 20 lines, and no studen
 test "a guest is shown nothing from a colleague's room, or from the instructor's last" {
   with_server(() => {
     _ = open_first_room()
-    for command in ["SAY in the first room", "CLOSE", "NEXT"] { _ = send("grace", command) }
-    for command in ["NEXT", "SAY next door"] { _ = send("eric", command) }
+    run("grace", ["SAY in the first room", "CLOSE", "NEXT"])
+    run("eric", ["NEXT", "SAY next door"])
     _ = heard("chantal")
     expect send("chantal", "ACCEPT") == "OK you're in room 2 with grace, amina"
   })
@@ -365,13 +353,7 @@ test "a guest is shown nothing from a colleague's room, or from the instructor's
 test "a guest who accepts just as the instructor speaks gets the line once" {
   with_server(() => {
     _ = open_first_room()
-    replies = simulate(only: [], () => {
-      tasks.map(
-        [("chantal", "ACCEPT"), ("grace", "SAY print the keys")],
-        ((who, command)) => send(who, command),
-      )
-    })
-
+    replies = race([("chantal", "ACCEPT"), ("grace", "SAY print the keys")])
     expect (replies[0] + heard("chantal")).count("SAID instructor grace: print the keys") == 1
   })
 }
@@ -381,12 +363,11 @@ test "a guest who accepts just as the instructor speaks gets the line once" {
 test "a solved room's note is offered to later students with that problem, until it's forgotten" {
   with_server(() => {
     _ = open_first_room()
-    _ = send("david", "ACCEPT")
+    run("david", ["ACCEPT"])
     expect send("grace", "SOLVE it's cost").ends_with("OK that's note 1")
     note = "1 from grace, on \"{key_error("amina")}\": it's cost"
     for name in ["amina", "david"] { expect heard(name).ends_with("* SOLVED by grace: it's cost") }
-    expect send("chantal", "STATUS")
-      == "* CLOSED room 1 has closed, and you keep your place\n* NOTE {note}\n{in_line(2)}"
+    expect send("chantal", "STATUS") == "{closed(1)}\n* NOTE {note}\n{in_line(2)}"
     for name in ["bosco", "eliane"] { expect heard(name) == "" }
 
     power_loss()
@@ -406,11 +387,11 @@ test "a solved room's note is offered to later students with that problem, until
 test "a note is about a student who was helped, even one who has left, and not one who was split off" {
   with_server(() => {
     _ = open_first_room()
-    _ = send("grace", "SPLIT amina")
+    run("grace", ["SPLIT amina"])
     expect send("grace", "SOLVE too soon").starts_with("ERR empty")
-    for command in ["ACCEPT", "LEAVE"] { _ = send("david", command) }
+    run("david", ["ACCEPT", "LEAVE"])
 
-    _ = send("grace", "SOLVE it's cost")
+    run("grace", ["SOLVE it's cost"])
     expect send("grace", "NOTES 7").contains(key_error("david"))
     expect send("amina", "STATUS").ends_with(in_line(1))
   })
@@ -420,16 +401,16 @@ test "a student who is split off is offered the note that was left while they sa
   with_server(() => {
     for name in ["grace", "eric"] { teach(name) }
     _ = ask("amina")
-    _ = send("grace", "NEXT")
-    _ = leave_note("KeyError: 'price'")
-    expect heard("amina") == "* TURN it's your turn: you're in room 1 with grace"
+    run("grace", ["NEXT"])
+    _ = leave_note(price)
+    expect heard("amina") == turn(1, "grace")
 
-    _ = send("grace", "SPLIT amina")
-    expect heard("amina") == "{split_off}\n* NOTE 1 from eric, on \"KeyError: 'price'\": use cost"
+    run("grace", ["SPLIT amina"])
+    expect heard("amina") == "{split_off}\n* NOTE 1 from eric, on \"{price}\": use cost"
     expect send("amina", "STATUS") == in_line(1)
 
-    for command in ["CLOSE", "NEXT", "CLOSE"] { _ = send("grace", command) }
-    expect heard("amina") == "* TURN it's your turn: you're in room 3 with grace\n{closed(3)}"
+    run("grace", ["CLOSE", "NEXT", "CLOSE"])
+    expect heard("amina") == "{turn(3, "grace")}\n{closed(3)}"
   })
 }
 
@@ -439,16 +420,16 @@ test "a closed room's students get those of their three closest notes that came 
     for name in ["grace", "eric"] { teach(name) }
     _ = leave_note(error)
     for name in ["amina", "bosco"] { _ = ask(name, error) }
-    _ = send("grace", "NEXT")
-    _ = send("bosco", "ACCEPT")
+    run("grace", ["NEXT"])
+    run("bosco", ["ACCEPT"])
     closest = leave_note("a b c d e f g")
     closer = leave_note("a b c d e f h i")
     _ = leave_note("a b c d e f j k l")
     _ = leave_note(error)
-    _ = send("eric", "FORGET 5")
+    run("eric", ["FORGET 5"])
     for name in ["amina", "bosco"] { expect not heard(name).contains("NOTE") }
 
-    _ = send("eric", "CLOSE grace")
+    run("eric", ["CLOSE grace"])
     for name in ["amina", "bosco"] { expect heard(name) == "{closed(2)}\n{closest}\n{closer}" }
   })
 }
@@ -457,16 +438,16 @@ test "a guest isn't offered again the note that they got while they were decidin
   with_server(() => {
     for name in ["grace", "eric"] { teach(name) }
     _ = ask("amina", "oops")
-    _ = send("eric", "NEXT")
+    run("eric", ["NEXT"])
     for name in ["bosco", "chantal", "david"] {
       _ = ask(name, "oops")
-      _ = send(name, "DECLINE")
+      run(name, ["DECLINE"])
     }
 
-    _ = send("grace", "NEXT")
-    _ = send("eric", "SOLVE use cost")
-    _ = send("chantal", "ACCEPT")
-    _ = send("grace", "CLOSE")
+    run("grace", ["NEXT"])
+    run("eric", ["SOLVE use cost"])
+    run("chantal", ["ACCEPT"])
+    run("grace", ["CLOSE"])
     expect heard("bosco").ends_with("{closed(2)}\n* NOTE 1 from eric, on \"oops\": use cost")
     expect heard("chantal") == closed(2)
     expect heard("david").ends_with(closed(2))
@@ -481,10 +462,7 @@ test "a student who is split off just as a note is left is offered it once" {
       run(instructor, ["NEXT", "LOCK"])
     }
 
-    _ = simulate(
-      only: [],
-      () => tasks.all(() => send("grace", "SPLIT amina"), () => send("eric", "SOLVE use cost")),
-    )
+    _ = race([("grace", "SPLIT amina"), ("eric", "SOLVE use cost")])
     expect heard("amina").lines()[1..] == [split_off, `* NOTE 1 from eric, on "oops": use cost`]
   })
 }
@@ -494,10 +472,10 @@ test "a student who has been silent for an hour still hears the solution before 
     _ = ask("amina", "oops")
     teach("grace")
     wait(1h, jumps: 10)
-    for command in ["NEXT", "SOLVE rename it"] { _ = send("grace", command) }
+    run("grace", ["NEXT", "SOLVE rename it"])
 
     expect heard("amina") == """
-      * TURN it's your turn: you're in room 1 with grace
+      {turn(1, "grace")}
       * SOLVED by grace: rename it
       BYE you've been quiet for too long
       """
@@ -510,7 +488,7 @@ test "whatever fails, a room is solved whole or not at all, and a confirmed note
   with_server(() => {
     for name in ["amina", "bosco"] { _ = ask(name, name) }
     teach("grace")
-    _ = send("grace", "NEXT")
+    run("grace", ["NEXT"])
     reply = simulate(() => send("grace", "SOLVE rename it"))
 
     // If Grace was cut off, a slow disk may still be saving, and could finish between the two
@@ -555,13 +533,7 @@ test "whatever fails, a student who is told their number has that place" {
 test "a student who accepts just as the room is solved is either helped, or keeps their place" {
   with_server(() => {
     _ = open_first_room()
-    replies = simulate(only: [], () => {
-      tasks.map(
-        [("chantal", "ACCEPT"), ("grace", "SOLVE it's cost"), ("david", "DECLINE")],
-        ((who, command)) => send(who, command),
-      )
-    })
-
+    replies = race([("chantal", "ACCEPT"), ("grace", "SOLVE it's cost"), ("david", "DECLINE")])
     told = replies[0] + heard("chantal")
     was_helped = told.contains("OK you're in room 1")
     expect told.contains("* SOLVED by grace: it's cost") == was_helped
@@ -585,11 +557,11 @@ test "a student who asks is invited to an open room on their problem" {
     expect send("eric", "NEXT").starts_with("ERR deciding")
 
     expect ask("chantal", exercise: 8).told == in_line(2)
-    expect ask("didier", "KeyError: 'name'").told == in_line(3)
+    expect ask("didier", other_key).told == in_line(3)
     run("bosco", ["ACCEPT"])
     run("grace", ["SOLVE use cost"])
     expect send("grace", "LINE")
-      == "- chantal, exercise 8: {price}\n- didier, exercise 7: KeyError: 'name'\nOK 2 in line"
+      == "- chantal, exercise 8: {price}\n- didier, exercise 7: {other_key}\nOK 2 in line"
   })
 }
 
@@ -717,14 +689,13 @@ test "students who ask just as a room is unlocked are each invited once" {
   with_staff(() => {
     _ = ask("amina")
     run("grace", ["NEXT", "LOCK"])
-    names = ["bosco", "chantal", "grace"]
-    replies = simulate(only: [], () => {
-      tasks.map(
-        names,
-        name => send(name, if name == "grace" { "UNLOCK" } else { "ASK {name} 7 {price}" }),
-      )
-    })
+    replies = race([
+      ("bosco", "ASK bosco 7 {price}"),
+      ("chantal", "ASK chantal 7 {price}"),
+      ("grace", "UNLOCK"),
+    ])
 
+    names = ["bosco", "chantal", "grace"]
     told = List.filled_by(3, i => replies[i] + heard(names[i]))
     for i in 0..2 {
       expect told[i].count("* INVITED") == 1 and told[2].count("* GUEST {names[i]} ") == 1
@@ -864,9 +835,7 @@ test "a seated guest who declines just as the room is solved is either helped, o
     for name in ["amina", "bosco"] { _ = ask(name) }
     run("grace", ["NEXT"])
     run("bosco", ["ACCEPT"])
-    commands = [("bosco", "DECLINE"), ("grace", "SOLVE use cost")]
-    replies = simulate(only: [], () => tasks.map(commands, ((who, command)) => send(who, command)))
-
+    replies = race([("bosco", "DECLINE"), ("grace", "SOLVE use cost")])
     told = replies[0] + heard("bosco")
     got_out = told.starts_with(in_line(1))
     expect told.contains("* SOLVED") == not got_out
@@ -883,9 +852,9 @@ test "a student who is cut off still gets their solution, and their old code can
   with_server(() => {
     code = ask("amina", "oops").code
     teach("grace")
-    _ = send("grace", "NEXT")
+    run("grace", ["NEXT"])
     close("amina")
-    for command in ["SAY print the keys", "SOLVE use cost"] { _ = send("grace", command) }
+    run("grace", ["SAY print the keys", "SOLVE use cost"])
     power_loss()
     start([])
 
@@ -902,7 +871,7 @@ test "a student who is cut off still gets their solution, and their old code can
     expect send("amina", "STATUS") == in_line(1)
 
     teach("eric")
-    for command in ["NEXT", "SAY hello again"] { _ = send("eric", command) }
+    run("eric", ["NEXT", "SAY hello again"])
     expect heard("phone") == ""
     for command in ["SAY hi", "ACCEPT", "DECLINE", "STATUS"] {
       expect send("phone", command).starts_with("ERR no_ticket")
@@ -917,8 +886,8 @@ test "a dropped student's code says so, and the code of one who left stops worki
     (amina, bosco) = (ask("amina", "oops").code, ask("bosco", "oops").code)
     close("amina")
     teach("grace")
-    _ = send("grace", "DROP amina")
-    _ = send("bosco", "LEAVE")
+    run("grace", ["DROP amina"])
+    run("bosco", ["LEAVE"])
     expect send("phone", "RESUME {amina}")
       == "- earlier: DROPPED grace took you out of the line\n{out_of_line}"
     expect send("laptop", "RESUME {bosco}").starts_with("ERR code")
@@ -930,14 +899,9 @@ test "a student who comes back just as their room is solved gets the solution on
     code = ask("amina", "oops").code
     close("amina")
     teach("grace")
-    _ = send("grace", "NEXT")
-    replies = simulate(only: [], () => {
-      tasks.map(
-        [("phone", "RESUME {code}"), ("grace", "SOLVE use cost"), ("laptop", "RESUME {code}")],
-        ((who, command)) => send(who, command),
-      )
-    })
-
+    run("grace", ["NEXT"])
+    replies =
+      race([("phone", "RESUME {code}"), ("grace", "SOLVE use cost"), ("laptop", "RESUME {code}")])
     for told in [replies[0] + heard("phone"), replies[2] + heard("laptop")] {
       expect told.count("SOLVED by grace: use cost") == 1
     }
@@ -948,8 +912,7 @@ test "a student who comes back just as their room is solved gets the solution on
 
 test "an error may be pasted over several lines, none of which runs as a command" {
   with_server(() => {
-    expect send("amina", "ASK amina 7")
-      == "- paste your error, and then send a line with just a dot"
+    expect send("amina", "ASK amina 7") == model.prompt.trim_end()
     expect send("amina", "Traceback:\r\n\r\nQUIT\r\n  KeyError: 'id'\r\n.\r").ends_with(in_line(1))
     teach("grace")
     expect send("grace", "LINE") == "- amina, exercise 7: KeyError: 'id'\nOK 1 in line"
@@ -961,7 +924,7 @@ test "an error may be pasted over several lines, none of which runs as a command
 test "a paste that's empty, unfinished or over 8 KB doesn't join the line" {
   with_server(() => {
     expect send("amina", "ASK amina 7\n\n.").contains("ERR usage")
-    _ = send("amina", "ASK amina 7\nKeyError")
+    expect send("amina", "ASK amina 7\nKeyError") == model.prompt.trim_end()
     close("amina")
     expect send("bosco", "ASK bosco 7\n{"x\n".repeat(4097)}.").contains("BYE that's over 8 KB")
     expect send("chantal", "ASK chantal 7\n{"x\n".repeat(4096)}.").ends_with(in_line(1))
@@ -972,10 +935,10 @@ test "a student who is pasting their next question still gets the solution to th
   with_server(() => {
     _ = ask("amina", "oops")
     teach("grace")
-    _ = send("grace", "NEXT")
+    run("grace", ["NEXT"])
     _ = heard("amina")
-    _ = send("amina", "ASK amina 8")
-    _ = send("grace", "SOLVE rename it")
+    expect send("amina", "ASK amina 8") == model.prompt.trim_end()
+    run("grace", ["SOLVE rename it"])
     reply = send("amina", "KeyError\n.")
     expect reply.starts_with("- earlier: SOLVED by grace: rename it\n- if you're cut off")
       and reply.ends_with(in_line(1))
@@ -990,7 +953,7 @@ const paste_b = """
       get_total(rows)
     File "ex7.py", line 3, in get_total
       t = row['price']
-  KeyError: 'price'
+  {price}
   """
 
 test "tracebacks are matched by what they raised, and shown whole" {
@@ -998,7 +961,7 @@ test "tracebacks are matched by what they raised, and shown whole" {
     _ = ask("amina", pasted(paste_a))
     _ = ask("bosco", pasted(paste_b))
     _ = ask("chantal")
-    _ = ask("didier", pasted(paste_a.replace("KeyError: 'price'", "KeyError: 'name'")))
+    _ = ask("didier", pasted(paste_a.replace(price, other_key)))
     teach("grace")
     expect next_room() == ["amina", "bosco", "chantal"]
     expect_shown("amina", paste_a)
@@ -1065,7 +1028,7 @@ const in_notebook = """
         2 if cart: print("Error: not empty")
   ----> 3 cart["price"]
 
-  KeyError: 'price'
+  {price}
   """
 
 test "a notebook's traceback is matched by what it raised" {
@@ -1132,7 +1095,7 @@ test "a traceback that begins on the ASK line is read up to the dot" {
     expect reply.starts_with("{model.prompt}- if you're cut off, connect again and send RESUME ")
     expect reply.lines()[2..] == [in_line(1)[..]]
     teach("grace")
-    expect send("grace", "LINE") == "- amina, exercise 7: KeyError: 'price'\nOK 1 in line"
+    expect send("grace", "LINE") == "- amina, exercise 7: {price}\nOK 1 in line"
     expect_shown("amina", paste_a)
   })
 }
@@ -1168,11 +1131,7 @@ test "a pasted amendment outlasts a restart, under the same code" {
     code = ask("amina").code
     _ = ask("bosco")
     _ = ask("chantal", other_key)
-    error = """
-      Traceback (most recent call last):
-        File "shop.py", line 4, in checkout
-      KeyError: 'name'
-      """
+    error = traceback(other_key)
     expect send("amina", "AMEND 7{gap}{error}\n.") == model.prompt + in_line(1)
 
     power_loss()
@@ -1191,7 +1150,7 @@ test "a student who amends is offered the notes on their new question" {
     run("grace", ["NEXT", "SOLVE use cost"])
     expect ask("bosco", other_key).told == in_line(1)
     expect send("bosco", "AMEND 7 {price}") == """
-      - note 1 from grace, on "KeyError: 'price'": use cost
+      - note 1 from grace, on "{price}": use cost
       - if that solves it, please LEAVE
       OK you're number 1 in line
       """
@@ -1215,7 +1174,7 @@ test "a student who amends is invited to an open room on their new question" {
 test "a student may amend again, even to the same question" {
   with_staff(() => {
     for name in ["amina", "bosco"] { _ = ask(name) }
-    for question in ["7 KeyError: 'name'", "8 cart total missing", "8 cart total missing"] {
+    for question in ["7 {other_key}", "8 cart total missing", "8 cart total missing"] {
       expect send("amina", "AMEND {question}") == in_line(1)
     }
 
@@ -1348,7 +1307,7 @@ test "a seated student may only reword their question, so the note is filed unde
     expect_shown("amina", traceback(price))
 
     run("grace", ["SOLVE use cost"])
-    expect ask("didier").notes == [`1 from grace, on "KeyError: 'price'": use cost`]
+    expect ask("didier").notes == ["1 from grace, on \"{price}\": use cost"]
     expect ask("esther", "TypeError: bad operand").notes == []
   })
 }
@@ -1358,8 +1317,7 @@ test "an amendment goes by whether the student is seated when its paste ends" {
     _ = ask("amina")
     expect send("amina", "AMEND 8") == model.prompt.trim_end()
     run("grace", ["NEXT"])
-    expect send("amina", "{other_key}\n.")
-      == "{seated}\n* TURN it's your turn: you're in room 1 with grace"
+    expect send("amina", "{other_key}\n.") == "{seated}\n{turn(1, "grace")}"
     expect send("grace", "LINE")
       == "- amina, exercise 7, in room 1 with grace: {price}\nOK 1 in line"
     run("grace", ["SPLIT amina"])
@@ -1392,8 +1350,7 @@ test "a guest who amends and accepts at once is either seated or amended, and no
     code = ask("bosco").code
     run("grace", ["NEXT"])
     run("phone", ["RESUME {code}"])
-    commands = [("phone", "AMEND 8 oops"), ("bosco", "ACCEPT")]
-    replies = simulate(only: [], () => tasks.map(commands, ((who, command)) => send(who, command)))
+    replies = race([("phone", "AMEND 8 oops"), ("bosco", "ACCEPT")])
     standing = if replies[0] == seated { "7, in room 1 with grace: {price}" } else { "8: oops" }
     expect send("eric", "LINE").ends_with("- bosco, exercise {standing}\nOK 2 in line")
   })
@@ -1403,12 +1360,7 @@ test "students who amend just as a room opens are invited by their new questions
   with_staff(() => {
     for name in ["amina", "bosco"] { _ = ask(name) }
     _ = ask("chantal", exercise: 17)
-    commands = [
-      ("bosco", "AMEND 8 KeyError: 'price'"),
-      ("grace", "NEXT"),
-      ("chantal", "AMEND 7 KeyError: 'price'"),
-    ]
-    _ = simulate(only: [], () => tasks.map(commands, ((who, command)) => send(who, command)))
+    _ = race([("bosco", "AMEND 8 {price}"), ("grace", "NEXT"), ("chantal", "AMEND 7 {price}")])
     _ = heard("eric")
     expect send("eric", "LINE") == """
       - amina, exercise 7, in room 1 with grace: {price}
@@ -1433,12 +1385,10 @@ fn with_old_data(scenario: fn()) {
 
 test "a student and a note that were saved with a whole paste's words match its error's line" {
   with_old_data(() => {
-    expect ask("chantal", pasted(paste_a)).notes
-      == [`1 from grace, on "KeyError: 'price'": use cost`]
+    expect ask("chantal", pasted(paste_a)).notes == ["1 from grace, on \"{price}\": use cost"]
     power_loss()
     start([])
-    expect ask("david", pasted(paste_a.replace("KeyError: 'price'", "KeyError: 'product'"))).notes
-      == []
+    expect ask("david", pasted(paste_a.replace(price, "KeyError: 'product'"))).notes == []
     teach("grace")
     expect next_room() == ["bosco", "chantal"]
   })
@@ -1455,11 +1405,8 @@ test "an old note matches the paste that it came from, whichever line is its tit
       """
     expect ask("amina", pasted(in_node), exercise: 8).notes
       == [`2 from grace, on "my error:": use let`]
-    expect ask(
-      "chantal",
-      pasted(paste_a.replace("KeyError: 'price'", "AssertionError")),
-      exercise: 8,
-    ).notes == [`3 from grace, on "AssertionError": round it`]
+    expect ask("chantal", pasted(paste_a.replace(price, "AssertionError")), exercise: 8).notes
+      == [`3 from grace, on "AssertionError": round it`]
     expect ask("david", pasted("my page is blank\nthe button does nothing"), exercise: 8).notes
       == [`4 from grace, on "my page is blank": load the script`]
     for name, error in Map.of_pairs([
@@ -1475,9 +1422,9 @@ test "an old note matches the paste that it came from, whichever line is its tit
 test "a student who sat down before seats were timed still gets the note that they missed" {
   with_old_data(() => {
     teach("eric")
-    _ = send("eric", "CLOSE")
+    run("eric", ["CLOSE"])
     expect send("didier", "RESUME 7c2a6e90cfe726d8669b1a8c7027a43a")
-      .ends_with("- earlier: NOTE 5 from grace, on \"KeyError: 'price'\": use cost\n{in_line(1)}")
+      .ends_with("- earlier: NOTE 5 from grace, on \"{price}\": use cost\n{in_line(1)}")
   })
 }
 
@@ -1650,16 +1597,11 @@ fn outsiders_view(world: Str, speech: [Str]) -> List<Text> {
   }
 
   // Bosco is in Eric's room, David was split off, Eliane declined, and two are still invited.
-  for name, secret in tokens { _ = send(name, "TEACH {secret}") }
-  for (who, command) in [
-    ("grace", "NEXT"),
-    ("eric", "NEXT"),
-    ("david", "ACCEPT"),
-    ("grace", "SPLIT david"),
-    ("eliane", "DECLINE"),
-  ] {
-    expect not send(who, command).contains("ERR")
-  }
+  for name, secret in tokens { run(name, ["TEACH {secret}"]) }
+  for name in ["grace", "eric"] { run(name, ["NEXT"]) }
+  run("david", ["ACCEPT"])
+  run("grace", ["SPLIT david"])
+  run("eliane", ["DECLINE"])
 
   for text in speech {
     for who in ["grace", "amina"] { expect send(who, "SAY {text}").ends_with("OK") }
@@ -1669,11 +1611,10 @@ fn outsiders_view(world: Str, speech: [Str]) -> List<Text> {
   // Chantal joins the room after that, and is shown just Grace's side of it.
   caught_up = said_by_grace(speech.last_items(20).map(text => copy text))
   expect send("chantal", "ACCEPT")
-    == "* INVITED to room 1 with grace, so ACCEPT or DECLINE. It's about: KeyError\n"
-      + "{caught_up}OK you're in room 1 with grace, amina"
+    == "{invitation(1, "grace", "KeyError")}\n{caught_up}OK you're in room 1 with grace, amina"
 
   // The name Amina passes to someone else.
-  _ = send("amina", "LEAVE")
+  run("amina", ["LEAVE"])
   reply = send("namesake", "ASK amina 7 KeyError")
   codes["namesake"] = code_in(reply)
   var view: List<Text> = [reply.replace(codes["namesake"], "")]

@@ -1,4 +1,5 @@
 // What the scenes share. A scene runs the real main on a simulated network, disk and clock.
+import tasks
 import server/scenarios { close, write_bytes, write_bytes_until }
 import ../help
 import ../main
@@ -49,6 +50,12 @@ pub fn run(who: Str, commands: [Str]) {
   }
 }
 
+// Sends each command on its own connection, all at the same time, and returns their replies. A test
+// that calls this is run many times, with the commands arriving in different orders.
+pub fn race(commands: [(Str, Str)]) -> List<Text> {
+  simulate(only: [], () => tasks.map(commands, ((who, command)) => send(who, command)))
+}
+
 // Returns what has arrived on the connection since it was last read.
 pub fn heard(connection: Str) -> Text {
   write_bytes(connection, "", 1s).bytes().utf8_lossy().trim_end()
@@ -64,7 +71,7 @@ pub const price = "KeyError: 'price'"
 
 pub const other_key = "KeyError: 'name'"
 
-pub fn key_error(name: Str) -> Text { "/home/{name}/shop.py:{name.size}: KeyError: 'price'" }
+pub fn key_error(name: Str) -> Text { "/home/{name}/shop.py:{name.size}: {price}" }
 
 pub fn traceback(raised: Str) -> Text {
   "Traceback (most recent call last):\n  File \"shop.py\", line 4, in checkout\n{raised}"
@@ -106,6 +113,10 @@ pub fn pasted(error: Str) -> Text { "\n{error}\n." }
 // ## What people are told
 
 pub fn in_line(number: Int) -> Text { "OK you're number {number} in line" }
+
+pub fn turn(room: Int, instructor: Str) -> Text {
+  "* TURN it's your turn: you're in room {room} with {instructor}"
+}
 
 pub fn invitation(room: Int, instructor: Str, error: Str = price) -> Text {
   "* INVITED to room {room} with {instructor}, so ACCEPT or DECLINE. It's about: {error}"
@@ -150,10 +161,9 @@ pub fn open_first_room() -> Text {
     - david, exercise 7, invited to room 1 with grace: {key_error("david")}
     OK grace, you're in room 1
     """
-  expect heard("amina") == "* TURN it's your turn: you're in room 1 with grace"
+  expect heard("amina") == turn(1, "grace")
   for name in ["chantal", "david"] {
-    expect heard(name)
-      == "* INVITED to room 1 with grace, so ACCEPT or DECLINE. It's about: {key_error("amina")}"
+    expect heard(name) == invitation(1, "grace", key_error("amina"))
   }
 
   code
