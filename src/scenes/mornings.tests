@@ -4,7 +4,7 @@ import random
 import server/scenarios { checkpoint, close, kill, move_clock, power_loss, start, write_bytes }
 import ../model { Relay }
 import ../refusal { Refusal }
-import ./helpers { after_welcome, exchange, seated, send, token, with_server }
+import ./helpers { after_welcome, exchange, token, with_server }
 
 with scenarios
 
