@@ -267,3 +267,14 @@ test "students who amend just as a room opens are invited by their new questions
       """
   })
 }
+
+test "a first student's new wording is in later invitations, and is the note's title" {
+  with_staff(() => {
+    _ = ask("amina", "cart total missing")
+    run("grace", ["NEXT"])
+    run("amina", ["AMEND 7 Missing cart total"])
+    expect ask("bosco", "cart total missing").told == invited(1, 1, "grace", "Missing cart total")
+    run("grace", ["SOLVE add it up"])
+    expect heard("bosco").ends_with(`* NOTE 1 from grace, on "Missing cart total": add it up`)
+  })
+}

@@ -305,3 +305,22 @@ test "a seated guest who declines just as the room is solved is either helped, o
     expect send("bosco", "STATUS").starts_with(if got_out { in_line(1) } else { "ERR no_ticket" })
   })
 }
+
+test "a guest who has got out can't speak in the room, or hear what's said there afterward" {
+  with_staff(() => {
+    _ = ask("amina")
+    code = ask("bosco").code
+    run("grace", ["NEXT"])
+    run("bosco", ["ACCEPT"])
+    run("grace", ["SAY one"])
+    run("bosco", ["DECLINE"])
+    run("grace", ["SAY two"])
+    expect heard("bosco") == ""
+    expect send("bosco", "SAY hi").starts_with("ERR no_room")
+    expect send("phone", "RESUME {code}") == """
+      - earlier: {invitation(1, "grace").trim_prefix("* ")}
+      - earlier: SAID instructor grace: one
+      {in_line(1)}
+      """
+  })
+}

@@ -162,6 +162,26 @@ test "an indented or prefixed chain of tracebacks is matched by the last thing r
   })
 }
 
+test "an exception group is matched by the last thing raised inside it" {
+  group = """
+      + Exception Group Traceback (most recent call last):
+      |   File "shop.py", line 9, in <module>
+      | ExceptionGroup: checkout (1 sub-exception)
+      +-+---------------- 1 ----------------
+        | Traceback (most recent call last):
+        |   File "shop.py", line 4, in checkout
+        | KeyError: 'price'
+        +------------------------------------
+    """
+  with_server(() => {
+    _ = ask("amina", pasted(group))
+    _ = ask("bosco")
+    teach("grace")
+    expect next_room() == ["amina", "bosco"]
+    expect errors_shown() == [price, price]
+  })
+}
+
 test "a traceback that follows a prompt is matched by what it raised" {
   raised = "KeyboardInterrupt"
   with_server(() => {

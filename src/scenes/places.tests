@@ -1,6 +1,6 @@
 // A student keeps their place until their wait ends, and their code then says how it did.
 import server/scenarios { close, power_loss, set_disk_fault, start }
-import ./helpers { ask, code_in, heard, in_line, race, run, send, teach, with_server }
+import ./helpers { ask, code_in, heard, in_line, price, race, run, send, teach, with_server }
 
 with scenarios
 
@@ -31,6 +31,15 @@ test "a student has one ticket at a time, and goes to the back if they leave and
     _ = ask("amina", "KeyError")
     expect send("amina", "STATUS") == in_line(2)
     expect send("phone", "RESUME {code}").starts_with("ERR code")
+  })
+}
+
+test "a name is the same in any case, however its accents are written" {
+  with_server(() => {
+    teach("grace")
+    _ = ask("Aim\u{e9}e")
+    expect send("stranger", "ASK AIME\u{301}E 7 {price}").starts_with("ERR taken")
+    expect send("grace", "SHOW aime\u{301}e").ends_with("\nOK Aim\u{e9}e is on exercise 7")
   })
 }
 
