@@ -68,33 +68,44 @@ test "a room forgets the guests who are out of the line, and no others" {
   expect room == Room { number: 1, invited: Set.of([1, 3]), last_notes: Map.of_pairs([(1, 5)]) }
 }
 
-// Returns whether the rules allow this edit, starting from a State in which Amina has ticket 1.
-fn is_allowed(make_edit: fn(edit State) fails Refusal) -> Bool {
-  var before = State {}
-  _ = before.add_student("amina", 7, "oops", "code")
+// ## The rules
 
+// Returns the name of the first rule that this edit breaks.
+fn broken_rule(before: State, make_edit: fn(edit State) fails Refusal) -> Text? {
   var after = copy before, tx = saved_state.fake_tx("", Moment.epoch())
   make_edit(edit after)
   saved_state.run_rules(before, after, edit tx)
-  tx.broken_rule is none
+  tx.broken_rule.map(rule => "{rule.text()}")
+}
+
+// Amina has ticket 1.
+fn class_of_one() -> State {
+  var state = State {}
+  _ = state.add_student("amina", 7, "oops", "code")
+  state
 }
 
 test "a student and their question go together" {
-  expect is_allowed(state => state.remove_student(1))
-  expect not is_allowed(state => state.line.remove(1))
-  expect not is_allowed(state => state.questions.remove(1))
+  rule = "there's a question for each student in line, and no other"
+  expect broken_rule(class_of_one(), state => state.remove_student(1)) is none
+  expect broken_rule(class_of_one(), state => state.line.remove(1)) == rule
+  expect broken_rule(class_of_one(), state => state.questions.remove(1)) == rule
 }
 
 test "a student can't be in a room that isn't open" {
-  expect not is_allowed(state => { _ = state.line.open_room(1, Moment.epoch(), Map(), Rarity()) })
+  expect broken_rule(class_of_one(), state => {
+    _ = state.line.open_room(1, Moment.epoch(), Map(), Rarity())
+  }) == "nobody is in a closed room, or invited to one"
 }
 
 test "two instructors can't have the same room" {
   number = each(1, 2)
-  expect is_allowed(state => {
+  broken = broken_rule(class_of_one(), state => {
     state.rooms.insert("grace", Room { number: 1 })
     state.rooms.insert("eric", Room { number })
-  }) == (number == 2)
+  })
+
+  expect broken == if number == 1 { "no two open rooms share a number" } else { none }
 }
 
 // ## Rules that compare the line before and after
@@ -122,18 +133,9 @@ fn State.add_note(edit self) {
   _ = @notebook.add(@problem(@line.places[0]), "grace", "advice")
 }
 
-fn broken_rule(before: State, make_edit: fn(edit State) fails Refusal) -> Text? {
-  var after = copy before, tx = saved_state.fake_tx("", Moment.epoch())
-  make_edit(edit after)
-  saved_state.run_rules(before, after, edit tx)
-  tx.broken_rule.map(rule => "{rule.text()}")
-}
-
 test "a ticket can't pass to another student or another exercise" {
   (name, exercise) = each(("bosco", 7), ("amina", 8))
-  var before = State {}
-  _ = before.add_student("amina", 7, "oops", "code")
-  expect broken_rule(before, state => {
+  expect broken_rule(class_of_one(), state => {
     state.line = Line()
     _ = state.line.join(name, exercise)
   }) == "nobody's place in line changes"
