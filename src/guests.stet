@@ -3,7 +3,6 @@ import ./fairness
 import ./line { Place, RoomNumber, Ticket }
 import ./notes { Problem }
 import ./notices { Role }
-import ./refusal { Refusal }
 import ./rooms
 import ./similarity { Rarity }
 import ./state { Room, State }
@@ -90,8 +89,8 @@ fn opening_with(state: State, instructor: Str) -> Opening? {
   claim (result is not none) == takes_guests(state, instructor)
 
   room = try state.rooms.get(instructor)
-  first = try state.line.place_of(try room.first_student)
-  if room.is_locked or first.spot != :seated(room.number) { return none }
+  if room.is_locked { return none }
+  first = try rooms.seated_first_student(state, room)
   Opening { instructor, room, problem: state.problem(first) }
 }
 
@@ -176,7 +175,7 @@ pub fn invite(edit state: State, tickets: [Ticket], now: Moment) {
 
 // Invitations that are already out still stand.
 pub fn lock(edit state: State, instructor: Str) -> RoomNumber {
-  room = state.rooms.get(instructor) else fail Refusal.no_room
+  room = rooms.room_of(state, instructor)
   if not room.is_locked {
     state.rooms.put(instructor, Room { ..room, is_locked: true })
   }
@@ -198,7 +197,7 @@ pub fn unlock(edit state: State, instructor: Str, now: Moment) -> RoomNumber {
   claim fairness.lets_in_only_guests(old state.line, state.line, has_opened_room: false)
   claim state.tells_no_former_student(old state)
 
-  room = state.rooms.get(instructor) else fail Refusal.no_room
+  room = rooms.room_of(state, instructor)
   if not room.is_locked { return room.number }
   state.rooms.put(instructor, Room { ..room, is_locked: false })
 

@@ -157,7 +157,7 @@ fn split_off(edit state: State, instructor: Str, name: Str) -> Text {
     fails
   }
 
-  room = state.rooms.get(instructor) else fail Refusal.no_room
+  room = rooms.room_of(state, instructor)
   place = find_student(state, name)
   if place.room() != room.number { fail Refusal.elsewhere }
   state.line.send_back(place.ticket)
@@ -183,7 +183,7 @@ fn close(edit state: State, instructor: Str, owner: Str) -> Text {
       )
   }
 
-  room = rooms.room_of(state, owner)
+  room = rooms.room_of(state, owner).number
   rooms.close(edit state, owner)
   if owner != instructor {
     state.notices.tell([:instructor(owner)], "CLOSED {instructor} has closed room {room}")

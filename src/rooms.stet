@@ -7,16 +7,34 @@ import ./refusal { Refusal }
 import ./state { Room, State }
 import ./wording
 
-pub fn room_of(state: State, instructor: Str) -> RoomNumber {
-  state.rooms.get(instructor)?.number else fail Refusal.no_room
+// ## Finding rooms, and who is in them
+
+// Refuses the command if this instructor has no room.
+pub fn room_of(state: State, instructor: Str) -> Room {
+  state.rooms.get(instructor) else fail Refusal.no_room
+}
+
+// A student's place has their room's number. Returns that room's instructor, and the room.
+pub fn with_number(state: State, number: RoomNumber) -> (Text, Room) {
+  claim identical(state.rooms.row(result.0), some(result.1)) and result.1.number == number
+
+  for row in state.rooms.all() {
+    if row.value().number == number { return (row.key(), row.value()) }
+  }
+
+  panic("a student's room is open")
 }
 
 pub fn instructor_in(state: State, room: RoomNumber) -> Text {
   claim state.rooms.row(result)?.number == room
 
-  (instructor, _) = state.rooms.all().to_list().first_where(((_, open)) => open.number == room)
-    else panic("a student's room is open")
-  instructor
+  with_number(state, room).0
+}
+
+// The student whose turn opened the room, if they're still seated there.
+pub fn seated_first_student(state: State, room: Room) -> Place? {
+  first = try state.line.place_of(try room.first_student)
+  if first.spot == :seated(room.number) { first } else { none }
 }
 
 // Those who are in the room or invited to it, longest-waiting first.
@@ -29,6 +47,8 @@ pub fn seated(state: State, room: RoomNumber) -> List<Place> {
 }
 
 pub fn as_readers(places: [Place]) -> List<Role> { places.map(place => Role.student(place.ticket)) }
+
+// ## Telling a room
 
 // Tells the instructor and the seated students, apart from whoever it comes from.
 pub fn tell(edit state: State, room: RoomNumber, from: Role, text: Str) {
@@ -97,7 +117,7 @@ pub fn say(edit state: State, speaker: Role, text: Str) {
 
   match speaker {
     :instructor(name) => {
-      room = room_of(state, name)
+      room = room_of(state, name).number
       notice = "SAID instructor {name}: {text}"
       tell(edit state, room, speaker, notice)
       state.transcripts.add(room, notice)
@@ -109,6 +129,8 @@ pub fn say(edit state: State, speaker: Role, text: Str) {
     }
   }
 }
+
+// ## Opening and closing
 
 // The two are on the same exercise, and the errors that are saved under their tickets are similar.
 pub spec fn is_alike(state: State, first: Place, guest: Place) -> Bool {
@@ -202,7 +224,7 @@ pub fn close(edit state: State, instructor: Str) {
     fails
   }
 
-  room = state.rooms.get(instructor) else fail Refusal.no_room
+  room = room_of(state, instructor)
   remaining = members(state, room.number)
   state.line.send_back_from(room.number)
   state.notices.tell(
@@ -285,7 +307,7 @@ pub fn solve(edit state: State, instructor: Str, advice: Str) -> Note {
 
   claim state.tells_no_former_student(old state)
 
-  room = state.rooms.get(instructor) else fail Refusal.no_room
+  room = room_of(state, instructor)
   helped = seated(state, room.number)
   problem = helped.first().map(place => state.problem(place))
     else (room.last_to_leave else fail Refusal.empty)

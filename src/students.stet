@@ -277,8 +277,7 @@ fn decline(edit state: State, place: Place, now: Moment) -> Text {
     }
   }
 
-  instructor = rooms.instructor_in(state, place.room() else fail Refusal.uninvited)
-  room = state.rooms.get(instructor) else panic("it was just found")
+  (instructor, room) = rooms.with_number(state, place.room() else fail Refusal.uninvited)
   if place.is_seated() and room.first_student == place.ticket { fail Refusal.uninvited }
 
   state.line.send_back(place.ticket)

@@ -34,7 +34,7 @@ pub fn after_change(edit state: State, amended: Place) {
   claim state.tells_no_former_student(old state)
 
   :invited(number, _) = amended.spot else return
-  room = state.rooms.get(rooms.instructor_in(state, number)) else panic("it was just found")
+  (_, room) = rooms.with_number(state, number)
   if is_like_first_student(state, amended, room) { return }
 
   state.line.send_back(amended.ticket)
@@ -48,9 +48,8 @@ pub fn after_change(edit state: State, amended: Place) {
 fn is_like_first_student(state: State, guest: Place, room: Room) -> Bool {
   claim result == still_fits(state, guest, room)
 
-  first = state.line.place_of(room.first_student else return false) else return false
-  first.spot == :seated(room.number)
-    and guest.exercise == first.exercise
+  first = rooms.seated_first_student(state, room) else return false
+  guest.exercise == first.exercise
     and state.rarity()
       .is_similar(state.question(first.ticket).words, state.question(guest.ticket).words)
 }
