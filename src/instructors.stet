@@ -160,16 +160,8 @@ fn split_off(edit state: State, instructor: Str, name: Str) -> Text {
   room = rooms.room_of(state, instructor)
   place = find_student(state, name)
   if place.room() != room.number { fail Refusal.elsewhere }
-  state.line.send_back(place.ticket)
-
-  number = state.line.number_in_line(place.ticket)
-  state.notices.tell(
-    [:student(place.ticket)],
-    "SPLIT {instructor} thinks that your problem is different. You keep your place, number {number} in line",
-  )
-  rooms.offer_missed_notes(edit state, room, [place])
-  rooms.tell_of_exit(edit state, place, :instructor(instructor))
-  "OK {place.name} is number {number} in line"
+  rooms.send_back(edit state, place, :split_off)
+  "OK {place.name} is number {state.line.number_in_line(place.ticket)} in line"
 }
 
 // An instructor may close a colleague's room, so that nobody is stuck in one that was abandoned.

@@ -236,36 +236,6 @@ pub fn close(edit state: State, instructor: Str) {
   state.transcripts.forget(room.number)
 }
 
-// A student isn't told of new notes while they're seated. So if they're sent back, they get those
-// of their closest that were left meanwhile. `sent_back` has their places as they were in the room.
-pub fn offer_missed_notes(edit state: State, room: Room, sent_back: [Place]) {
-  claim state.differs_only_in_notices(old state)
-  claim every reader: Role {
-    state.notices.tells_nothing_new(old state.notices, reader)
-      or any was in sent_back { was.is_seated() and reader == :student(was.ticket) }
-  }
-
-  away = sent_back.filter(was => {
-    was.is_seated() and room.was_seated_before(was.ticket, state.notebook.last_number)
-  })
-
-  if away.is_empty() { return }  // Rarity is slow to work out.
-  rarity = state.rarity()
-
-  // In old data, a room's students may be on different exercises.
-  for exercise in Set.of(away.map(place => place.exercise)) {
-    shelf = Shelf(state.notebook.on(exercise), rarity)
-    for place in away {
-      if place.exercise != exercise { continue }
-      for note in shelf.offers(state.problem(place)) {
-        if room.was_seated_before(place.ticket, note.number) {
-          state.notices.tell([:student(place.ticket)], "NOTE {note.text()}")
-        }
-      }
-    }
-  }
-}
-
 // Ends the wait of those who are seated, leaves a note and closes the room. The note is filed under
 // the problem of someone who stayed, since the student that it opened for may have been split off.
 pub fn solve(edit state: State, instructor: Str, advice: Str) -> Note {
@@ -344,4 +314,82 @@ fn offer_to_those_waiting(edit state: State, note: Note) {
   })
 
   state.notices.tell(as_readers(suited), "NOTE {note.text()}")
+}
+
+// ## Sending students back
+
+pub type Reason = declined | split_off | withdrawn
+
+// Sends one student back to wait, from a room that they're seated in or invited to. `was` is their
+// place until now. The reason only changes who is told what.
+pub fn send_back(edit state: State, was: Place, reason: Reason) {
+  proved require state.line.places.has(was) and was.spot is not :waiting
+
+  // They wait where they always stood, and nobody else is moved.
+  claim line.sends_back(
+    old state.line.places,
+    state.line.places,
+    place => place.ticket == was.ticket,
+  )
+  claim state.tells_no_former_student(old state)
+
+  (instructor, room) = with_number(state, was.room() else panic("the student has a room"))
+  student = Role.student(was.ticket)
+  state.line.send_back(was.ticket)
+
+  match reason {
+    :declined => {}  // They get their status as a reply.
+    :split_off => {
+      number = state.line.number_in_line(was.ticket)
+      state.notices.tell(
+        [student],
+        "SPLIT {instructor} thinks that your problem is different. You keep your place, number {number} in line",
+      )
+    }
+    :withdrawn => state.notices.tell(
+      [student],
+      "WITHDRAWN your invitation to room {room.number} no longer fits, and you keep your place",
+    )
+  }
+
+  offer_missed_notes(edit state, room, [was])
+
+  // The room hears LEFT, apart from whoever did it. Only the instructor hears of an invitation
+  // that's turned down.
+  match reason {
+    :declined if not was.is_seated() =>
+      state.notices.tell([:instructor(instructor)], "DECLINED {was.name}")
+    :declined | :withdrawn => tell_of_exit(edit state, was, student)
+    :split_off => tell_of_exit(edit state, was, :instructor(instructor))
+  }
+}
+
+// A student isn't told of new notes while they're seated. So if they're sent back, they get those
+// of their closest that were left meanwhile. `sent_back` has their places as they were in the room.
+fn offer_missed_notes(edit state: State, room: Room, sent_back: [Place]) {
+  claim state.differs_only_in_notices(old state)
+  claim every reader: Role {
+    state.notices.tells_nothing_new(old state.notices, reader)
+      or any was in sent_back { was.is_seated() and reader == :student(was.ticket) }
+  }
+
+  away = sent_back.filter(was => {
+    was.is_seated() and room.was_seated_before(was.ticket, state.notebook.last_number)
+  })
+
+  if away.is_empty() { return }  // Rarity is slow to work out.
+  rarity = state.rarity()
+
+  // In old data, a room's students may be on different exercises.
+  for exercise in Set.of(away.map(place => place.exercise)) {
+    shelf = Shelf(state.notebook.on(exercise), rarity)
+    for place in away {
+      if place.exercise != exercise { continue }
+      for note in shelf.offers(state.problem(place)) {
+        if room.was_seated_before(place.ticket, note.number) {
+          state.notices.tell([:student(place.ticket)], "NOTE {note.text()}")
+        }
+      }
+    }
+  }
 }

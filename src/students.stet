@@ -140,7 +140,7 @@ pub fn amend(edit state: State, ticket: Ticket, request: Amend, now: Moment) -> 
     any known in before { known.ticket == other.ticket }
   }
 
-  if has_changed { withdrawals.after_change(edit state, place) }
+  if has_changed { withdrawals.withdraw_unless_it_fits(edit state, place) }
   guests.invite(edit state, [ticket], now)
   notes_and_status(state, ticket, problem)
 }
@@ -259,6 +259,8 @@ fn accept(edit state: State, place: Place) -> Text {
 // A DECLINE that arrives just as the student's own turn comes is refused, so it can't cost them
 // that.
 fn decline(edit state: State, place: Place, now: Moment) -> Text {
+  proved require state.line.places.has(place)
+
   claim line.keeps_every_place(old state.line.places, state.line.places)
   claim if succeeds {
     line.sends_on(old state.line.places, state.line.places, now, was => was.ticket == place.ticket)
@@ -266,7 +268,7 @@ fn decline(edit state: State, place: Place, now: Moment) -> Text {
 
   claim fairness.lets_in_only_guests(old state.line, state.line, has_opened_room: false)
 
-  claim if (old state.line.places).has(place) and is_guest(old state, place) { succeeds }
+  claim if is_guest(old state, place) { succeeds }
 
   // Nobody can decline their own turn, or when they have no room or invitation.
   claim if succeeds {
@@ -277,17 +279,10 @@ fn decline(edit state: State, place: Place, now: Moment) -> Text {
     }
   }
 
-  (instructor, room) = rooms.with_number(state, place.room() else fail Refusal.uninvited)
+  (_, room) = rooms.with_number(state, place.room() else fail Refusal.uninvited)
   if place.is_seated() and room.first_student == place.ticket { fail Refusal.uninvited }
 
-  state.line.send_back(place.ticket)
-  if place.is_seated() {
-    rooms.offer_missed_notes(edit state, room, [place])
-    rooms.tell_of_exit(edit state, place, :student(place.ticket))
-  } else {
-    state.notices.tell([:instructor(instructor)], "DECLINED {place.name}")
-  }
-
+  rooms.send_back(edit state, place, :declined)
   guests.invite(edit state, [place.ticket], now)
   status(state, place.ticket)
 }

@@ -12,8 +12,8 @@ spec fn still_fits(state: State, guest: Place, room: Room) -> Bool {
   }
 }
 
-// Call this once the student's question has changed.
-pub fn after_change(edit state: State, amended: Place) {
+// Withdraws the student's invitation, if they have one that doesn't fit their new question.
+pub fn withdraw_unless_it_fits(edit state: State, amended: Place) {
   proved require state.line.places.has(amended)
 
   // They're waiting again if they had an invitation that doesn't fit, and nobody else is moved.
@@ -35,14 +35,9 @@ pub fn after_change(edit state: State, amended: Place) {
 
   :invited(number, _) = amended.spot else return
   (_, room) = rooms.with_number(state, number)
-  if is_like_first_student(state, amended, room) { return }
-
-  state.line.send_back(amended.ticket)
-  state.notices.tell(
-    [:student(amended.ticket)],
-    "WITHDRAWN your invitation to room {number} no longer fits, and you keep your place",
-  )
-  rooms.tell_of_exit(edit state, amended, :student(amended.ticket))
+  if not is_like_first_student(state, amended, room) {
+    rooms.send_back(edit state, amended, :withdrawn)
+  }
 }
 
 fn is_like_first_student(state: State, guest: Place, room: Room) -> Bool {
