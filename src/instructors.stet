@@ -102,44 +102,25 @@ pub fn run(edit state: State, instructor: Str, command: InstructorCommand, now: 
     }
   }
 
-  had_room =
-    state.line.places.filter(place => place.spot is not :waiting).map(place => place.ticket)
-  reply = match command {
+  match command {
     :next => {
       rooms.open(edit state, instructor, now)
       status(state, instructor)
     }
     :lock => "OK room {guests.lock(edit state, instructor)} is locked"
     :unlock => "OK room {guests.unlock(edit state, instructor, now)} is unlocked"
-    :split(name) => split_off(edit state, instructor, name)
-    :close(whose) => close(edit state, instructor, whose else instructor)
-    :solve(advice) => "OK that's note {rooms.solve(edit state, instructor, advice).number}"
+    :split(name) => split_off(edit state, instructor, name, now)
+    :close(whose) => close(edit state, instructor, whose else instructor, now)
+    :solve(advice) => solve(edit state, instructor, advice, now)
     :forget(number) => {
       state.notebook.forget(number)
       "OK note {number} is gone"
     }
     :drop(name) => drop_student(edit state, instructor, name)
   }
-
-  if command is :split(_) | :close(_) | :solve(_) {
-    prove every place in state.line.places { place.spot is :waiting or before.has(place) }
-    prove state.has_only_questions_of(old state)
-    prove state.tells_no_former_student(old state)
-    prove every place in state.line.places {
-      any was in before { was.ticket == place.ticket }
-    }
-
-    spec sent_back = state.line
-    guests.invite(edit state, had_room, now)
-    prove every was in sent_back.places {
-      any place in state.line.places { place.ticket == was.ticket }
-    }
-  }
-
-  reply
 }
 
-fn split_off(edit state: State, instructor: Str, name: Str) -> Text {
+fn split_off(edit state: State, instructor: Str, name: Str, now: Moment) -> Text {
   claim line.keeps_every_place(old state.line.places, state.line.places)
   claim state.tells_no_former_student(old state)
 
@@ -148,9 +129,10 @@ fn split_off(edit state: State, instructor: Str, name: Str) -> Text {
       and old state.rooms.row(instructor) is some(own)
       and line.is_seated_or_invited(named, own.number) {
     succeeds
-      and line.sends_back(
+      and line.sends_on(
         old state.line.places,
         state.line.places,
+        now,
         was => was.ticket == named.ticket,
       )
   } else {
@@ -161,27 +143,49 @@ fn split_off(edit state: State, instructor: Str, name: Str) -> Text {
   place = find_student(state, name)
   if place.room() != room.number { fail Refusal.elsewhere }
   rooms.send_back(edit state, place, :split_off)
+  guests.invite(edit state, [place.ticket], now)
   "OK {place.name} is number {state.line.number_in_line(place.ticket)} in line"
 }
 
 // An instructor may close a colleague's room, so that nobody is stuck in one that was abandoned.
-fn close(edit state: State, instructor: Str, owner: Str) -> Text {
+fn close(edit state: State, instructor: Str, owner: Str, now: Moment) -> Text {
   claim if succeeds {
     old state.rooms.row(owner) is some(closed)
-      and line.sends_back(
+      and line.sends_on(
         old state.line.places,
         state.line.places,
+        now,
         was => line.is_seated_or_invited(was, closed.number),
       )
   }
 
   room = rooms.room_of(state, owner).number
+  members = rooms.member_tickets(state, room)
   rooms.close(edit state, owner)
   if owner != instructor {
     state.notices.tell([:instructor(owner)], "CLOSED {instructor} has closed room {room}")
   }
 
+  guests.invite(edit state, members, now)
   "OK room {room} is closed"
+}
+
+// The members who never sat down are still in line afterward, and may suit another room.
+fn solve(edit state: State, instructor: Str, advice: Str, now: Moment) -> Text {
+  claim if succeeds {
+    old state.rooms.row(instructor) is some(solved)
+      and line.sends_on(
+        (old state.line.places).filter(was => was.spot != :seated(solved.number)),
+        state.line.places,
+        now,
+        was => line.is_seated_or_invited(was, solved.number),
+      )
+  }
+
+  members = rooms.member_tickets(state, rooms.room_of(state, instructor).number)
+  note = rooms.solve(edit state, instructor, advice)
+  guests.invite(edit state, members, now)
+  "OK that's note {note.number}"
 }
 
 fn drop_student(edit state: State, instructor: Str, name: Str) -> Text {

@@ -1,6 +1,6 @@
 // Opens and closes rooms, and tells the people in them what happens. Each instructor has one room
 // at most, which stays open until an instructor ends it, even if it's empty.
-import ./line { Place, RoomNumber }
+import ./line { Place, RoomNumber, Ticket }
 import ./notes { Note, Shelf }
 import ./notices { Role }
 import ./refusal { Refusal }
@@ -40,6 +40,10 @@ pub fn seated_first_student(state: State, room: Room) -> Place? {
 // Those who are in the room or invited to it, longest-waiting first.
 pub fn members(state: State, room: RoomNumber) -> List<Place> {
   state.line.places.filter(place => place.room() == room)
+}
+
+pub fn member_tickets(state: State, room: RoomNumber) -> List<Ticket> {
+  members(state, room).map(place => place.ticket)
 }
 
 pub fn seated(state: State, room: RoomNumber) -> List<Place> {
@@ -321,7 +325,8 @@ fn offer_to_those_waiting(edit state: State, note: Note) {
 pub type Reason = declined | split_off | withdrawn
 
 // Sends one student back to wait, from a room that they're seated in or invited to. `was` is their
-// place until now. The reason only changes who is told what.
+// place until now. The reason only changes who is told what. As after `close` and `solve`, the
+// command then looks for their next room, with `guests.invite`.
 pub fn send_back(edit state: State, was: Place, reason: Reason) {
   proved require state.line.places.has(was) and was.spot is not :waiting
 
