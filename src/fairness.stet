@@ -1,7 +1,7 @@
-// The rules that compare the line before and after a change, whichever command made it. They're
-// worded from the student's side, and call none of the commands' helpers.
+// The rules that compare the line and the questions before and after a change, whichever command
+// made it. They're worded from the student's side, and call none of the commands' helpers.
 import ./line { Line, Place, RoomNumber, Ticket }
-import ./state { Room }
+import ./state { Questions, Room }
 
 // Whoever is in line either had that same place before, or has a ticket that's never been used.
 // Only the student who has just amended, if any, may be on another exercise.
@@ -89,4 +89,27 @@ pub fn invites_once(before: Line, after: Line, rooms_before: [Room], rooms: [Roo
       if invited_to == room.number { is_known and not was_known } else { is_known == was_known }
     })
   })
+}
+
+// A question is only edited by the student who has just amended, and it keeps its code.
+pub fn keeps_questions(before: Questions, after: Questions, amended: Ticket?) -> Bool {
+  after.all_changes(before, (ticket, was, now) => {
+    was is none or now is none or (amended == ticket and was?.code_hash == now?.code_hash)
+  })
+}
+
+// SOLVE finishes with everyone who is seated, and files its note under one of their problems. Other
+// rules keep the question of every student but the one who has just amended.
+pub fn keeps_seated_problem(
+  before: Line,
+  after: Line,
+  questions_before: Questions,
+  questions: Questions,
+  amended: Ticket?,
+) -> Bool {
+  ticket = amended else return true
+  was = before.places.first_where(place => place.ticket == ticket) else return true
+  was.spot is not :seated(_)
+    or (after.places.first_where(place => place.ticket == ticket)?.exercise == was.exercise
+      and questions.get(ticket)?.words == questions_before.get(ticket)?.words)
 }

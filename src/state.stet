@@ -1,4 +1,6 @@
 // The stored data, and the rules that every change to it has to follow.
+part state/rules
+
 import sha256
 import unicode
 import server/saved_state
@@ -38,11 +40,13 @@ pub QuestionV1 is store.Row
 
 data QuestionIndexes { code_hash: store.Index<CodeHash> }
 
-QuestionIndexes is store.Indexes<Ticket, Question> {
+pub QuestionIndexes is store.Indexes<Ticket, Question> {
   fn add_keys(edit self, _ticket: Ticket, question: Question) {
     @code_hash.add_unique(question.code_hash)
   }
 }
+
+pub type Questions = store.Table<Ticket, Question, store.InMemory, QuestionIndexes>
 
 data RecentError { words: Words }
 
@@ -78,97 +82,18 @@ pub type State {
   pub notices: Notices = Notices(),
   pub farewells: Farewells = Farewells(),
   pub transcripts: Transcripts = Transcripts(),
-  questions: store.Table<Ticket, Question, store.InMemory, QuestionIndexes> = store.Table(),
+  questions: Questions = store.Table(),
   recent_errors: store.Table<Int, RecentError> = store.Table(),  // Oldest first.
-  amendments: Int = 0,                                           // How many there have ever been.
+
+  // The rules aren't told which command ran, and only see the State before and after it. So an
+  // AMEND leaves its mark here: if the count has gone up, `last_to_amend` is who has just amended.
+  amendments: Int = 0,
   last_to_amend: Ticket? = none,
 }
 
 pub State is store.Tables
 
 pub const database = saved_state.Database<State>.new()
-
-pub State is saved_state.Stored {
-  fn rules(before: State, after: State, edit tx: saved_state.Tx) {
-    questions_match = after.questions.all().keys() == after.line.places.map(place => place.ticket)
-    tx.guard_rule("there's a question for each student in line, and no other", questions_match)
-
-    open_rooms = after.rooms.all().map(row => row.value().number)
-    is_nobody_stranded =
-      after.line.places.filter_map(place => place.room()).all(room => open_rooms.has(room))
-    tx.guard_rule("nobody is in a closed room, or invited to one", is_nobody_stranded)
-
-    // Speech goes by a room's number, so two rooms that shared one would hear each other.
-    tx.guard_rule("no two open rooms share a number", Set.of(open_rooms).size == open_rooms.size)
-
-    amended = if after.amendments != before.amendments { after.last_to_amend } else { none }
-    kept_places = tx.keeps_rule(
-      "nobody's place in line changes",
-      fairness.keeps_places(before.line, after.line, amended),
-    )
-    proved require kept_places
-
-    has_new_note = after.notebook.last_number > before.notebook.last_number
-    kept_bystanders = tx.keeps_rule(
-      "students go one at a time, unless their room is solved",
-      fairness.loses_no_bystander(before.line, after.line, has_new_note),
-    )
-    proved require kept_bystanders
-
-    has_opened_room = after.last_room != before.last_room
-    kept_turn = tx.keeps_rule(
-      "a new room seats the longest-waiting student",
-      not has_opened_room
-        or fairness.seats_longest_waiting(before.line, after.line, after.last_room),
-    )
-    proved require kept_turn
-
-    kept_guests = tx.keeps_rule(
-      "a room is only for its first student and their guests",
-      fairness.lets_in_only_guests(before.line, after.line, has_opened_room),
-    )
-    proved require kept_guests
-
-    (rooms_before, rooms) = (before.rooms.all().values(), after.rooms.all().values())
-    tx.guard_rule(
-      "a guest is invited to an unlocked room's first student",
-      fairness.invites_to_first_student(before.line, after.line, rooms),
-    )
-
-    tx.guard_rule(
-      "an invitation stays on its first student's exercise",
-      fairness.keeps_guests_on_exercise(after.line, rooms),
-    )
-
-    tx.guard_rule(
-      "nobody is invited to a room twice",
-      fairness.invites_once(before.line, after.line, rooms_before, rooms),
-    )
-
-    is_as_asked = after.questions.all_changes(before.questions, (ticket, was, now) => {
-      was is none or now is none or (amended == ticket and was?.code_hash == now?.code_hash)
-    })
-
-    kept_questions = tx.keeps_rule("a question is only edited by amending it", is_as_asked)
-    proved require kept_questions
-
-    kept_seated = tx.keeps_rule(
-      "a seated student's exercise and words don't change",
-      keeps_seated_problem(before, after, amended),
-    )
-    proved require kept_seated
-  }
-}
-
-// SOLVE finishes with everyone who is seated, and files its note under one of their problems. Other
-// rules keep the question of every student but the one who has just amended.
-fn keeps_seated_problem(before: State, after: State, amended: Ticket?) -> Bool {
-  ticket = amended else return true
-  was = before.line.place_of(ticket) else return true
-  not was.is_seated()
-    or (after.line.place_of(ticket)?.exercise == was.exercise
-      and after.questions.get(ticket)?.words == before.questions.get(ticket)?.words)
-}
 
 pub spec fn State.differs_only_in_notices(self, before: State) -> Bool {
   identical(self, State { ..before, notices: @notices })
