@@ -1,5 +1,6 @@
 // The instructors' commands. Each returns its reply.
 import ./fairness
+import ./farewells
 import ./guests
 import ./line { Place }
 import ./protocol { InstructorCommand, InstructorQuery }
@@ -192,7 +193,8 @@ fn drop_student(edit state: State, instructor: Str, name: Str) -> Text {
   claim if succeeds {
     (old state).place_named(name) is some(named)
       and state.line.places == (old state.line.places).filter(was => was.ticket != named.ticket)
-      and state.has_farewell(
+      and farewells.is_kept(
+        state,
         old state,
         named.ticket,
         "DROPPED {instructor} took you out of the line",
@@ -203,7 +205,7 @@ fn drop_student(edit state: State, instructor: Str, name: Str) -> Text {
   claim state.tells_no_former_student(old state)
 
   place = find_student(state, name)
-  state.say_farewell([place], "DROPPED {instructor} took you out of the line")
+  farewells.say(edit state, [place], "DROPPED {instructor} took you out of the line")
   state.remove_student(place.ticket)
   rooms.tell_of_exit(edit state, place, :instructor(instructor))
   "OK {place.name} is out of the line"

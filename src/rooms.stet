@@ -1,5 +1,6 @@
 // Opens and closes rooms, and tells the people in them what happens. Each instructor has one room
 // at most, which stays open until an instructor ends it, even if it's empty.
+import ./farewells
 import ./line { Place, RoomNumber, Ticket }
 import ./notes { Note, Shelf }
 import ./notices { Role }
@@ -268,7 +269,7 @@ pub fn solve(edit state: State, instructor: Str, advice: Str) -> Note {
       and old state.rooms.row(instructor) is some(solved) {
     every was in old state.line.places {
       if was.spot == :seated(solved.number) {
-        state.has_farewell(old state, was.ticket, "SOLVED by {instructor}: {advice}")
+        farewells.is_kept(state, old state, was.ticket, "SOLVED by {instructor}: {advice}")
       }
     }
   }
@@ -286,7 +287,7 @@ pub fn solve(edit state: State, instructor: Str, advice: Str) -> Note {
   problem = helped.first().map(place => state.problem(place))
     else (room.last_to_leave else fail Refusal.empty)
   note = state.notebook.add(problem, instructor, advice)
-  state.say_farewell(helped, "SOLVED by {instructor}: {advice}")
+  farewells.say(edit state, helped, "SOLVED by {instructor}: {advice}")
   state.remove_students_seated_in(room.number)
   prove every place in state.line.places {
     any was in old state.line.places { was.ticket == place.ticket }
