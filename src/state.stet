@@ -10,7 +10,7 @@ import ./fairness
 import ./farewells { Farewells }
 import ./line { Exercise, Line, Place, RoomNumber, Ticket }
 import ./notes { Notebook, Problem }
-import ./notices { Notices, Role }
+import ./notices { Notices }
 import ./refusal { Refusal }
 import ./similarity { Rarity }
 import ./transcripts { Transcripts }

@@ -1,6 +1,10 @@
 // Asks and leaves, so that only the error is remembered.
 fn State.see(edit self, error: Str) { @remove_student(@add_student("passer", 7, error, "code")) }
 
+fn State.amend_to(edit self, ticket: Ticket, exercise: Exercise, error: Str) {
+  @amend(ticket, exercise, Question(error, @question(ticket).code_hash))
+}
+
 // Amina has ticket 1, Bosco 2, Chantal 3 and David 4. Only David is on another exercise.
 fn class_of_four() -> State {
   var state = State {}

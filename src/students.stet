@@ -8,7 +8,7 @@ import ./notices { Notices, Role }
 import ./protocol { Amend, Ask, StudentCommand }
 import ./refusal { Refusal }
 import ./rooms
-import ./state { State, words_within_limit }
+import ./state { Question, State }
 import ./transcripts { Transcripts }
 import ./withdrawals
 import ./wording
@@ -124,11 +124,12 @@ pub fn amend(edit state: State, ticket: Ticket, request: Amend, now: Moment) -> 
   claim identical(state.notebook, old state.notebook) and state.has_rooms_of(old state)
 
   was = state.line.place_of(ticket) else fail Refusal.no_ticket
-  compared = words_within_limit(request.error)
-  has_changed = request.exercise != was.exercise or compared != state.question(ticket).words
+  asked = state.question(ticket)
+  question = Question(request.error, asked.code_hash)
+  has_changed = request.exercise != was.exercise or question.words != asked.words
   if has_changed and was.is_seated() { fail Refusal.seated }
 
-  state.amend(ticket, request.exercise, request.error)
+  state.amend(ticket, request.exercise, question)
   place = Place { ..was, exercise: request.exercise }
   problem = state.problem(place)
   state.notices.tell_instructors(

@@ -9,6 +9,12 @@ pub type CodeHash = [u8; 32]
 // What a student in line asked. It's kept apart from the Line, which is rewritten whole.
 pub data Question { error: Text, words: Words, code_hash: CodeHash }
 
+pub fn Question.new(error: Str, code_hash: CodeHash) -> Question {
+  compared = words.to_compare(error)
+  if compared.size > max_words { fail Refusal.too_long }
+  Question { error, words: compared, code_hash }
+}
+
 pub Question is store.Row {
   version = 2
 
@@ -126,30 +132,19 @@ pub fn State.add_student(
   claim if fails { @line.places == old @line.places }
 
   if @place_named(name) is not none { fail Refusal.taken }
-  question = new_question(error, sha256.sha256(code))
+  question = Question(error, sha256.sha256(code))
   ticket = @line.join(name, exercise)
   @remember_error(question.words)
   @questions.insert(ticket, question)
   ticket
 }
 
-pub fn State.amend(edit self, ticket: Ticket, exercise: Exercise, error: Str) {
-  question = new_question(error, @question(ticket).code_hash)
+pub fn State.amend(edit self, ticket: Ticket, exercise: Exercise, take question: Question) {
   @amendments += 1
   @last_to_amend = ticket
   @line.set_exercise(ticket, exercise)
   @remember_error(question.words)
   @questions.put(ticket, question)
-}
-
-fn new_question(error: Str, code_hash: CodeHash) -> Question {
-  Question { error, words: words_within_limit(error), code_hash }
-}
-
-pub fn words_within_limit(error: Str) -> Words {
-  compared = words.to_compare(error)
-  if compared.size > max_words { fail Refusal.too_long }
-  compared
 }
 
 pub fn State.remove_student(edit self, ticket: Ticket) {

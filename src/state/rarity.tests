@@ -18,7 +18,7 @@ test "an amended error counts once toward rarity, and the old ones stay counted"
   var state = State {}
   ticket = state.add_student("amina", 7, "first", "amina")
   state.see("second")
-  for error in ["third", "first", "fourth", "fourth"] { state.amend(ticket, 7, error) }
+  for error in ["third", "first", "fourth", "fourth"] { state.amend_to(ticket, 7, error) }
   state.see("fifth")
   expect state.recent_errors.all().values().flat_map(error => error.words.keys())
     == ["first", "second", "third", "fourth", "fifth"]

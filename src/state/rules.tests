@@ -139,10 +139,10 @@ test "an invitation can't stand once the guest or the first student is on anothe
   var before = class_with_latecomer()
   before.invite(5)
   ticket = each(1, 5)
-  expect broken_rule(before, state => state.amend(ticket, 8, "oops"))
+  expect broken_rule(before, state => state.amend_to(ticket, 8, "oops"))
     == "an invitation stays on its first student's exercise"
   expect broken_rule(before, state => {
-    state.amend(5, 8, "oops")
+    state.amend_to(5, 8, "oops")
     state.line.send_back(5)
   }) is none
 }
@@ -151,10 +151,10 @@ test "a seated student's question may be reworded, but not given another exercis
   before = class_with_latecomer()
   ticket = each(1, 2)
   (exercise, error) = each((8, "oops"), (7, "oops again"))
-  expect broken_rule(before, state => state.amend(ticket, exercise, error))
+  expect broken_rule(before, state => state.amend_to(ticket, exercise, error))
     == "a seated student's exercise and words don't change"
-  expect broken_rule(before, state => state.amend(ticket, 7, "shop.py:3 OOPS")) is none
-  expect broken_rule(before, state => state.amend(3, exercise, error)) is none
+  expect broken_rule(before, state => state.amend_to(ticket, 7, "shop.py:3 OOPS")) is none
+  expect broken_rule(before, state => state.amend_to(3, exercise, error)) is none
 }
 
 test "a room can't invite a student again, or lose track of an invitation" {
@@ -173,23 +173,23 @@ test "a student's question can't be swapped for another's" {
 
 test "an amendment lets just that student's question change, just then, and not their code" {
   var before = class_of_four()
-  before.amend(1, 8, "other")
-  expect broken_rule(before, state => state.amend(1, 9, "another")) is none
+  before.amend_to(1, 8, "other")
+  expect broken_rule(before, state => state.amend_to(1, 9, "another")) is none
 
   is_bosco_amending = each(false, true)
   expect broken_rule(before, state => {
-    if is_bosco_amending { state.amend(2, 9, "another") }
+    if is_bosco_amending { state.amend_to(2, 9, "another") }
     state.line.set_exercise(1, 9)
   }) == "nobody's place in line changes"
 
   rule = "a question is only edited by amending it"
   expect broken_rule(before, state => {
-    if is_bosco_amending { state.amend(2, 9, "another") }
+    if is_bosco_amending { state.amend_to(2, 9, "another") }
     state.questions.put(1, Question { ..state.question(1), error: "another" })
   }) == rule
 
   expect broken_rule(before, state => {
-    state.amend(1, 9, "another")
+    state.amend_to(1, 9, "another")
     state.questions.put(1, Question { ..state.question(1), code_hash: sha256.sha256("new") })
   }) == rule
 }
