@@ -18,45 +18,6 @@ fn last_raised(lines: [Str]) -> Str? {
   lines[start + 1..].first_where(line => could_be_raised(line))?.trim_end()
 }
 
-// Each line loses the prefix of the nearest heading above it.
-fn without_prefixes(lines: [Str]) -> List<Str> {
-  var prefix = Prefix { lead: "", margin: "" }, stripped = List<Str>()
-  for at, line in lines {
-    rest = prefix.strip(line)
-    stripped.push(rest)
-    if rest.contains(bare_heading) {
-      (lead, _) = line.cut_last_text(bare_heading)
-      prefix = Prefix { lead, margin: margin(lead, lines[at + 1..]) }
-    }
-  }
-
-  stripped
-}
-
-// `lead` is all that's before a traceback's heading, and `margin` is what was put before the lines
-// below it. They may differ: in "web | Price? ^CTraceback", the margin is just "web | ".
-type Prefix { lead: Str, margin: Str }
-
-fn margin(lead: Str, below: [Str]) -> Str {
-  next = below.first_where(line => not line.is_blank()) else return lead
-
-  // A call shows the margin even if the heading has lost its indent, as it does on an ASK line.
-  (before, call) = next.cut_text(`  File "`)
-  if call is not none and lead.starts_with(before.trim_end()) { return before }
-
-  // A notebook's lead ends with what was raised, and the next line may begin with the same letters.
-  unicode.split_suffix_where(lead.common_prefix(next), char => is_name_char(char)).0
-}
-
-fn Prefix.strip(self, line: Str) -> Str {
-  after_margin = line.strip_prefix(@margin) else return line.trim_prefix(@lead)
-  after_lead = line.strip_prefix(@lead) else return after_margin
-
-  // In a narrow notebook, the lead is the very name that was raised: "KeyErrorTraceback".
-  is_whole_name = after_lead.cut(':').0.is_empty()
-  if @lead.size > @margin.size and not is_whole_name { after_lead } else { after_margin }
-}
-
 pub fn could_be_raised(line: Str) -> Bool {
   (name, message) = line.trim_end().cut(':')
   is_name(name) and (message?.chars.first() else ' ').is_space()
@@ -88,12 +49,62 @@ pub fn has_label(line: Str) -> Bool {
   labels.any(label => lower.contains(label))
 }
 
-expect of("my error: \n  java.io.IOEXCEPTION: closed \nError: later")
-  == "java.io.IOEXCEPTION: closed"
+// ## Prefixes
 
-expect of("Error: first\n{heading}\n  f()\nKeyboardInterrupt") == "KeyboardInterrupt"
-expect of("{heading}\n  print('error: no price')") == "print('error: no price')"
-expect of("exception: it gave this error:") == "exception: it gave this error:"
+// A logger, a container or a chat program may put the same text before each line of a traceback.
+// Nothing marks where that ends, so each heading gives two guesses:
+// - The `lead` is all that's before the heading. That's usually right. But it's too long if it
+//   takes in a prompt or a notebook's label, and too short if an ASK line has trimmed its indent.
+// - The `margin` is what the next line shows the prefix to be, which mends those cases.
+// `Prefix.strip` then picks between them for each line. In "web | Price? ^CTraceback", the lead is
+// "web | Price? ^C" and the margin is "web | ". error_line.tests has an example of each case.
+type Prefix { lead: Str, margin: Str }
 
-expect of(each("", "my error:", "Exception:\u{a0}\nit broke", "error[E0382]: moved", heading))
-  is none
+// Each line loses the prefix of the nearest heading above it.
+fn without_prefixes(lines: [Str]) -> List<Str> {
+  var prefix = Prefix { lead: "", margin: "" }, stripped = List<Str>()
+  for at, line in lines {
+    rest = prefix.strip(line)
+    stripped.push(rest)
+    if rest.contains(bare_heading) { prefix = guess_prefix(line, lines[at + 1..]) }
+  }
+
+  stripped
+}
+
+fn guess_prefix(heading_line: Str, below: [Str]) -> Prefix {
+  (lead, _) = heading_line.cut_last_text(bare_heading)
+  next = below.first_where(line => not line.is_blank()) else return Prefix { lead, margin: lead }
+  Prefix { lead, margin: margin_before_call(lead, next) else shared_margin(lead, next) }
+}
+
+// Python indents a call by two spaces, so the margin is whatever is before those. The lead has to
+// bear that out, though it may have lost spaces.
+fn margin_before_call(lead: Str, next: Str) -> Str? {
+  (margin, call) = next.cut_text(`  File "`)
+  if call is not none and lead.starts_with(margin.trim_end()) { margin } else { none }
+}
+
+// With no call to go by, the margin is what both lines begin with. Letters at the end of that don't
+// count, since a notebook's label is the name that was raised, and the next line may begin alike.
+fn shared_margin(lead: Str, next: Str) -> Str {
+  unicode.split_suffix_where(lead.common_prefix(next), char => is_name_char(char)).0
+}
+
+// Removes whichever guess the line begins with. If it begins with both, that's the longer, unless
+// it would take the name that was raised, as the lead of a narrow notebook's "KeyErrorTraceback"
+// does.
+fn Prefix.strip(self, line: Str) -> Str {
+  match (line.strip_prefix(@lead), line.strip_prefix(@margin)) {
+    (none, none) => line
+    (some(rest), none) | (none, some(rest)) => rest
+    (some(after_lead), some(after_margin)) => if @lead.size > @margin.size
+        and not has_lost_name(after_lead) {
+      after_lead
+    } else {
+      after_margin
+    }
+  }
+}
+
+fn has_lost_name(rest: Str) -> Bool { rest.is_empty() or rest.starts_with(":") }

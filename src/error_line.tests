@@ -1,10 +1,30 @@
-const heading = "Traceback (most recent call last):\n"
+import ./wording
+
+// This is the paste's error's line, and so it's also what the paste is shown as.
+fn expect_line(paste: Str, line: Str) {
+  expect of(paste) == line and wording.headline(paste) == line
+}
+
+// Spelled out here, so that a slip in `heading` is noticed.
+const heading_line = "Traceback (most recent call last):\n"
 
 fn call(code: Str) -> Text { "  File \"shop.py\", line 3, in total\n    {code}\n" }
 
+test "an error's line is what was raised, or else the first line with a label and a message" {
+  expect of("my error: \n  java.io.IOEXCEPTION: closed \nError: later")
+    == "java.io.IOEXCEPTION: closed"
+
+  expect of("Error: first\n{heading}\n  f()\nKeyboardInterrupt") == "KeyboardInterrupt"
+  expect of("{heading}\n  print('error: no price')") == "print('error: no price')"
+  expect of("exception: it gave this error:") == "exception: it gave this error:"
+
+  expect of(each("", "my error:", "Exception:\u{a0}\nit broke", "error[E0382]: moved", heading))
+    is none
+}
+
 test "a traceback is summed up by what was raised" {
-  expect headline("{heading}{call("assert total == 3")}AssertionError") == "AssertionError"
-  expect headline("{heading}{call(`print("Error: no", prices[id])`)}KeyError: 3") == "KeyError: 3"
+  expect_line("{heading_line}{call("assert total == 3")}AssertionError", "AssertionError")
+  expect_line("{heading_line}{call(`print("Error: no", prices[id])`)}KeyError: 3", "KeyError: 3")
 }
 
 table Code | text: Str {
@@ -22,7 +42,7 @@ table Raised | text: Str {
 }
 
 fn traceback(calls: [Code], raised: Raised) -> Text {
-  "{heading}{calls.map(code => call(code.text)).join("")}{raised.text}\n"
+  "{heading_line}{calls.map(code => call(code.text)).join("")}{raised.text}\n"
 }
 
 test "whatever code it shows, a chain of tracebacks is summed up by the last thing raised" (
@@ -33,7 +53,35 @@ test "whatever code it shows, a chain of tracebacks is summed up by the last thi
   chain = handled.map(((its_calls, its_error)) => traceback(its_calls, its_error))
     + [traceback(calls, raised)]
   output = chain.join("\nDuring handling of the above exception, another exception occurred:\n\n")
-  expect headline("$ python shop.py\nLoading\n{output}$ \n") == raised.text
+  expect_line("$ python shop.py\nLoading\n{output}$ \n", raised.text)
+}
+
+// ## Prefixes
+
+fn margin_under(lead: Str, next: Str) -> Text {
+  line = "{lead}{heading}"
+  prefix = guess_prefix(line, ["", next])
+  expect prefix.lead == lead
+  prefix.margin
+}
+
+test margin_under {
+  "web | ", `web |   File "shop.py"`          => "web | "
+  "web | Price? ^C", `web |   File "shop.py"` => "web | "  // A prompt.
+  "", `      File "shop.py"`                  => "    "    // An ASK line.
+  "web | ", `db |   File "shop.py"`           => ""        // Another's line.
+  "> FileError   ", "> File shop.py:3"        => "> "      // A notebook.
+}
+
+test "a line loses the longer guess that it begins with, but never the whole name that was raised" {
+  expect Prefix { lead: "web | ", margin: "" }.strip("web | OSError") == "OSError"
+  expect Prefix { lead: "", margin: "    " }.strip("    OSError") == "OSError"
+  expect Prefix { lead: "> Price? ^C", margin: "> " }.strip("> OSError") == "OSError"
+  expect Prefix { lead: ">", margin: ">   " }.strip(">OSError") == "OSError"
+  expect Prefix { lead: "> ", margin: "> " }.strip("thanks") == "thanks"
+  for raised in ["OSError", "OSError: closed"] {
+    expect Prefix { lead: "> OSError", margin: "> " }.strip("> {raised}") == raised
+  }
 }
 
 // What a program may have left on the line where a heading begins.
@@ -55,22 +103,22 @@ fn printed(printer: Printer, calls: [Code], raised: Raised) -> Text {
     :notebook(has_gap) => {
       gap = if has_gap { "      " } else { "" }
       cells = calls.map(code => "File shop.py:3\n      2 price\n----> 3 {code.text}\n\n").join("")
-      "{raised.text.cut(':').0}{gap}{heading.replace(":", "")}{cells}{raised.text}\n"
+      "{raised.text.cut(':').0}{gap}{heading_line.replace(":", "")}{cells}{raised.text}\n"
     }
   }
 }
 
 // What loggers, containers and chat programs put before each line. Several may add up.
-table Prefix | text: Str {
-  space      | " "
-  indent     | "    "
-  container  | "web-1  | "
-  quote      | ">"
-  named      | "app: "
-  level      | "ERROR: "
-  logger     | "ERROR:root:"
-  pytest     | "E   "
-  boxed      | "│ "
+table Tag   | text: Str {
+  space     | " "
+  indent    | "    "
+  container | "web-1  | "
+  quote     | ">"
+  named     | "app: "
+  level     | "ERROR: "
+  logger    | "ERROR:root:"
+  pytest    | "E   "
+  boxed     | "│ "
 }
 
 fn prefixed(prefix: Str, output: Str) -> Text {
@@ -80,27 +128,31 @@ fn prefixed(prefix: Str, output: Str) -> Text {
 test "however tracebacks are printed and prefixed, they're summed up by the last thing raised" (
   handled: List<(Printer, List<Code>, Raised)>,
   last: (Printer, List<Code>, Raised),
-  prefixes: List<Prefix>,
+  prefixes: List<Tag>,
 ) {
   output = (handled + [last])
     .map(((printer, calls, raised)) => printed(printer, calls, raised))
     .join("\nDuring handling of the above exception, another exception occurred:\n\n")
   prefix = prefixes.map(it => it.text).join("")
-  expect headline("help\n{prefixed(prefix, output)}thanks") == last.2.text
+  expect_line("help\n{prefixed(prefix, output)}thanks", last.2.text)
 }
 
 test "any text at all may be a traceback's prefix" (text: Text, calls: List<Code>, raised: Raised) {
-  expect headline(prefixed(text.replace("\n", ""), traceback(calls, raised))) == raised.text
+  expect_line(prefixed(text.replace("\n", ""), traceback(calls, raised)), raised.text)
 }
 
 test "a prefix is left out even if lines without it come between, or the traceback is cut short" {
   web = "web-1  | "
-  start = prefixed(web, heading + call("price"))
-  expect headline("{start}db-1   | ready\n\n{web}AssertionError") == "AssertionError"
-  expect headline("{web}{heading}{prefixed("web-2  | ", call("f()") + "KeyError")}{web}OSError")
-    == "OSError"
-  expect headline(prefixed(web, traceback([], :described)) + start) == "KeyError: 'price'"
+  start = prefixed(web, heading_line + call("price"))
+  expect_line("{start}db-1   | ready\n\n{web}AssertionError", "AssertionError")
+  expect_line(
+    "{web}{heading_line}{prefixed("web-2  | ", call("f()") + "KeyError")}{web}OSError",
+    "OSError",
+  )
+  expect_line(prefixed(web, traceback([], :described)) + start, "KeyError: 'price'")
 }
+
+// ## Names
 
 table Initial | text: Str {
   latin       | "Stock"
@@ -146,6 +198,6 @@ test "what was raised is the first line that's a name, with or without a message
   name = initial.text + parts.map(part => part.text()).join("")
   above = decoys.map(decoy => "{decoy.text}\n").join("")
   for ending in ["", ":", ": no bolts: 3 wanted", ":\u{a0}from a web page"] {
-    expect error_line.of("{heading}{call("price")}{above}{name}{ending} \nthanks") == name + ending
+    expect of("{heading_line}{call("price")}{above}{name}{ending} \nthanks") == name + ending
   }
 }
