@@ -4,7 +4,7 @@ import unicode
 pub const heading = "Traceback (most recent call last):"
 const bare_heading = heading.trim_suffix(":")  // As a notebook prints it.
 
-const labels: List<Text> = ["error:", "exception:"]
+pub const labels: List<Text> = ["error:", "exception:"]
 
 // That's the last thing that a traceback raised, or else the first line that names an error.
 pub fn of(error: Str) -> Str? {
@@ -42,11 +42,6 @@ fn is_name_char(char: Char) -> Bool {
 pub fn names_an_error(line: Str) -> Bool {
   lower = line.lower_ascii()
   labels.any(label => lower.cut_text(label).1 is some(rest) and not unicode.trim(rest).is_empty())
-}
-
-pub fn has_label(line: Str) -> Bool {
-  lower = line.lower_ascii()
-  labels.any(label => lower.contains(label))
 }
 
 // ## Prefixes

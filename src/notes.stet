@@ -1,4 +1,6 @@
 // The notes that solved rooms leave, and which of them to offer a student.
+part old_notes
+
 import server/store
 import ./error_line
 import ./line { Exercise }
@@ -9,39 +11,9 @@ import ./words { Words }
 const max_per_exercise = 500
 const max_offers = 3
 
-// `may_hide_line` is only true of old data. The words are then those of a whole paste, and it isn't
-// known which of them were its error's line.
+// `may_hide_line` is only true of old data, from old_notes.stet. The words are then those of a
+// whole paste, and it isn't known which of them were its error's line.
 pub data Problem { exercise: Exercise, headline: Text, words: Words, may_hide_line: Bool = false }
-
-pub Problem is store.Row {
-  version = 2
-
-  fn upgrade(take old: ProblemV1) -> Problem {
-    from_whole_paste(old.exercise, old.headline, old.words)
-  }
-}
-
-// This had the words of the whole paste. Its headline was the last thing raised, or else the first
-// line with a label, even "my error:", or else the first line.
-data ProblemV1 { exercise: Exercise, headline: Text, words: Words }
-pub ProblemV1 is store.Row
-
-// The paste itself wasn't kept, so its error's line is only known if that's the headline.
-fn from_whole_paste(exercise: Exercise, headline: Str, pasted: Words) -> Problem {
-  own = words.of(headline)
-  is_cut = headline.ends_with("…")
-  is_traceback = pasted.has_all(words.of(error_line.heading))
-  may_be_first = own.all(word => own.position(word) == pasted.position(word))
-  is_line = if is_traceback {
-    error_line.could_be_raised(headline) and not may_be_first
-  } else {
-    error_line.names_an_error(headline)
-  }
-
-  if is_line and not is_cut { return Problem { exercise, headline, words: own } }
-  may_hide_line = is_cut or is_traceback or error_line.has_label(headline)
-  Problem { exercise, headline, words: pasted, may_hide_line }
-}
 
 pub data Note { number: Int, problem: Problem, instructor: Text, advice: Text }
 
