@@ -6,37 +6,28 @@ import os
 import sys
 
 sys.path.append(os.path.join(os.path.dirname(__file__), "../test"))
-from relay import TOKEN, Client, slowest, start_server
+from relay import LONGEST, Client, ask, growing_words, report_timings, restart, start_server, teach
 
 
-# 300 words in 8 KB, which grow by half in lower case.
+# No two of these share a word.
 def error(number):
-    return " ".join(f"w{number * 300 + i:06}" + "Ⱥ" * 9 + "x" for i in range(300))
-
-
-def connect():
-    grace = Client()
-    grace.send(f"TEACH {TOKEN}")
-    return grace, Client()
+    return growing_words(number * 300, 300)
 
 
 server = start_server()
-grace, student = connect()
+grace, student = teach("grace"), Client()
 for _ in range(500):
     student.send(f"ASK early 7 {error(0)}")
     grace.send("NEXT")
-    grace.send("SOLVE " + "\udcff" * 8000)  # Each of these bytes is saved as three.
+    grace.send(f"SOLVE {LONGEST}")
 
-# A restart lets this address ask 1,000 times more.
-server.kill()
-server.wait()
-server = start_server()
-grace, student = connect()
+server = restart(server)
+grace, student = teach("grace"), Client()
 for i in range(1, 501):
     student.send(f"ASK passer 8 {error(i)}")
     student.send("LEAVE")
 for i in range(501, 1000):
-    Client().send(f"ASK s{i} 8 {error(i)}")
+    ask(f"s{i}", 8, error(i))
 
 reply = student.send(f"ASK late 7 {error(0)}")
 assert [line.split()[2] for line in reply if line.startswith("- note ")] == ["500", "499", "498"]
@@ -57,4 +48,4 @@ assert reply[-1] == "OK you're number 499 in line\n"
 grace.send("LOCK")
 grace.send("UNLOCK")
 grace.send("SOLVE so")
-print("slowest, in ms:", {verb: round(seconds * 1000) for verb, seconds in slowest.items()})
+report_timings()

@@ -4,18 +4,12 @@
 # first.
 import os
 
-from relay import TOKEN, Client, slowest, start_server
+from relay import Client, code_in, report_timings, restart, resume, start_server, teach, words
 
 NOTES = int(os.environ.get("NOTES", 20))
 
-
-def words(owner, count):
-    return " ".join(f"{owner}_{i}_".ljust(26, "x") for i in range(count))
-
-
 server = start_server()
-grace = Client()
-grace.send(f"TEACH {TOKEN}")
+grace = teach("grace")
 
 # No two of these errors share a word, which is the most that rarity can have to count.
 early = Client()
@@ -30,21 +24,16 @@ students, codes = [Client() for _ in range(500)], []
 for i, student in enumerate(students):
     reply = student.send(f"ASK s{i} 7 {words('same', 299)} s{i}")
     assert reply[-1] == f"OK you're number {i + 1} in line\n"
-    codes.append(reply[0].split()[-1])
+    codes.append(code_in(reply))
 assert len(grace.send("LINE")) == 501
 grace.send("SHOW s499")
 assert len(grace.send("NEXT")) == 501
 grace.send("FORGET 1")
 
-server.kill()
-server.wait()
-grace, early, students = None, None, None
-server = start_server()
-grace = Client()
-grace.send(f"TEACH {TOKEN}")
-students = [Client() for _ in codes]
-for student, code in zip(students, codes):
-    student.send(f"RESUME {code}")
+server = restart(server)
+del grace, early, students
+grace = teach("grace")
+students = [resume(code) for code in codes]
 for student in students[1:]:
     student.send("ACCEPT")
 
@@ -59,4 +48,4 @@ assert Client().send(f"ASK late 7 {words('same', 299)}")[1].startswith(f"- note 
 
 server.terminate()
 assert server.wait(20) == 0, "the relay didn't stop cleanly"
-print("slowest, in ms:", {verb: round(seconds * 1000) for verb, seconds in slowest.items()})
+report_timings()

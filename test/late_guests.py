@@ -2,20 +2,11 @@
 # Runs the built relay with a full line of late guests, each with an error of 300 words. They're all
 # invited by one UNLOCK, and then to another room by one CLOSE. The last to accept still catches up on
 # the instructor's longest lines, after a restart and more talk than the relay keeps.
-from relay import TOKEN, Client, slowest, start_server
+from relay import (
+    LONGEST, ask, report_timings, restart, resume, resume_and_accept, start_server, teach, words,
+)
 
-LONGEST = "\udcff" * 8000  # These bytes aren't UTF-8, so each is saved as three.
-WORDS = " ".join(f"same_{i}_".ljust(26, "x") for i in range(299))
-
-
-def sign_in(command):
-    client = Client()
-    client.send(command)
-    return client
-
-
-def ask(name):
-    return Client().send(f"ASK {name} 7 {WORDS} {name}")[0].split()[-1]
+WORDS = words("same", 299)
 
 
 def expect_guests(instructor, names):
@@ -24,16 +15,16 @@ def expect_guests(instructor, names):
 
 
 server = start_server()
-grace, eric = sign_in(f"TEACH {TOKEN}"), sign_in(f"TEACH {TOKEN}-too")
+grace, eric = teach("grace"), teach("eric")
 for instructor, first in [(grace, "amina"), (eric, "bosco")]:
-    ask(first)
+    ask(first, 7, f"{WORDS} {first}")
     instructor.send("NEXT")
     instructor.send("LOCK")
 for step in range(21):
     grace.send(f"SAY {step} {LONGEST}")
 
 names = [f"s{i}" for i in range(498)]
-codes = [ask(name) for name in names]
+codes = [ask(name, 7, f"{WORDS} {name}") for name in names]
 eric.send("UNLOCK")
 expect_guests(eric, names)
 grace.send("UNLOCK")
@@ -42,17 +33,14 @@ expect_guests(grace, ["bosco"] + names)
 del grace, eric, instructor
 
 for code in codes[:170]:
-    speaker = sign_in(f"RESUME {code}")
-    speaker.send("ACCEPT")
+    speaker = resume_and_accept(code)
     for _ in range(60):
         speaker.send("SAY something")
     speaker.send("LEAVE")
 
-server.kill()
-server.wait()
-server = start_server()
+server = restart(server)
 saved = "\ufffd" * 8000
 earlier = [f"- earlier: SAID instructor grace: {step} {saved}\n" for step in range(1, 21)]
-reply = sign_in(f"RESUME {codes[-1]}").send("ACCEPT")
+reply = resume(codes[-1]).send("ACCEPT")
 assert reply == earlier + ["OK you're in room 1 with grace, amina\n"]
-print("slowest, in ms:", {verb: round(seconds * 1000) for verb, seconds in slowest.items()})
+report_timings()
