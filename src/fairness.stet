@@ -68,7 +68,7 @@ pub fn invites_to_first_student(before: Line, after: Line, rooms: [Room]) -> Boo
   })
 }
 
-// Whoever changes exercise, no invitation is left to a first student who is on another.
+// While a room's first student is seated there, everyone who is invited to it is on their exercise.
 pub fn keeps_guests_on_exercise(line: Line, rooms: [Room]) -> Bool {
   rooms.all(room => {
     first = line.places.first_where(place => place.ticket == room.first_student) else return true

@@ -132,7 +132,7 @@ fn closest(openings: [Opening], place: Place, error: Words, rarity: Rarity) -> O
 }
 
 // Invites each of these students who is now waiting to the closest room that takes guests and suits
-// them, if there's one. Their other notices come first, so it's the last thing that a command does.
+// them, if there's one. Their other notices have to come first, so call this after telling them.
 pub fn invite(edit state: State, tickets: [Ticket], now: Moment) {
   // **Who is invited.** It's only to a room that would have them, and none of these students is
   // left waiting if there's one.

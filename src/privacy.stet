@@ -1,5 +1,5 @@
-// Proves that what's said in a room makes no difference to what anyone can look up. Nothing calls
-// this code.
+// Proves that what's said in a room makes no difference to the replies to STATUS, LINE, SHOW and
+// NOTES. Nothing calls this code.
 import ./instructors
 import ./line { Ticket }
 import ./notices { Role }
@@ -9,7 +9,8 @@ import ./rooms
 import ./state { State }
 import ./students
 
-// Every command that only reads the saved data. Add a case for each new one.
+// The commands that only read the saved data, apart from RESUME and TEACH, which repeat what was
+// said. Add a case for each new one.
 pub type Request = student_status(Ticket) | instructor_status(Text) | query(InstructorQuery)
 
 type Outcome = replied(Text) | refused(Refusal)

@@ -106,7 +106,7 @@ pub fn parse(text: Str) -> Command {
   }
 }
 
-// A command that takes nothing refuses more words, so that a stray sentence doesn't run as one.
+// Refuses more words after a command that takes none, so that a stray sentence doesn't run as it.
 fn alone(take command: Command, rest: Str) -> Command {
   if not rest.is_empty() { fail Refusal.usage }
   command

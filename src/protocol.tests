@@ -58,7 +58,7 @@ test "a line reads the same with any terminal codes in it" (pieces: List<(Code, 
 }
 
 // Unicode counts these fillers as letters, though they look like a space or like nothing.
-test "a student's name can't pass for an instructor's speech" {
+test "a student's name can't have a filler that looks like a space" {
   blank = each("\u{115f}", "\u{1160}", "\u{3164}", "\u{ffa0}")
   expect parse("ASK instructor{blank}grace 7 oops") fails :name
 }

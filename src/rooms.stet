@@ -1,5 +1,6 @@
-// Opens and closes rooms, and tells the people in them what happens. Each instructor has one room
-// at most, which stays open until an instructor ends it, even if it's empty.
+// Opens and closes rooms, sends students back from them, and tells the people there what happens.
+// Each instructor has one room at most, which stays open until an instructor ends it, even if it's
+// empty.
 import ./farewells
 import ./line { Place, RoomNumber, Ticket }
 import ./notes { Note, Shelf }
@@ -88,7 +89,8 @@ spec fn is_in(state: State, person: Role, room: RoomNumber) -> Bool {
   }
 }
 
-// A student's name can't have a space in it, so none can pass for an instructor.
+// Only an instructor's line has a space before its colon, since a student's name can't have one.
+// But a student may be named "instructor", and "SAID instructor: grace: …" is easily misread.
 pub fn say(edit state: State, speaker: Role, text: Str) {
   // **It stays in the room.** Nobody is told anything unless they're in a room with the speaker.
   claim every reader: Role {
@@ -241,8 +243,9 @@ pub fn close(edit state: State, instructor: Str) {
   state.transcripts.forget(room.number)
 }
 
-// Ends the wait of those who are seated, leaves a note and closes the room. The note is filed under
-// the problem of someone who stayed, since the student that it opened for may have been split off.
+// Ends the wait of those who are seated, leaves a note and closes the room. The first student may
+// have been split off, so the note is filed under the problem of the longest-waiting one who is
+// seated, or else of the last to leave.
 pub fn solve(edit state: State, instructor: Str, advice: Str) -> Note {
   claim if succeeds {
     old state.rooms.row(instructor) is some(solved)

@@ -1,5 +1,5 @@
-// The students' commands. Each edits a draft of the State, which is discarded if it's refused, and
-// returns its reply.
+// The students' commands. Each returns its reply. Those that change the State edit a draft, which
+// is discarded if they're refused.
 import ./fairness
 import ./guests
 import ./line { Place, Ticket }
@@ -271,7 +271,8 @@ fn decline(edit state: State, place: Place, now: Moment) -> Text {
 
   claim if is_guest(old state, place) { succeeds }
 
-  // Nobody can decline their own turn, or when they have no room or invitation.
+  // Nobody can decline a room that records them as its first student, or with no room or
+  // invitation.
   claim if succeeds {
     place.spot is :invited(_, _) or any instructor: Text {
       old state.rooms.row(instructor) is some(open)

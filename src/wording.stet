@@ -18,7 +18,7 @@ pub fn invitation(room: Int, instructor: Str, about: Str) -> Text {
   "INVITED to room {room} with {instructor}, so ACCEPT or DECLINE. It's about: {about}"
 }
 
-// An error's line, or its first if it has none, cut to fit on a screen.
+// An error's line, or else its first that isn't blank, cut to fit on a screen.
 pub fn headline(error: Str) -> Text {
   line = error_line.of(error) else (error.lines().first_where(line => not line.is_blank()) else "")
   unicode.truncate(line.trim(), headline_columns)

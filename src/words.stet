@@ -17,7 +17,8 @@ const extensions: Set<Text> = Set.of(
 
 const separators = ascii_set(" \t\n\"'`()[]<>\{},;=")
 
-// This many hex digits are an id or a hash. An error code such as E0382 is shorter.
+// This many hex digits are an id or a hash, unless they're all letters. An error code such as E0382
+// is shorter.
 const min_hash_size = 7
 
 // The words that an error is compared by.
