@@ -22,43 +22,66 @@
     raised. The exceptions are under "Old data" below, and in README.md's known limits.
 
 ## Other rules that a user would notice
+**Pasting**
+- A traceback may begin on the ASK or AMEND line, if all that's there is its heading. Any other error on
+  that line is one line, and the lines after it are taken for commands. So are those after a lone `.` in a
+  paste, such as unittest prints.
+- An error's line is also what's shown, or with none, the first line that isn't blank. It alone counts for
+  invitations, notes and rarity. All of it is compared, but LINE, notices and a note's title cut it to 120
+  columns. `error:` and `exception:` may be in any case.
+- A traceback's heading may be anywhere in a line, as it is in a notebook, in indented or prefixed output,
+  or after Ctrl-C at a prompt. Of several tracebacks, the last counts.
+- Later lines that begin with what's before the heading are read and shown without it, unless it's the whole
+  name that was raised, as under `KeyErrorTraceback`. A prefix is also left out if a prompt or a notebook's
+  label comes between it and the heading. So is an indent that the heading has lost, as on an ASK line, if
+  a `File "…"` line comes next.
+- What was raised is the first line below the heading that's just a name, or a name and a colon, perhaps
+  followed by any kind of space and a message. A name begins with a letter or `_`. It may have letters of any
+  alphabet, combining marks, digits, `_`, `.` and `<locals>`.
+
 **Comparing errors**
 - A file name is anything with a slash in it, or with a well-known extension, so `res.json` is taken
   for one. A number is a word that begins with a digit, or seven or more hex digits that aren't all
   letters. `TS2304` is kept.
-- Besides the file that begins a compiler's line, a path may have spaces in it if it has a root, such as
-  `/`, `./` or a drive, and begins a line or follows a quote or a bracket. So may one that runs from a home
-  folder or a drive to a file. The file's own name may too, if a quote, a bracket or a line number
-  ends such a path. A bare `'sales data.csv'` leaves the word "sales", except after a traceback's `File`.
-- A prefix is also left out if a prompt or a notebook's label comes between it and the heading. So is an
-  indent that the heading has lost, as on an ASK line, if a `File "…"` line comes next.
-- What's before a heading isn't left out of a line where it's the whole name that was raised, as under
-  `KeyErrorTraceback`.
-- A raised name's letters may have combining marks, and any kind of space may follow its colon.
+- All that's before a line's first colon is a file's name, if it ends in a well-known extension and is
+  followed by a position such as `:3: ` or `:3:5: `.
+- Any other path may have spaces in it if it has a root, such as `/`, `./` or a drive, and begins a line or
+  follows a quote or a bracket. So may one that runs from a home folder or a drive to a file. The file's own
+  name may too, if a quote, a bracket or a line number ends such a path. A bare `'sales data.csv'` leaves
+  the word "sales", except after a traceback's `File`.
 - Case, word order and repeats don't count. An error with no words left, such as `404`, is like no other.
 - Rarity goes by the last 1,000 different errors, on any exercise. An error counts once, however many
   students have it. A few words, such as "traceback" and "line", count as common from the start. In a
   paste with no error's line, a framework's own stack frames have to be learned.
-- All of an error's line is compared, but LINE, notices and a note's title cut it to 120 columns.
 
 **Rooms**
 - A student who hasn't answered an invitation is still waiting. If they have waited longest, no room opens
   until they answer or the invitation is 30 seconds old. Then the next room is their own.
+- A room's first student gets `ERR uninvited` for DECLINE. They can leave, or be split off.
+- A seated guest's DECLINE goes as a SPLIT would, except that they get their status in place of the SPLIT
+  notice, and the instructor hears LEFT too.
 - A student who has gone home keeps their turn until an instructor drops them.
 - A room *suits* a student who is on its first student's exercise, has a similar error by rarity as it now
   stands, and hasn't been invited to it on this ticket.
 - A student who is left waiting by their ASK, AMEND or DECLINE, or is sent back by SPLIT, CLOSE or SOLVE,
   is invited to the closest room that takes guests and suits them, and of equals the newest. That follows
-  their other notices. Only unlocking a locked room brings any other late invitation, and a change in
-  rarity brings none.
+  their other notices, and the room's instructor gets GUEST.
+- Unlocking a locked room invites everyone whom it suits and who has no room or invitation, if it then takes
+  guests. Nothing else brings a late invitation, not even a change in rarity.
 - A student has one invitation at a time. It lasts until they answer, they're split off, the room
   closes, their own turn comes or their AMEND withdraws it, even if the room is locked or its first student
   goes.
-- An AMEND that changes the exercise or the compared words withdraws the invitation, unless the first
-  student is seated there, on the new exercise and with a similar error. The room then gets LEFT. An
-  invitation that stands doesn't start its 30 seconds again.
 - A student's number in line doesn't count those who are in rooms.
 - An instructor has one room at a time, and it stays open when they disconnect or everyone leaves.
+
+**Asking and amending**
+- Every instructor gets ASKED or AMENDED, with just the name, the exercise and a line of the error. No other
+  student is told.
+- An AMEND that changes the exercise or the compared words withdraws the guest's invitation, unless the first
+  student is seated there, on the new exercise and with a similar error. The guest gets WITHDRAWN, and the
+  room gets LEFT. An invitation that stands doesn't start its 30 seconds again.
+- Such an AMEND gets `ERR seated` if the student is seated when it or its paste ends, and nothing else is
+  wrong with it. A refused AMEND leaves the question as it was.
 
 **Notes**
 - A note is filed under the error of the longest-waiting student in the room, or if it's empty, of
@@ -73,8 +96,10 @@
   it makes one character with its letter. Only one student in line may have a name, whatever its case and
   however its accents are written. An exercise is any whole number from 0.
 - A student who never got their code, or lost it, has to ask under another name, or be dropped first.
-- Of students who are solved together, the longest-waiting counts as the first to go, so their code is
-  the first to run out.
+- The code of a student who was solved or dropped gets their last notices, which always end with the SOLVED
+  or DROPPED, and `OK you're no longer in line`. That works any number of times, and they may ASK again, at
+  the back. After 1,000 more have gone that way it gets `ERR code`, as it does at once after LEAVE. Of
+  students who are solved together, the longest-waiting counts as the first to go.
 - Coming back repeats the last 20 notices to a student, or to an instructor who has a room open. The
   relay keeps its last 10,000 notices on disk, including what was said in rooms. Everyone shares those,
   so one room's talk can shorten what's repeated to someone in another.
@@ -93,8 +118,8 @@
   connection.
 - A person may say 60 lines in a burst, and then one a second.
 - An address may ASK or AMEND 1,000 times in a burst, and then five times a second. A refused one counts
-  too, unless it's badly written, its paste is empty or its sender may not send it. The first two of those
-  are refused as that, whoever sends them.
+  too, unless it's badly written, its paste is empty or its sender may not send it.
+- A badly written command or an empty paste is refused as that, whoever sends it.
 
 **Old data**
 - An error or a note keeps the words that it was saved with, even if its line or its file's name would now
