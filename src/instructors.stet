@@ -123,6 +123,7 @@ pub fn run(edit state: State, instructor: Str, command: InstructorCommand, now: 
 
 fn split_off(edit state: State, instructor: Str, name: Str, now: Moment) -> Text {
   claim line.keeps_every_place(old state.line.places, state.line.places)
+  claim fairness.lets_in_only_guests(old state.line, state.line, has_opened_room: false)
   claim state.tells_no_former_student(old state)
 
   // The student who is named waits again, if they're in this instructor's room or invited to it.
@@ -160,6 +161,8 @@ fn close(edit state: State, instructor: Str, owner: Str, now: Moment) -> Text {
       )
   }
 
+  claim fairness.lets_in_only_guests(old state.line, state.line, has_opened_room: false)
+
   room = rooms.room_of(state, owner).number
   members = rooms.member_tickets(state, room)
   rooms.close(edit state, owner)
@@ -182,6 +185,8 @@ fn solve(edit state: State, instructor: Str, advice: Str, now: Moment) -> Text {
         was => line.is_seated_or_invited(was, solved.number),
       )
   }
+
+  claim fairness.lets_in_only_guests(old state.line, state.line, has_opened_room: false)
 
   members = rooms.member_tickets(state, rooms.room_of(state, instructor).number)
   note = rooms.solve(edit state, instructor, advice)
